@@ -1,0 +1,16 @@
+# Notes
+
+## Open questions
+The brief leaves these open. Each has the answer that the package gives today.
+- **How far does "about" reach?** By a fixed margin for each precision, such as 5 years for a year. The margin is part of the word, so changing one later means parsing the stored dates again.
+- **What does a question mark do to a search?** An end that's doubted never supports a certain match. It doesn't widen the date, since the record doesn't say by how much, so "1920?" isn't a possible match for 1921, and conflicts with it.
+- **Is "1700s" a century or a decade?** A century, and the same one as "18th century": 1700 to 1799, as catalogs index it. From "2000s" on it's a decade.
+- **Which calendar?** None is converted, since records seldom say. Every fourth year has a 29 February, so that a Julian date such as 29 February 1700 can be recorded.
+
+## Rules that must always hold
+1. Printing a date and parsing the text gives the same word.
+2. A vague date never gains precision in print: it keeps its unit, its "about" and its question mark.
+3. Every certain match is also a possible match.
+4. Dates that cannot overlap are reported as conflicting, and never averaged.
+5. Combining two records keeps exactly the days that both allow, whichever comes first, and makes up no end that neither gave.
+6. A search finds exactly the dates that match one at a time, by masks and comparisons alone.
