@@ -1,0 +1,65 @@
+// Numbers days and months consecutively, so that dates can be compared as integers.
+//
+// Every fourth year is a leap year, as in the Julian calendar. That gives a number to each date of
+// the Gregorian calendar too, in the right order, so a record is taken as written in either.
+
+// The years that a record may name. BC years are negative, and there's no year 0.
+pub const first_year = -79_999
+pub const last_year = 9999
+
+// Counting starts on 1 March of this astronomical year (in which 1 BC is 0). Starting in March puts
+// the leap day last, and starting early leaves room for an "about" around the first year.
+const epoch_year = -81_000
+
+const days_in_four_years = 4 * 365 + 1
+
+pub const day_bits = 25
+pub const last_day = (1 << day_bits) - 1
+
+pub type Year = Int where first_year <= it <= last_year and it != 0
+pub type DayNumber = Int where 0 <= it <= last_day
+
+// The last one is the month of last_day.
+pub type MonthNumber = Int where 0 <= it <= 1_102_404
+
+// A day as people write it. BC years are negative. The year can be outside Year's range, since an
+// "about" reaches past the year that it qualifies.
+pub data CalendarDay { year: Int, month: Int, day: Int }
+
+pub fn month_number(year: Year, month: Int) -> MonthNumber {
+  require 1 <= month <= 12
+
+  astronomical_year = if year < 0 { year + 1 } else { year }
+  (astronomical_year - epoch_year) * 12 + month - 3
+}
+
+pub fn month_start(month: MonthNumber) -> DayNumber {
+  // From March on, each five months have 153 days.
+  month / 12 * days_in_four_years / 4 + (153 * (month % 12) + 2) / 5
+}
+
+pub fn month_containing(day: DayNumber) -> MonthNumber {
+  years = (4 * day + 3) / days_in_four_years
+  day_of_year = day - years * days_in_four_years / 4
+  years * 12 + (5 * day_of_year + 2) / 153
+}
+
+// Returns none if there's no such day, as with 31 April.
+pub fn day_number(year: Year, month: Int, day: Int) -> DayNumber? {
+  claim if result is some(number) { calendar_day(number) == CalendarDay { year, month, day } }
+
+  if not (1 <= month <= 12 and 1 <= day <= 31) { return none }
+  this_month = month_number(year, month)
+  number = month_start(this_month) + day - 1
+  if number < month_start(this_month + 1) { number } else { none }
+}
+
+pub fn calendar_day(day: DayNumber) -> CalendarDay {
+  month = month_containing(day)
+  astronomical_year = (month + 2) / 12 + epoch_year
+  CalendarDay {
+    year: if astronomical_year <= 0 { astronomical_year - 1 } else { astronomical_year },
+    month: (month + 2) % 12 + 1,
+    day: day - month_start(month) + 1,
+  }
+}
