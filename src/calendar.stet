@@ -3,6 +3,8 @@
 // Every fourth year is a leap year, as in the Julian calendar. That gives a number to each date of
 // the Gregorian calendar too, in the right order, so a record is taken as written in either.
 
+must not panic
+
 // The years that a record may name. BC years are negative, and there's no year 0.
 pub const first_year = -79_999
 pub const last_year = 9999
