@@ -24,6 +24,12 @@ pub type DayNumber = Int where 0 <= it <= last_day
 // The last one is the month of last_day.
 pub type MonthNumber = Int where 0 <= it <= 1_102_404
 
+const first_named_day = month_start(month_number(first_year, 1))
+const last_named_day = month_start(month_number(last_year, 12)) + 30
+
+// A day in a Year.
+pub type NamedDay = Int where first_named_day <= it <= last_named_day
+
 // A day as people write it. BC years are negative. The year can be outside Year's range, since an
 // "about" reaches past the year that it qualifies.
 pub data CalendarDay { year: Int, month: Int, day: Int }
@@ -47,7 +53,7 @@ pub fn month_containing(day: DayNumber) -> MonthNumber {
 }
 
 // Returns none if there's no such day, as with 31 April.
-pub fn day_number(year: Year, month: Int, day: Int) -> DayNumber? {
+pub fn day_number(year: Year, month: Int, day: Int) -> NamedDay? {
   claim if result is some(number) { calendar_day(number) == CalendarDay { year, month, day } }
 
   if not (1 <= month <= 12 and 1 <= day <= 31) { return none }
@@ -64,4 +70,11 @@ pub fn calendar_day(day: DayNumber) -> CalendarDay {
     month: (month + 2) % 12 + 1,
     day: day - month_start(month) + 1,
   }
+}
+
+pub proof fn month_is_recovered(month: MonthNumber) {
+  require month < month_containing(last_day)
+
+  claim month_containing(month_start(month)) == month
+  claim month_containing(month_start(month + 1) - 1) == month
 }

@@ -1,5 +1,5 @@
 // The stretches of time that a record can name, from a day to a millennium, and the days in each.
-import ./calendar { DayNumber, Year }
+import ./calendar { NamedDay, Year }
 
 must not panic
 
@@ -17,10 +17,17 @@ pub type Month = Int where 1 <= it <= 12
 
 // A block of years goes by its digits, as 1700 to 1799 or 449 to 440 BC do. It's identified by its
 // year with the smallest number, which for those is 1700 and -440.
-pub type Unit = day(DayNumber) | month(Year, Month) | block(Scale, Year, Part)
+pub type Unit = day(NamedDay) | month(Year, Month) | block(Scale, Year, Part)
+
+// Whether a block is identified by the right year.
+pub spec fn Unit.is_canonical(self) -> Bool {
+  if self is :block(scale, year, _) { year == smallest_year(scale, year) } else { true }
+}
 
 // Returns a part of the block that has the given year in it.
 pub fn block_of(scale: Scale, year: Year, part: Part) -> Unit {
+  claim result.is_canonical()
+
   :block(scale, smallest_year(scale, year), part)
 }
 
@@ -61,7 +68,7 @@ pub fn third_containing(scale: Scale, year: Year, month: Month) -> Part {
 }
 
 // Returns the unit's first and last days.
-pub fn Unit.days(self) -> (DayNumber, DayNumber) {
+pub fn Unit.days(self) -> (NamedDay, NamedDay) {
   claim result.0 <= result.1
 
   (start, end) = match self {

@@ -1,0 +1,134 @@
+// One end of a date, in two forms. A Term is what the record said, and a Bound is the day that it
+// comes to, with just enough beside it to recover the term. Searches read only the day.
+import ./calendar { DayNumber, MonthNumber, Year }
+import ./units { Scale, Unit }
+
+must not panic
+
+// The margin is how far "about" moves an end: in days for a day, and otherwise in months.
+// Stored words depend on the order of the rows and on the margins.
+pub table Precision      | margin: Int | scale: Scale | is_third: Bool {
+  day                    | 7           | :year        | false
+  month                  | 2           | :year        | false
+  third_of_year          | 4           | :year        | true
+  year                   | 5 * 12      | :year        | false
+  third_of_decade        | 5 * 12      | :decade      | true
+  decade                 | 10 * 12     | :decade      | false
+  third_of_century       | 15 * 12     | :century     | true
+  century                | 25 * 12     | :century     | false
+  nearest_hundred_years  | 50 * 12     | :year        | false
+  third_of_millennium    | 150 * 12    | :millennium  | true
+  millennium             | 250 * 12    | :millennium  | false
+  nearest_thousand_years | 500 * 12    | :year        | false
+}
+
+pub type Side = start | end
+
+pub data Qualifiers {
+  is_exclusive: Bool = false,    // "before" or "after"
+  is_approximate: Bool = false,  // "about"
+  is_doubted: Bool = false,      // "?"
+}
+
+pub data Term { unit: Unit, qualifiers: Qualifiers }
+
+// The day is the earliest or latest that the term allows, with any margin already added.
+pub data Bound { day: DayNumber, precision: Precision, qualifiers: Qualifiers }
+
+pub fn Term.bound(self, side: Side) -> Bound {
+  precision = @precision()
+  (first, last) = @unit.days()
+  edge = if (side is :start) == @qualifiers.is_exclusive { last } else { first }
+  distance = shift(precision, @qualifiers, side)
+  day = if precision is :day {
+    edge + distance
+  } else {
+    month = calendar.month_containing(edge) + distance
+    match side {
+      :start => calendar.month_start(month)
+      :end => calendar.month_start(month + 1) - 1
+    }
+  }
+
+  Bound { day, precision, qualifiers: @qualifiers }
+}
+
+// Returns the term that comes to exactly this bound, if there is one.
+pub fn Bound.term(self, side: Side) -> Term? {
+  distance = shift(@precision, @qualifiers, side)
+  edge = if @precision is :day {
+    try DayNumber.of(@day - distance)
+  } else {
+    calendar.month_start(try MonthNumber.of(calendar.month_containing(@day) - distance))
+  }
+
+  term = Term { unit: try unit_containing(edge, @precision), qualifiers: @qualifiers }
+  if term.bound(side) == self { term } else { none }
+}
+
+fn Term.precision(self) -> Precision {
+  match @unit {
+    :day(_) => :day
+    :month(_, _) => :month
+    :block(:year, year, :whole) => if @qualifiers.is_approximate {
+      rounding_of(year)
+    } else {
+      :year
+    }
+    :block(:year, _, _) => :third_of_year
+    :block(:decade, _, :whole) => :decade
+    :block(:decade, _, _) => :third_of_decade
+    :block(:century, _, :whole) => :century
+    :block(:century, _, _) => :third_of_century
+    :block(:millennium, _, :whole) => :millennium
+    :block(:millennium, _, _) => :third_of_millennium
+  }
+}
+
+// "About 3000 BC" is a round figure, and doesn't place anything within five years.
+fn rounding_of(year: Year) -> Precision {
+  if year > 0 or year % 100 != 0 { return :year }
+  if year % 1000 == 0 { :nearest_thousand_years } else { :nearest_hundred_years }
+}
+
+// How far a bound is from the nearest day or month of its unit. It's negative if it's earlier.
+fn shift(precision: Precision, qualifiers: Qualifiers, side: Side) -> Int {
+  margin = if qualifiers.is_approximate { precision.margin } else { 0 }
+  outward = margin - Int(qualifiers.is_exclusive)
+  if side is :start { -outward } else { outward }
+}
+
+// Returns none for a day outside the years that a record may name.
+fn unit_containing(day: DayNumber, precision: Precision) -> Unit? {
+  date = calendar.calendar_day(day)
+  year = try Year.of(date.year)
+  if precision is :day { return :day(day) }
+  if precision is :month { return :month(year, date.month) }
+
+  scale = precision.scale
+  part = if precision.is_third { units.third_containing(scale, year, date.month) } else { :whole }
+  units.block_of(scale, year, part)
+}
+
+// A bound forgets nothing: it gives back the very unit and qualifiers that it was made from.
+pub proof fn term_is_recovered(term: Term, side: Side) {
+  require term.unit.is_canonical()
+
+  claim term.bound(side).term(side) == term
+
+  (first, last) = term.unit.days()
+  edge = if (side is :start) == term.qualifiers.is_exclusive { last } else { first }
+  if term.unit is not :day(_) {
+    month = calendar.month_containing(edge)
+    calendar.month_is_recovered(month + shift(term.precision(), term.qualifiers, side))
+    unit_is_recovered(term, edge)
+  }
+}
+
+proof fn unit_is_recovered(term: Term, day: DayNumber) {
+  require term.unit.is_canonical(), term.unit is not :day(_)
+  require term.unit.days().0 <= day <= term.unit.days().1
+
+  claim unit_containing(calendar.month_start(calendar.month_containing(day)), term.precision())
+    == term.unit
+}
