@@ -30,7 +30,7 @@ pub data Qualifiers {
   is_doubted: Bool = false,      // "?"
 }
 
-pub data Term { unit: Unit, qualifiers: Qualifiers }
+pub data Term { unit: Unit, qualifiers: Qualifiers } where unit.is_canonical()
 
 // The day is the earliest or latest that the term allows, with any margin already added.
 pub data Bound { day: DayNumber, precision: Precision, qualifiers: Qualifiers }
@@ -112,8 +112,6 @@ fn unit_containing(day: DayNumber, precision: Precision) -> Unit? {
 
 // A bound forgets nothing: it gives back the very unit and qualifiers that it was made from.
 pub proof fn term_is_recovered(term: Term, side: Side) {
-  require term.unit.is_canonical()
-
   claim term.bound(side).term(side) == term
 
   (first, last) = term.unit.days()
@@ -126,7 +124,7 @@ pub proof fn term_is_recovered(term: Term, side: Side) {
 }
 
 proof fn unit_is_recovered(term: Term, day: DayNumber) {
-  require term.unit.is_canonical(), term.unit is not :day(_)
+  require term.unit is not :day(_)
   require term.unit.days().0 <= day <= term.unit.days().1
 
   claim unit_containing(calendar.month_start(calendar.month_containing(day)), term.precision())

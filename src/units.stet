@@ -20,7 +20,7 @@ pub type Month = Int where 1 <= it <= 12
 pub type Unit = day(NamedDay) | month(Year, Month) | block(Scale, Year, Part)
 
 // Whether a block is identified by the right year.
-pub spec fn Unit.is_canonical(self) -> Bool {
+pub fn Unit.is_canonical(self) -> Bool {
   if self is :block(scale, year, _) { year == smallest_year(scale, year) } else { true }
 }
 

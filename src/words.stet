@@ -1,0 +1,92 @@
+// The layout of a date's 64-bit word:
+//
+//   bits 63-39  the earliest day, less 2^24, as a signed number
+//   bits 38-14  the latest day
+//   bits 13-7   the tag of the start
+//   bits  6-0   the tag of the end
+//
+// So words sort by their earliest day and then their latest, as ordinary signed integers, which any
+// database can index. From its top bit down, a tag has "?", "about", "before" or "after", and four
+// bits of precision. An open end has the first or last possible day, so it needs no special case
+// in a comparison.
+import ./bounds { Bound, Precision, Qualifiers, Side, Term }
+import ./calendar { DayNumber, day_bits, last_day }
+
+must not panic
+
+const tag_bits = 7
+const tag_mask = (1 << tag_bits) - 1
+const latest_shift = 2 * tag_bits
+const earliest_shift = latest_shift + day_bits
+const earliest_bias = 1 << (day_bits - 1)
+
+const precision_mask = 0b000_1111
+const exclusive_bit = 0b001_0000
+const approximate_bit = 0b010_0000
+const doubted_bit = 0b100_0000
+const open_tag = precision_mask
+
+type Tag = Int where 0 <= it <= tag_mask
+
+// Half of a word.
+pub data End { day: DayNumber, tag: Tag }
+
+pub fn pack(start: End, end: End) -> Int {
+  claim start_of(result) == start and end_of(result) == end
+
+  ((start.day - earliest_bias) << earliest_shift)
+    + (end.day << latest_shift)
+    + (start.tag << tag_bits)
+    + end.tag
+}
+
+pub fn start_of(word: Int) -> End {
+  End { day: (word >> earliest_shift) + earliest_bias, tag: (word >> tag_bits) & tag_mask }
+}
+
+pub fn end_of(word: Int) -> End {
+  End { day: (word >> latest_shift) & last_day, tag: word & tag_mask }
+}
+
+pub fn End.open(side: Side) -> End {
+  End { day: if side is :start { 0 } else { last_day }, tag: open_tag }
+}
+
+// With no term, the end is open.
+pub fn End.of_term(term: Term?, side: Side) -> End {
+  claim result.is_valid(side) and result.term(side) == term
+
+  said = term else return End.open(side)
+  proof bounds.term_is_recovered(said, side)
+  End.of_bound(said.bound(side))
+}
+
+fn End.of_bound(bound: Bound) -> End {
+  claim result.bound() == bound
+
+  tag = Int(bound.precision)
+    + exclusive_bit * Int(bound.qualifiers.is_exclusive)
+    + approximate_bit * Int(bound.qualifiers.is_approximate)
+    + doubted_bit * Int(bound.qualifiers.is_doubted)
+  End { day: bound.day, tag }
+}
+
+// Returns none for an open end.
+pub fn End.bound(self) -> Bound? {
+  qualifiers = Qualifiers {
+    is_exclusive: @tag & exclusive_bit != 0,
+    is_approximate: @tag & approximate_bit != 0,
+    is_doubted: @tag & doubted_bit != 0,
+  }
+
+  Bound { day: @day, precision: try Precision.all.get(@tag & precision_mask), qualifiers }
+}
+
+// Returns none for an open end.
+pub fn End.term(self, side: Side) -> Term? { (try @bound()).term(side) }
+
+// Whether some phrase gives this end. Most patterns of bits don't.
+pub fn End.is_valid(self, side: Side) -> Bool { self == End.open(side) or @term(side) is not none }
+
+// Every bit of a word is in one of its ends.
+pub proof fn word_is_recovered(word: Int) { claim pack(start_of(word), end_of(word)) == word }
