@@ -1,0 +1,179 @@
+// Splits a phrase into the tokens of the vocabulary, without allocating.
+import ./units { Month, Part, Scale }
+
+must not panic
+
+pub type Era = bc | ad
+
+// Nothing in a date has more than five digits.
+pub type Number = Int where 0 <= it <= 99_999
+
+pub type Token =
+  | number(Number)
+  | plural(Number)                   // 1920s
+  | ordinal(Number)                  // 18th
+  | iso_day(Number, Number, Number)  // 1850-06-12
+  | huge_number
+  | month(Month)
+  | part(Part)
+  | scale(Scale)
+  | era(Era)
+  | about
+  | question_mark
+  | before
+  | after
+  | negation
+  | conjunction
+  | between
+  | from
+  | to
+  | the
+  | dash
+  | comma
+  | undated
+  | unknown
+  | end
+
+const spaces = ascii_set(" \t\r\n")
+const digits = ascii_set("0123456789")
+const longest_word = "millennium".size
+
+// Holds the next token, which is text[start..end].
+pub type Scanner { text: [u8], pub readonly token: Token, pub readonly start: Size, end: Size }
+  where end <= text.size
+
+pub fn Scanner.new(text: [u8]) -> Scanner {
+  var scanner = Scanner { text, token: :end, start: 0, end: 0 }
+  scanner.advance()
+  scanner
+}
+
+pub fn Scanner.advance(edit self) {
+  @start = @text.skip(@end, spaces)
+  (token, size) = first_token(@text[@start..])
+  @token = token
+  @end = @start + size
+}
+
+// Moves past the next token if it's this one.
+pub inline fn Scanner.accept(edit self, token: Token) -> Bool {
+  if @token != token { return false }
+  @advance()
+  true
+}
+
+// This and the functions below return a token and its size in bytes.
+fn first_token(text: [u8]) -> (Token, Size) {
+  claim result.1 <= text.size
+
+  first = text.first() else return (:end, 0)
+  if first.is_digit() { return numeric_token(text) }
+  if first.is_letter() { return word_token(text) }
+  match first {
+    '?' => (:question_mark, 1)
+    '-' => (:dash, 1)
+    ',' => (:comma, 1)
+    _ if text.starts_with("(?)") => (:question_mark, 3)
+    _ if text.starts_with("–") or text.starts_with("—") => (:dash, "–".size)
+    else => (:unknown, 0)
+  }
+}
+
+fn numeric_token(text: [u8]) -> (Token, Size) {
+  claim result.1 <= text.size
+
+  if iso_day(text) is some(day) { return (day, 10) }
+  size = text.skip(0, digits)
+  leading = number_in(text[..size]) else return (:huge_number, size)
+  rest = text[size..]
+  if thousands_group(rest) is some(group) {
+    number = Number.of(leading * 1000 + group) else return (:huge_number, size + 4)
+    return (:number(number), size + 4)
+  }
+
+  // Any other letters are the next token, as in "500BC".
+  if starts_with_word(rest, "s") { return (:plural(leading), size + 1) }
+  if starts_with_word(rest, "'s") { return (:plural(leading), size + 2) }
+  if starts_with_word(rest, "’s") { return (:plural(leading), size + "’s".size) }
+  for suffix in ["st", "nd", "rd", "th"] {
+    if starts_with_word(rest, suffix) { return (:ordinal(leading), size + suffix.size) }
+  }
+
+  (:number(leading), size)
+}
+
+fn word_token(text: [u8]) -> (Token, Size) {
+  claim result.1 <= text.size
+
+  // Dots are dropped, so that "B.C." is "bc".
+  var letters = [u8(0); longest_word], count = 0
+  for size, byte in text {
+    if byte == '.' { continue }
+    if not byte.is_letter() { return (meaning(letters[..count]), size) }
+    if count == longest_word { return (:unknown, 0) }
+    letters[count] = byte.lower_ascii()
+    count += 1
+  }
+
+  (meaning(letters[..count]), text.size)
+}
+
+fn number_in(text: [u8]) -> Number? { Number.of(try text.parse_digits(10)) }
+
+fn iso_day(text: [u8]) -> Token? {
+  claim if result is not none { text.size >= 10 }
+
+  if text.size < 10 or text[4] != '-' or text[7] != '-' or text.skip(8, digits) != 10 {
+    return none
+  }
+
+  :iso_day(try number_in(text[..4]), try number_in(text[5..7]), try number_in(text[8..10]))
+}
+
+// Reads the ",000" of "30,000".
+fn thousands_group(text: [u8]) -> Number? {
+  claim if result is not none { text.size >= 4 }
+
+  if text.starts_with(",") and text.skip(1, digits) == 4 { number_in(text[1..4]) } else { none }
+}
+
+inline fn starts_with_word(text: [u8], word: Str) -> Bool {
+  claim if result { word.size <= text.size }
+
+  text.size >= word.size
+    and text[..word.size].equals_no_case_ascii(word)
+    and not (text.get(word.size) is some(next) and next.is_letter())
+}
+
+table meaning(word: [u8]) -> Token {
+  "about" or "circa" or "c" or "ca" or "around" => :about
+  "early"                            => :part(:early)
+  "mid"                              => :part(:mid)
+  "late"                             => :part(:late)
+  "century" or "centuries" or "cent" => :scale(:century)
+  "millennium" or "millennia"        => :scale(:millennium)
+  "bc" or "bce"                      => :era(:bc)
+  "ad" or "ce"                       => :era(:ad)
+  "before"                           => :before
+  "after"                            => :after
+  "not"                              => :negation
+  "and"                              => :conjunction
+  "between"                          => :between
+  "from"                             => :from
+  "to"                               => :to
+  "the"                              => :the
+  "undated" or "unknown" or "nd"     => :undated
+  "january" or "jan"                 => :month(1)
+  "february" or "feb"                => :month(2)
+  "march" or "mar"                   => :month(3)
+  "april" or "apr"                   => :month(4)
+  "may"                              => :month(5)
+  "june" or "jun"                    => :month(6)
+  "july" or "jul"                    => :month(7)
+  "august" or "aug"                  => :month(8)
+  "september" or "sep" or "sept"     => :month(9)
+  "october" or "oct"                 => :month(10)
+  "november" or "nov"                => :month(11)
+  "december" or "dec"                => :month(12)
+  else                               => :unknown
+}

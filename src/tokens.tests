@@ -1,0 +1,32 @@
+fn tokens_of(text: Str) -> List<Token> {
+  var scanner = Scanner.new(text), tokens = List<Token>()
+  while scanner.token != :end {
+    tokens.push(scanner.token)
+    if scanner.token == :unknown { break }
+    scanner.advance()
+  }
+
+  tokens
+}
+
+test "case, dots and spacing don't matter" {
+  expect tokens_of(" CA.500B.C.E. (?)\n") == [:about, :number(500), :era(:bc), :question_mark]
+  expect tokens_of("Mid-18TH Century") == [:part(:mid), :dash, :ordinal(18), :scale(:century)]
+  expect tokens_of("n.d.") == [:undated]
+}
+
+test "numbers and their suffixes" {
+  expect tokens_of(each("1920s", "1920's", "1920’s")) == [:plural(1920)]
+  expect tokens_of("1st 2nd 3rd") == [:ordinal(1), :ordinal(2), :ordinal(3)]
+  expect tokens_of("12sep") == [:number(12), :month(9)]
+  expect tokens_of("30,000") == [:number(30_000)]
+  expect tokens_of("12,1850") == [:number(12), :comma, :number(1850)]
+  expect tokens_of("1850-06-12") == [:iso_day(1850, 6, 12)]
+  expect tokens_of("1850-06-123").size == 5
+  expect tokens_of("1850–1860") == [:number(1850), :dash, :number(1860)]
+  expect tokens_of(each("100000", "100,000", "99999999999999999999999")) == [:huge_number]
+}
+
+test "anything else is unknown" {
+  expect tokens_of(each("Ming", "millenniums", "é", "/", "(")) == [:unknown]
+}
