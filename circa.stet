@@ -1,3 +1,66 @@
 // Vague historical dates, such as "early 1700s", "before 1850" or "about 1920?", in one word each.
 
 pub module
+
+import ./src/bounds { Side }
+import ./src/calendar
+import ./src/reader
+import ./src/words { End }
+import ./src/units
+
+must not panic
+
+pub type Scale = units.Scale
+
+pub type CalendarDay = calendar.CalendarDay
+pub type Precision = bounds.Precision
+pub type Qualifiers = bounds.Qualifiers
+pub type Unreadable = reader.Unreadable
+
+// Says that something happened on one day between two ends, either of which may be open.
+pub type Date { pub readonly word: Int }
+  claim is_date(@word)
+
+// Dates sort by their earliest day, and then by their latest.
+pub Date is Equal, Ordered
+
+// One end of a date. The day is the furthest that the date allows, so "about 1920" starts on
+// 1 January 1915. Use it to draw or index a date, and not to describe one.
+pub data Bound { day: CalendarDay, precision: Precision, qualifiers: Qualifiers }
+
+pub fn Date.parse(text: Str) -> Date fails Unreadable {
+  claim never allocates
+
+  phrase = reader.read_phrase(text)
+  start = End.of_term(phrase.start, :start)
+  end = End.of_term(phrase.end, :end)
+  if start.day > end.day { fail :backwards }
+  Date { word: words.pack(start, end) }
+}
+
+// Takes back a word that was stored. Returns none if no date has that word.
+pub fn Date.from_word(word: Int) -> Date? {
+  claim (result is not none) == is_date(word)
+  claim if result is some(date) { date.word == word }
+
+  if is_date(word) { Date { word } } else { none }
+}
+
+// Returns none if the start is open, as in "before 1850".
+pub fn Date.earliest(self) -> Bound? { public_bound(@start()) }
+
+// Returns none if the end is open, as in "after 1850".
+pub fn Date.latest(self) -> Bound? { public_bound(@end()) }
+
+fn Date.start(self) -> End { words.start_of(@word) }
+fn Date.end(self) -> End { words.end_of(@word) }
+
+fn is_date(word: Int) -> Bool {
+  (start, end) = (words.start_of(word), words.end_of(word))
+  start.is_valid(:start) and end.is_valid(:end) and start.day <= end.day
+}
+
+fn public_bound(end: End) -> Bound? {
+  bounds.Bound { day, precision, qualifiers } = try end.bound()
+  Bound { day: calendar.calendar_day(day), precision, qualifiers }
+}

@@ -62,7 +62,9 @@ pub fn Bound.term(self, side: Side) -> Term? {
     calendar.month_start(try MonthNumber.of(calendar.month_containing(@day) - distance))
   }
 
-  term = Term { unit: try unit_containing(edge, @precision), qualifiers: @qualifiers }
+  unit = try unit_containing(edge, @precision)
+  if not unit.is_canonical() { return none }
+  term = Term { unit, qualifiers: @qualifiers }
   if term.bound(side) == self { term } else { none }
 }
 

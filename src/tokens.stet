@@ -8,6 +8,9 @@ pub type Era = bc | ad
 // Nothing in a date has more than five digits.
 pub type Number = Int where 0 <= it <= 99_999
 
+// What can follow an ordinal, as in "18th century".
+pub type CountedScale = Scale where it is :century | :millennium
+
 pub type Token =
   | number(Number)
   | plural(Number)                   // 1920s
@@ -16,7 +19,7 @@ pub type Token =
   | huge_number
   | month(Month)
   | part(Part)
-  | scale(Scale)
+  | scale(CountedScale)
   | era(Era)
   | about
   | question_mark
@@ -54,6 +57,9 @@ pub fn Scanner.advance(edit self) {
   @token = token
   @end = @start + size
 }
+
+// Returns the token after the next one.
+pub fn Scanner.peek(self) -> Token { first_token(@text[@text.skip(@end, spaces)..]).0 }
 
 // Moves past the next token if it's this one.
 pub inline fn Scanner.accept(edit self, token: Token) -> Bool {

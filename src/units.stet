@@ -19,14 +19,21 @@ pub type Month = Int where 1 <= it <= 12
 // year with the smallest number, which for those is 1700 and -440.
 pub type Unit = day(NamedDay) | month(Year, Month) | block(Scale, Year, Part)
 
-// Whether a block is identified by the right year.
+// Whether a phrase can name this unit, and this is the one way to represent it.
 pub fn Unit.is_canonical(self) -> Bool {
-  if self is :block(scale, year, _) { year == smallest_year(scale, year) } else { true }
+  :block(scale, year, _) = self else return true
+  year == smallest_year(scale, year) and (scale is not :decade or plural_scale(year) == :decade)
+}
+
+// Says what a year with an "s" after it means. The 1700s are a century, but the 2000s are a decade.
+pub fn plural_scale(year: Year) -> Scale? {
+  if year % 10 != 0 { return none }
+  if year % 100 == 0 and year < 2000 { :century } else { :decade }
 }
 
 // Returns a part of the block that has the given year in it.
 pub fn block_of(scale: Scale, year: Year, part: Part) -> Unit {
-  claim result.is_canonical()
+  claim if scale is not :decade or plural_scale(year) == :decade { result.is_canonical() }
 
   :block(scale, smallest_year(scale, year), part)
 }

@@ -1,0 +1,102 @@
+import circa { Bound, CalendarDay, Date, Qualifiers }
+
+fn day_text(end: Bound?) -> Text {
+  bound = end else return "open"
+  "{bound.day.year}/{bound.day.month}/{bound.day.day}"
+}
+
+fn days(text: Str) -> Text {
+  date = Date.parse(text)
+  "{day_text(date.earliest())} {day_text(date.latest())}"
+}
+
+test "each unit covers its days" {
+  expect days(each("12 June 1850", "June 12, 1850", "12th Jun. 1850", "1850-06-12"))
+    == "1850/6/12 1850/6/12"
+  expect days("29 February 1700") == "1700/2/29 1700/2/29"
+  expect days("15 March 44 BC") == "-44/3/15 -44/3/15"
+  expect days("June, 1850") == "1850/6/1 1850/6/30"
+  expect days("August AD 79") == "79/8/1 79/8/31"
+  expect days("late 1850") == "1850/9/1 1850/12/31"
+  expect days("1850") == "1850/1/1 1850/12/31"
+  expect days("the mid-1920s") == "1924/1/1 1926/12/31"
+  expect days("2000s") == "2000/1/1 2009/12/31"
+  expect days("1900s") == "1900/1/1 1999/12/31"
+  expect days("early 1700s") == "1700/1/1 1733/12/31"
+  expect days("18th century") == "1700/1/1 1799/12/31"
+  expect days("1st century") == "1/1/1 99/12/31"
+  expect days("late 5th century BCE") == "-432/1/1 -400/12/31"
+  expect days("3rd millennium BC") == "-2999/1/1 -2000/12/31"
+}
+
+test "limits leave one end open, or close both" {
+  expect days("before 1850") == "open 1849/12/31"
+  expect days("not after 1850") == "open 1850/12/31"
+  expect days("after 1850") == "1851/1/1 open"
+  expect days("not before 1850") == "1850/1/1 open"
+  expect days("before about 1850") == "open 1854/12/31"
+  expect days("after 1800 and before 1850") == "1801/1/1 1849/12/31"
+  expect days("before June 1850, after 1800") == "1801/1/1 1850/5/31"
+  expect days("undated") == "open open"
+}
+
+test "each end has its own precision and qualifiers" {
+  date = Date.parse("not before about 1920? and before 1950s")
+  expect date.earliest() == Bound {
+    day: CalendarDay { year: 1915, month: 1, day: 1 },
+    precision: :year,
+    qualifiers: Qualifiers { is_approximate: true, is_doubted: true },
+  }
+
+  expect date.latest() == Bound {
+    day: CalendarDay { year: 1949, month: 12, day: 31 },
+    precision: :decade,
+    qualifiers: Qualifiers { is_exclusive: true },
+  }
+}
+
+test "about reaches past the first and last years" {
+  expect days("about 80th millennium BC") == "-80249/1/1 -78750/12/31"
+  expect days("about 10th millennium") == "8750/1/1 10249/12/31"
+}
+
+test "words that aren't understood are never skipped" {
+  expect Date.parse("") fails :unexpected(0)
+  expect Date.parse("Ming dynasty") fails :unexpected(0)
+  expect Date.parse("1850 or later") fails :unexpected(5)
+  expect Date.parse("not 1850") fails :unexpected(4)
+  expect Date.parse("about") fails :unexpected(5)
+  expect Date.parse("-500") fails :unexpected(0)
+  expect Date.parse("AD 500 BC") fails :unexpected(7)
+  expect Date.parse("early June 1850") fails :unexpected(6)
+  expect Date.parse("after 1800 and after 1810") fails :unexpected(15)
+}
+
+test "a short year needs an era" {
+  expect Date.parse(each("79", "20s", "June 12", "12 June 50")) fails :ambiguous(0)
+}
+
+test "dates that don't exist are refused" {
+  text = each(
+    "31 April 1850",
+    "29 February 1851",
+    "1850-13-01",
+    "AD 0",
+    "0th century",
+    "1925s",
+    "10000",
+    "80000 BC",
+    "101st century",
+    "12345678901234567890123",
+  )
+  expect Date.parse(text) fails :no_such_date(0)
+}
+
+expect Date.parse("after 1850 and before 1851") fails :backwards
+
+test "a stored word is taken back, and other numbers aren't" {
+  date = Date.parse(each("about 1920?", "undated", "before 44 BC", "about 3000 BC"))
+  expect Date.from_word(date.word) == date
+  expect Date.from_word(date.word ^ (1 << each(14, 39))) is none
+  expect [0, -1, 1850, Int.min_value(), Int.max_value()].all(word => Date.from_word(word) is none)
+}
