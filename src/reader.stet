@@ -1,6 +1,7 @@
 // Reads a phrase as the terms at its two ends.
 //
-//   phrase = "undated" | term | limit [("and" | ",") limit]
+//   phrase = "undated" | term | range | limit [("and" | ",") limit]
+//   range  = ["from"] term ("to" | "-") term | "between" term "and" term
 //   limit  = ["not"] ("before" | "after") term
 //   term   = ["about"] ["the"] ["early" | "mid" | "late"] name [era] ["?"]
 import ./bounds { Qualifiers, Side, Term }
@@ -36,6 +37,10 @@ type Name =
   | year(Number)
   | plural(Number)
   | ordinal(Number, CountedScale)
+  // The rest can only start a range, whose end completes them.
+  | lone_month(Month)     // June to August 1850
+  | lone_ordinal(Number)  // 17th to 18th century
+  | omitted               // early to mid 1700s
 
 // A term as it's written.
 data Draft { offset: Size, qualifiers: Qualifiers, part: Part, name: Name, era: Era? }
@@ -47,12 +52,71 @@ pub fn read_phrase(text: [u8]) -> Phrase fails Unreadable {
   } else if scanner.token is :negation | :before | :after {
     read_limits(edit scanner)
   } else {
-    term = read_draft(edit scanner).term()
-    Phrase { start: term, end: term }
+    read_term_or_range(edit scanner)
   }
 
   if scanner.token is not :end { fail :unexpected(scanner.start) }
   phrase
+}
+
+fn read_term_or_range(edit scanner: Scanner) -> Phrase fails Unreadable {
+  has_between = scanner.accept(:between)
+  needs_end = has_between or scanner.accept(:from)
+  first = read_draft(edit scanner)
+  if scanner.accept(:to)
+      or scanner.accept(:dash)
+      or (has_between and scanner.accept(:conjunction)) {
+    return range_of(first, read_draft(edit scanner))
+  }
+
+  if needs_end { fail :unexpected(scanner.start) }
+  term = first.term()
+  Phrase { start: term, end: term }
+}
+
+// The ends of a range share the words that only one of them has, as in "about 500 to 450 BC".
+fn range_of(written_first: Draft, written_last: Draft) -> Phrase fails Unreadable {
+  var first = written_first, last = written_last
+
+  // Either of these might be meant for just one end, but assuming so would sharpen the other.
+  last.qualifiers.is_approximate |= first.qualifiers.is_approximate
+  first.qualifiers.is_doubted |= last.qualifiers.is_doubted
+
+  first.name = completed_start(first, last.name)
+  if first.era is none { first.era = last.era }
+  if last.era is none {
+    if first.era == :bc { fail :ambiguous(last.offset) }
+    last.name = completed_end(first.name, last)
+    last.era = first.era
+  }
+
+  (start, end) = (first.term(), last.term())
+  if not units.are_in_order(start.unit, end.unit) { fail :backwards }
+  Phrase { start, end }
+}
+
+fn completed_start(first: Draft, last: Name) -> Name {
+  match (first.name, last) {
+    (:omitted, _) => last
+    (:lone_month(month), :month(year, _)) => :month(year, month)
+    (:lone_ordinal(number), :ordinal(_, scale)) => :ordinal(number, scale)
+    (:lone_ordinal(day) | :year(day), :day(year, month, _)) if day <= 31 and first.era is none =>
+      :day(year, month, day)
+    else => first.name
+  }
+}
+
+// Fills in the century of "1850-60" or "1850s-60s".
+fn completed_end(first: Name, last: Draft) -> Name fails Unreadable {
+  match (first, last.name) {
+    (:year(start), :year(end)) if start >= 100 and end < 100 => {
+      // "1901-05" could be a range or a month.
+      if end <= 12 { fail :ambiguous(last.offset) }
+      :year(start - start % 100 + end)
+    }
+    (:plural(start), :plural(end)) if 0 < end < 100 => :plural(start - start % 100 + end)
+    else => last.name
+  }
 }
 
 fn read_limits(edit scanner: Scanner) -> Phrase fails Unreadable {
@@ -82,12 +146,13 @@ fn read_limit(edit scanner: Scanner) -> (Side, Term) fails Unreadable {
 }
 
 fn read_draft(edit scanner: Scanner) -> Draft fails Unreadable {
-  is_approximate = scanner.accept(:about)
+  is_approximate = scanner.accept(:about) or scanner.accept(:letter_c)
   _ = scanner.accept(:the)
   part = read_part(edit scanner)
   offset = scanner.start
   var era: Era? = none
-  name = read_name(edit scanner, edit era)
+  is_omitted = part is not :whole and scanner.token is :to | :dash | :conjunction
+  name: Name = if is_omitted { :omitted } else { read_name(edit scanner, edit era) }
   read_era(edit scanner, edit era)
   is_doubted = scanner.accept(:question_mark)
   Draft { offset, qualifiers: Qualifiers { is_approximate, is_doubted }, part, name, era }
@@ -96,7 +161,9 @@ fn read_draft(edit scanner: Scanner) -> Draft fails Unreadable {
 fn read_part(edit scanner: Scanner) -> Part {
   :part(part) = scanner.token else return :whole
   scanner.advance()
-  _ = scanner.accept(:dash)
+
+  // The dash in "mid-1700s" is a hyphen, but the one in "early-mid 1700s" makes a range.
+  if scanner.token is :dash and scanner.peek() is not :part(_) { scanner.advance() }
   part
 }
 
@@ -121,6 +188,12 @@ fn read_name(edit scanner: Scanner, edit era: Era?) -> Name fails Unreadable {
       scanner.advance()
       :ordinal(number, scale)
     }
+    (:ordinal(number), :letter_c) => {
+      scanner.advance()
+      :ordinal(number, :century)
+    }
+    (:ordinal(number), _) => :lone_ordinal(number)
+    (:month(month), :to | :dash | :conjunction) => :lone_month(month)
     (:month(month), _) => read_after_month(edit scanner, month, edit era)
     (:number(year), _) => :year(year)
     (:plural(year), _) => :plural(year)
@@ -170,6 +243,7 @@ fn Draft.unit(self) -> Unit fails Unreadable {
       units.block_of(scale, year, @part)
     }
     :ordinal(number, scale) => units.block_of(scale, @in_era(number * scale.years - 1), @part)
+    :lone_month(_) | :lone_ordinal(_) | :omitted => fail :unexpected(@offset)
   }
 }
 

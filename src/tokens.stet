@@ -22,6 +22,7 @@ pub type Token =
   | scale(CountedScale)
   | era(Era)
   | about
+  | letter_c  // "c." is circa before a date, and century after an ordinal.
   | question_mark
   | before
   | after
@@ -152,34 +153,35 @@ inline fn starts_with_word(text: [u8], word: Str) -> Bool {
 }
 
 table meaning(word: [u8]) -> Token {
-  "about" or "circa" or "c" or "ca" or "around" => :about
-  "early"                            => :part(:early)
-  "mid"                              => :part(:mid)
-  "late"                             => :part(:late)
-  "century" or "centuries" or "cent" => :scale(:century)
-  "millennium" or "millennia"        => :scale(:millennium)
-  "bc" or "bce"                      => :era(:bc)
-  "ad" or "ce"                       => :era(:ad)
-  "before"                           => :before
-  "after"                            => :after
-  "not"                              => :negation
-  "and"                              => :conjunction
-  "between"                          => :between
-  "from"                             => :from
-  "to"                               => :to
-  "the"                              => :the
-  "undated" or "unknown" or "nd"     => :undated
-  "january" or "jan"                 => :month(1)
-  "february" or "feb"                => :month(2)
-  "march" or "mar"                   => :month(3)
-  "april" or "apr"                   => :month(4)
-  "may"                              => :month(5)
-  "june" or "jun"                    => :month(6)
-  "july" or "jul"                    => :month(7)
-  "august" or "aug"                  => :month(8)
-  "september" or "sep" or "sept"     => :month(9)
-  "october" or "oct"                 => :month(10)
-  "november" or "nov"                => :month(11)
-  "december" or "dec"                => :month(12)
-  else                               => :unknown
+  "about" or "circa" or "ca" or "around" => :about
+  "c"                                    => :letter_c
+  "early"                                => :part(:early)
+  "mid"                                  => :part(:mid)
+  "late"                                 => :part(:late)
+  "century" or "centuries" or "cent"     => :scale(:century)
+  "millennium" or "millennia"            => :scale(:millennium)
+  "bc" or "bce"                          => :era(:bc)
+  "ad" or "ce"                           => :era(:ad)
+  "before"                               => :before
+  "after"                                => :after
+  "not"                                  => :negation
+  "and"                                  => :conjunction
+  "between"                              => :between
+  "from"                                 => :from
+  "to"                                   => :to
+  "the"                                  => :the
+  "undated" or "unknown" or "nd"         => :undated
+  "january" or "jan"                     => :month(1)
+  "february" or "feb"                    => :month(2)
+  "march" or "mar"                       => :month(3)
+  "april" or "apr"                       => :month(4)
+  "may"                                  => :month(5)
+  "june" or "jun"                        => :month(6)
+  "july" or "jul"                        => :month(7)
+  "august" or "aug"                      => :month(8)
+  "september" or "sep" or "sept"         => :month(9)
+  "october" or "oct"                     => :month(10)
+  "november" or "nov"                    => :month(11)
+  "december" or "dec"                    => :month(12)
+  else                                   => :unknown
 }

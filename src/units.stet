@@ -89,3 +89,6 @@ pub fn Unit.days(self) -> (NamedDay, NamedDay) {
 
   (calendar.month_start(start), calendar.month_start(end) - 1)
 }
+
+// Whether "first to last" reads forwards.
+pub fn are_in_order(first: Unit, last: Unit) -> Bool { first.days().0 <= last.days().1 }

@@ -40,6 +40,43 @@ test "limits leave one end open, or close both" {
   expect days("undated") == "open open"
 }
 
+test "a range includes both of its ends" {
+  text = each("1850 to 1860", "from 1850 to 1860", "between 1850 and 1860", "1850–1860", "1850-60")
+  expect days(text) == "1850/1/1 1860/12/31"
+  expect days("late 17th century to 12 June 1750") == "1667/1/1 1750/6/12"
+  expect days("50 BC to AD 20") == "-50/1/1 20/12/31"
+  expect days("AD 5 to 12 June AD 79") == "5/1/1 79/6/12"
+}
+
+test "the ends of a range share words" {
+  (short, full) = each(
+    ("500-450 BC", "500 BC to 450 BC"),
+    ("AD 50-70", "AD 50 to AD 70"),
+    ("1850s-60s", "1850s to 1860s"),
+    ("late 17th-early 18th century", "late 17th century to early 18th century"),
+    ("c. 17th-18th c.", "about 1600s to about 1700s"),
+    ("early-mid 1700s", "early 1700s to mid 1700s"),
+    ("early to mid-18th century", "early 1700s to mid 1700s"),
+    ("June to August 1850", "June 1850 to August 1850"),
+    ("5-12 June 1850", "5 June 1850 to 12 June 1850"),
+    ("c. 1850-1860", "not before about 1850 and not after about 1860"),
+    ("1850-1860?", "not before 1850? and not after 1860?"),
+    ("1850?-c. 1860", "not before 1850? and not after about 1860"),
+  )
+  expect Date.parse(short) == Date.parse(full)
+}
+
+test "a range that's unclear or unfinished is refused" {
+  expect Date.parse("1901-05") fails :ambiguous(5)
+  expect Date.parse("1990s-00s") fails :ambiguous(6)
+  expect Date.parse("500 BC to 400") fails :ambiguous(10)
+  expect Date.parse("from 1850") fails :unexpected(9)
+  expect Date.parse("1850-") fails :unexpected(5)
+  expect Date.parse("1850 and 1860") fails :unexpected(5)
+  expect Date.parse(each("18th", "June to 1850", "17th to 1850")) fails :unexpected(0)
+  expect Date.parse(each("1860-1850", "1890-15", "400-500 BC", "c. 1852-1850")) fails :backwards
+}
+
 test "each end has its own precision and qualifiers" {
   date = Date.parse("not before about 1920? and before 1950s")
   expect date.earliest() == Bound {
