@@ -2,10 +2,11 @@
 
 pub module
 
-import ./src/bounds { Side }
+import ./src/bounds
 import ./src/calendar
-import ./src/reader
+import ./src/reader { Phrase }
 import ./src/words { End }
+import ./src/writer
 import ./src/units
 
 must not panic
@@ -31,11 +32,25 @@ pub data Bound { day: CalendarDay, precision: Precision, qualifiers: Qualifiers 
 pub fn Date.parse(text: Str) -> Date fails Unreadable {
   claim never allocates
 
+  // The word keeps the units and qualifiers that were read, and those are what's printed.
+  claim if succeeds { result.phrase() == reader.read_phrase(text) }
+
   phrase = reader.read_phrase(text)
   start = End.of_term(phrase.start, :start)
   end = End.of_term(phrase.end, :end)
   if start.day > end.day { fail :backwards }
   Date { word: words.pack(start, end) }
+}
+
+pub Date is Shown {
+  // Returns the date's one standard wording, which parses to the same word.
+  fn text(self) -> Text {
+    tested claim Date.parse(result) == self
+
+    var out = ""
+    writer.write_phrase(edit out, @phrase())
+    out
+  }
 }
 
 // Takes back a word that was stored. Returns none if no date has that word.
@@ -54,6 +69,10 @@ pub fn Date.latest(self) -> Bound? { public_bound(@end()) }
 
 fn Date.start(self) -> End { words.start_of(@word) }
 fn Date.end(self) -> End { words.end_of(@word) }
+
+fn Date.phrase(self) -> Phrase {
+  Phrase { start: @start().term(:start), end: @end().term(:end) }
+}
 
 fn is_date(word: Int) -> Bool {
   (start, end) = (words.start_of(word), words.end_of(word))
