@@ -2,6 +2,8 @@
 
 pub module
 
+part proofs/laws
+
 import ./src/bounds
 import ./src/calendar
 import ./src/reader { Phrase }
@@ -28,6 +30,13 @@ pub Date is Equal, Ordered
 // One end of a date. The day is the furthest that the date allows, so "about 1920" starts on
 // 1 January 1915. Use it to draw or index a date, and not to describe one.
 pub data Bound { day: CalendarDay, precision: Precision, qualifiers: Qualifiers }
+
+// Two records that have no day in common. The first is wholly before the second.
+pub data Conflict { earlier: Date, later: Date }
+
+pub Conflict is Shown {
+  fn text(self) -> Text { "\"{@earlier}\" conflicts with \"{@later}\"" }
+}
 
 pub fn Date.parse(text: Str) -> Date fails Unreadable {
   claim never allocates
@@ -66,6 +75,32 @@ pub fn Date.earliest(self) -> Bound? { public_bound(@start()) }
 
 // Returns none if the end is open, as in "after 1850".
 pub fn Date.latest(self) -> Bound? { public_bound(@end()) }
+
+// Returns what two records of the same event say together: the later start and the earlier end,
+// each with its own precision and qualifiers.
+pub fn Date.combine(self, other: Date) -> Date fails Conflict {
+  claim succeeds == any day: Int { @allows(day) and other.allows(day) }
+  claim if succeeds {
+    every day: Int { result.allows(day) == (@allows(day) and other.allows(day)) }
+  }
+
+  // No end is averaged, sharpened or made up.
+  claim if succeeds {
+    result.start() == @start() or result.start() == other.start()
+  }
+
+  claim if succeeds { result.end() == @end() or result.end() == other.end() }
+
+  if @end().day < other.start().day { fail Conflict { earlier: self, later: other } }
+  if other.end().day < @start().day { fail Conflict { earlier: other, later: self } }
+  start = words.tighter(@start(), other.start(), :start)
+  end = words.tighter(@end(), other.end(), :end)
+  prove @allows(start.day) and other.allows(start.day)
+  Date { word: words.pack(start, end) }
+}
+
+// Whether a day, as src/calendar numbers them, is between the date's ends.
+pub spec fn Date.allows(self, day: Int) -> Bool { @start().day <= day <= @end().day }
 
 fn Date.start(self) -> End { words.start_of(@word) }
 fn Date.end(self) -> End { words.end_of(@word) }

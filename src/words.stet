@@ -88,5 +88,15 @@ pub fn End.term(self, side: Side) -> Term? { (try @bound()).term(side) }
 // Whether some phrase gives this end. Most patterns of bits don't.
 pub fn End.is_valid(self, side: Side) -> Bool { self == End.open(side) or @term(side) is not none }
 
+// Returns the end that rules out more days. Between two on the same day, the smaller tag is the
+// better evidence: it has no "?", or else no "about", or no "before" or "after", or a finer unit.
+pub fn tighter(a: End, b: End, side: Side) -> End {
+  if a.day == b.day {
+    return if a.tag <= b.tag { a } else { b }
+  }
+
+  if (a.day > b.day) == (side is :start) { a } else { b }
+}
+
 // Every bit of a word is in one of its ends.
 pub proof fn word_is_recovered(word: Int) { claim pack(start_of(word), end_of(word)) == word }

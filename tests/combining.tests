@@ -1,0 +1,63 @@
+import circa { Conflict, Date }
+import ./samples { Sample }
+
+test "two records narrow each other, and each end keeps its doubts" {
+  (first, second, together) = each(
+    ("early 1700s", "after 1720", "after 1720 and not after early 18th century"),
+    ("before 1850", "after 1800", "after 1800 and before 1850"),
+    ("1920s", "1925", "1925"),
+    ("undated", "about 1920?", "about 1920?"),
+    ("1900-1950", "1920?", "1920?"),
+    ("about 1920", "1918-1930", "1918 to about 1920"),
+    ("about 1920", "about 1928", "not before about 1928 and not after about 1920"),
+    ("1850", "not before 31 December 1850", "31 December 1850 to 1850"),
+  )
+  (a, b) = (Date.parse(first), Date.parse(second))
+  expect a.combine(b).text() == together and b.combine(a).text() == together
+}
+
+test "where two ends fall on the same day, the firmer one is kept" {
+  (firm, weak) = each(
+    ("1920", "1920?"),
+    ("about 1920", "1915-1925?"),
+    ("1915-1925", "about 1920"),
+    ("1920s", "after 1919"),
+    ("1920", "1920s"),
+  )
+  expect Date.parse(weak).combine(Date.parse(firm)) == Date.parse(firm)
+}
+
+test "records that can't overlap conflict, even by a day" {
+  (first, second) = each(
+    ("before 1850", "1850"),
+    ("early 1700s", "mid 1700s"),
+    ("about 1920", "about 1931"),
+    ("1920?", "1921"),
+    ("1 BC", "AD 1"),
+  )
+  (earlier, later) = (Date.parse(first), Date.parse(second))
+  expect conflict_of(earlier, later) == Conflict { earlier, later }
+  expect conflict_of(later, earlier) == Conflict { earlier, later }
+}
+
+fn conflict_of(a: Date, b: Date) -> Conflict? {
+  _ = a.combine(b) catch conflict { return conflict }
+  none
+}
+
+test "a combined date survives printing" (first: Sample, second: Sample) {
+  a = first.date() else return
+  b = second.date() else return
+  together = a.combine(b) catch _ { return }
+  expect Date.parse(together.text()) == together
+}
+
+test "dates sort by their earliest day and then their latest, and so do their words" {
+  in_order = [
+    "before 1850", "undated", "70000 BC", "about 3000 BC", "1700", "early 1700s", "1700s",
+    "not before 1700", "about 1920", "1916",
+  ]
+  dates = in_order.map(text => Date.parse(text))
+  expect dates.reversed().sorted() == dates
+  expect dates.map(date => date.word).is_sorted()
+}
