@@ -2,10 +2,10 @@
 
 pub module
 
-part proofs/laws
+part search, proofs/laws
 
 import ./src/bounds
-import ./src/calendar
+import ./src/calendar { DayNumber, Year }
 import ./src/reader { Phrase }
 import ./src/words { End }
 import ./src/writer

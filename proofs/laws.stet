@@ -18,3 +18,25 @@ pub proof fn words_sort_by_earliest_then_latest(a: Date, b: Date) {
   claim if a.start().day < b.start().day { a < b }
   claim if a.start().day == b.start().day and a.end().day < b.end().day { a < b }
 }
+
+pub proof fn certain_matches_are_possible(date: Date, period: Period) {
+  claim if date.is_certainly_in(period) { date.is_possibly_in(period) }
+}
+
+// Nothing is certainly in one period and possibly in another that's wholly apart from it.
+pub proof fn certainty_rules_out_other_periods(date: Date, a: Period, b: Period) {
+  require a.last < b.first or b.last < a.first
+
+  claim if date.is_certainly_in(a) { not date.is_possibly_in(b) }
+}
+
+pub proof fn a_wider_search_loses_nothing(
+  date: Date,
+  narrow: Period,
+  wide: Period,
+  certainty: Certainty,
+) {
+  require wide.first <= narrow.first, narrow.last <= wide.last
+
+  claim if date.is_in(narrow, certainty) { date.is_in(wide, certainty) }
+}

@@ -19,6 +19,7 @@ const tag_mask = (1 << tag_bits) - 1
 const latest_shift = 2 * tag_bits
 const earliest_shift = latest_shift + day_bits
 const earliest_bias = 1 << (day_bits - 1)
+const latest_mask = last_day << latest_shift
 
 const precision_mask = 0b000_1111
 const exclusive_bit = 0b001_0000
@@ -71,12 +72,14 @@ fn End.of_bound(bound: Bound) -> End {
   End { day: bound.day, tag }
 }
 
+pub fn End.is_doubted(self) -> Bool { @tag & doubted_bit != 0 }
+
 // Returns none for an open end.
 pub fn End.bound(self) -> Bound? {
   qualifiers = Qualifiers {
     is_exclusive: @tag & exclusive_bit != 0,
     is_approximate: @tag & approximate_bit != 0,
-    is_doubted: @tag & doubted_bit != 0,
+    is_doubted: @is_doubted(),
   }
 
   Bound { day: @day, precision: try Precision.all.get(@tag & precision_mask), qualifiers }
@@ -96,6 +99,31 @@ pub fn tighter(a: End, b: End, side: Side) -> End {
   }
 
   if (a.day > b.day) == (side is :start) { a } else { b }
+}
+
+// These two are a search's inner loop. What depends only on first and last is hoisted out of it,
+// which leaves masks and comparisons. They use & because `and` would branch.
+pub inline fn overlaps(word: Int, first: DayNumber, last: DayNumber) -> Bool {
+  claim result == (start_of(word).day <= last and first <= end_of(word).day)
+
+  largest_word = pack(End { day: last, tag: tag_mask }, End { day: last_day, tag: tag_mask })
+  (word <= largest_word) & (word & latest_mask >= first << latest_shift)
+}
+
+pub inline fn is_firmly_within(word: Int, first: DayNumber, last: DayNumber) -> Bool {
+  spec start = start_of(word)
+  spec end = end_of(word)
+  claim result
+    == (first <= start.day
+      and end.day <= last
+      and (first == 0 or not start.is_doubted())
+      and (last == last_day or not end.is_doubted()))
+
+  smallest_word = pack(End { day: first, tag: 0 }, End { day: 0, tag: 0 })
+
+  // A doubt doesn't matter on a side where there's no limit to stay within.
+  doubts = (doubted_bit << tag_bits) * Int(first > 0) + doubted_bit * Int(last < last_day)
+  (word >= smallest_word) & (word & latest_mask <= last << latest_shift) & (word & doubts == 0)
 }
 
 // Every bit of a word is in one of its ends.

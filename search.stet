@@ -1,0 +1,68 @@
+// Tests dates against a period.
+
+part of circa
+
+// The days that a search asks about. It's not a Date, so that the two can't be swapped.
+pub type Period { first: DayNumber, last: DayNumber } where first <= last
+
+pub Period is Equal
+
+pub type Certainty = certainly | possibly
+
+// Reads any phrase that Date.parse does.
+pub fn Period.parse(text: Str) -> Period fails Unreadable { Date.parse(text).period() }
+
+// Both years are included, and BC years are negative. Returns none if they're in the wrong order,
+// or either is 0 or outside the calendar.
+pub fn Period.years(first: Int, last: Int) -> Period? {
+  start = calendar.day_number(try Year.of(first), 1, 1)
+  end = calendar.day_number(try Year.of(last), 12, 31)
+  if first <= last { Period { first: try start, last: try end } } else { none }
+}
+
+// Returns all the days that the date allows. That includes the margin of an "about", and a "?"
+// makes no difference.
+pub fn Date.period(self) -> Period {
+  claim every day: Int { result.has(day) == @allows(day) }
+
+  Period { first: @start().day, last: @end().day }
+}
+
+// Whether the date allows some day in the period.
+pub fn Date.is_possibly_in(self, period: Period) -> Bool {
+  claim result == any day: Int { @allows(day) and period.has(day) }
+
+  is_possible = words.overlaps(@word, period.first, period.last)
+  spec shared_day = max(@start().day, period.first)
+  prove if is_possible { @allows(shared_day) and period.has(shared_day) }
+  is_possible
+}
+
+// Whether the date allows only days in the period, without relying on an end that has a "?".
+pub fn Date.is_certainly_in(self, period: Period) -> Bool {
+  claim result == every day: DayNumber { period.has(day) or @firmly_excludes(day) }
+
+  is_certain = words.is_firmly_within(@word, period.first, period.last)
+  spec day_before = period.first - 1
+  spec day_after = period.last + 1
+  prove is_certain
+    == ((day_before < 0 or @firmly_excludes(day_before))
+      and (day_after > calendar.last_day or @firmly_excludes(day_after))
+      and period.has(@start().day))
+  is_certain
+}
+
+pub fn Date.is_in(self, period: Period, certainty: Certainty) -> Bool {
+  match certainty {
+    :certainly => @is_certainly_in(period)
+    :possibly => @is_possibly_in(period)
+  }
+}
+
+pub spec fn Period.has(self, day: Int) -> Bool { @first <= day <= @last }
+
+// Whether the day is beyond an end that isn't doubted.
+pub spec fn Date.firmly_excludes(self, day: Int) -> Bool {
+  (@start().bound() is some(start) and day < start.day and not start.qualifiers.is_doubted)
+    or (@end().bound() is some(end) and day > end.day and not end.qualifiers.is_doubted)
+}
