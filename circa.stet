@@ -4,6 +4,7 @@ pub module
 
 part search, proofs/laws
 
+import masks
 import ./src/bounds
 import ./src/calendar { DayNumber, Year }
 import ./src/reader { Phrase }

@@ -29,7 +29,7 @@ pub fn Date.period(self) -> Period {
 }
 
 // Whether the date allows some day in the period.
-pub fn Date.is_possibly_in(self, period: Period) -> Bool {
+pub inline fn Date.is_possibly_in(self, period: Period) -> Bool {
   claim result == any day: Int { @allows(day) and period.has(day) }
 
   is_possible = words.overlaps(@word, period.first, period.last)
@@ -39,7 +39,7 @@ pub fn Date.is_possibly_in(self, period: Period) -> Bool {
 }
 
 // Whether the date allows only days in the period, without relying on an end that has a "?".
-pub fn Date.is_certainly_in(self, period: Period) -> Bool {
+pub inline fn Date.is_certainly_in(self, period: Period) -> Bool {
   claim result == every day: DayNumber { period.has(day) or @firmly_excludes(day) }
 
   is_certain = words.is_firmly_within(@word, period.first, period.last)
@@ -57,6 +57,54 @@ pub fn Date.is_in(self, period: Period, certainty: Certainty) -> Bool {
     :certainly => @is_certainly_in(period)
     :possibly => @is_possibly_in(period)
   }
+}
+
+// Counts the dates that are in the period.
+pub simd fn count(dates: [Date], period: Period, certainty: Certainty) -> Size {
+  claim result == dates.count(date => date.is_in(period, certainty))
+  claim never allocates
+
+  // Each certainty gets a loop of its own, so that neither has a branch in it.
+  match certainty {
+    :certainly => count_where(dates, date => date.is_certainly_in(period))
+    :possibly => count_where(dates, date => date.is_possibly_in(period))
+  }
+}
+
+// Returns the positions of the dates that are in the period, in rising order.
+pub simd fn find(dates: [Date], period: Period, certainty: Certainty) -> List<Size> {
+  tested claim result == range_list(0, dates.size).filter(at => dates[at].is_in(period, certainty))
+
+  match certainty {
+    :certainly => positions_where(dates, date => date.is_certainly_in(period))
+    :possibly => positions_where(dates, date => date.is_possibly_in(period))
+  }
+}
+
+inline fn count_where(dates: [Date], matches: fn(Date) -> Bool) -> Size {
+  var total = 0
+  for date in dates { total += Int(matches(date)) }
+  total
+}
+
+// Tests a block of dates at once, and then visits only the bits of those that matched.
+inline fn positions_where(dates: [Date], matches: fn(Date) -> Bool) -> List<Size> {
+  var positions = List<Size>(), start: Size = 0
+  while start + 64 <= dates.size {
+    var found = masks.bitmask_x64(k => matches(dates[start + k]))
+    while found != 0 {
+      positions.push(start + masks.first_set_bit(found))
+      found = masks.clear_first_set_bit(found)
+    }
+
+    start += 64
+  }
+
+  for at in start..dates.size {
+    if matches(dates[at]) { positions.push(at) }
+  }
+
+  positions
 }
 
 pub spec fn Period.has(self, day: Int) -> Bool { @first <= day <= @last }
