@@ -41,6 +41,7 @@ pub Conflict is Shown {
 
 pub fn Date.parse(text: Str) -> Date fails Unreadable {
   claim never allocates
+  claim terminates
 
   // The word keeps the units and qualifiers that were read, and those are what's printed.
   claim if succeeds { result.phrase() == reader.read_phrase(text) }

@@ -73,7 +73,8 @@ pub simd fn count(dates: [Date], period: Period, certainty: Certainty) -> Size {
 
 // Returns the positions of the dates that are in the period, in rising order.
 pub simd fn find(dates: [Date], period: Period, certainty: Certainty) -> List<Size> {
-  tested claim result == range_list(0, dates.size).filter(at => dates[at].is_in(period, certainty))
+  claim every at, date in dates { result.has(at) == date.is_in(period, certainty) }
+  claim rises_below(result, dates.size)
 
   match certainty {
     :certainly => positions_where(dates, date => date.is_certainly_in(period))
@@ -91,8 +92,19 @@ inline fn count_where(dates: [Date], matches: fn(Date) -> Bool) -> Size {
 inline fn positions_where(dates: [Date], matches: fn(Date) -> Bool) -> List<Size> {
   var positions = List<Size>(), start: Size = 0
   while start + 64 <= dates.size {
+    invariant start <= dates.size and rises_below(positions, start)
+    invariant every at in 0..start { positions.has(at) == matches(dates[at]) }
+
     var found = masks.bitmask_x64(k => matches(dates[start + k]))
+    spec var done = 0
     while found != 0 {
+      invariant 0 <= done <= 64 and rises_below(positions, start + done)
+      invariant every at in 0..start + done { positions.has(at) == matches(dates[at]) }
+      invariant every k in 0..64 {
+        has_bit(found, k) == (k >= done and matches(dates[start + k]))
+      }
+
+      spec done = masks.first_set_bit(found) + 1
       positions.push(start + masks.first_set_bit(found))
       found = masks.clear_first_set_bit(found)
     }
@@ -100,11 +112,20 @@ inline fn positions_where(dates: [Date], matches: fn(Date) -> Bool) -> List<Size
     start += 64
   }
 
-  for at in start..dates.size {
-    if matches(dates[at]) { positions.push(at) }
+  for next in start..dates.size {
+    invariant rises_below(positions, next)
+    invariant every at in 0..next { positions.has(at) == matches(dates[at]) }
+
+    if matches(dates[next]) { positions.push(next) }
   }
 
   positions
+}
+
+// Whether the positions are strictly increasing, and all less than the limit.
+pub spec fn rises_below(positions: [Size], limit: Int) -> Bool {
+  (every at in positions { at < limit })
+    and every i in 1..positions.size { positions[i - 1] < positions[i] }
 }
 
 pub spec fn Period.has(self, day: Int) -> Bool { @first <= day <= @last }
