@@ -1,5 +1,5 @@
 import circa { Date }
-import ./samples { Sample }
+import ./samples { Sample, SampleEnd }
 
 test "each date has one wording" {
   (written, printed) = each(
@@ -55,6 +55,17 @@ test "printing and parsing gives the same word, and no doubt is dropped" (sample
   expect Date.parse(date.text()).word == date.word
   for mark in ["about", "?"] {
     expect date.text().contains(mark) == sample.phrase().contains(mark)
+  }
+}
+
+test "every pair of sample ends survives printing" {
+  first = each(samples.all_terms())
+  for last in samples.all_terms() {
+    for start in [SampleEnd.including(first), :excluding(first)] {
+      for end in [SampleEnd.including(last), :excluding(last)] {
+        if Sample.limits(start, end).date() is some(date) { expect Date.parse(date.text()) == date }
+      }
+    }
   }
 }
 

@@ -1,0 +1,22 @@
+// Searches ten million dates, in a repeating pattern whose matches are known in advance.
+import circa { Certainty, Date, Period }
+
+// The first two are certainly in the 18th century, and the first five possibly are.
+const pattern = ["early 1700s", "1799", "c. 1800", "1750?", "before 1850", "1699", "after 1799"]
+
+data WrongAnswer { certainty: Certainty }
+
+fn main() {
+  parsed = pattern.map(phrase => Date.parse(phrase))
+  dates = List.filled_by(10_000_003, at => parsed[at % pattern.size])
+  period = Period.parse("18th century")
+  for (certainty, matching) in [(Certainty.certainly, 2), (Certainty.possibly, 5)] {
+    var expected = List<Size>()
+    for at in 0..dates.size {
+      if at % pattern.size < matching { expected.push(at) }
+    }
+
+    if circa.find(dates, period, certainty) != expected { fail WrongAnswer { certainty } }
+    if circa.count(dates, period, certainty) != expected.size { fail WrongAnswer { certainty } }
+  }
+}
