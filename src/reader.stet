@@ -95,6 +95,7 @@ fn range_of(written_first: Draft, written_last: Draft) -> Phrase fails Unreadabl
   Phrase { start, end }
 }
 
+// A small number with no era, as in "5-12 June 1850" or "4-5th century", isn't a year after all.
 fn completed_start(first: Draft, last: Name) -> Name {
   match (first.name, last) {
     (:omitted, _) => last
@@ -102,6 +103,10 @@ fn completed_start(first: Draft, last: Name) -> Name {
     (:lone_ordinal(number), :ordinal(_, scale)) => :ordinal(number, scale)
     (:lone_ordinal(day) | :year(day), :day(year, month, _)) if day <= 31 and first.era is none =>
       :day(year, month, day)
+    (:month(day, month), :day(year, _, _)) if day <= 31 and first.era is none =>
+      :day(year, month, day)
+    (:year(number), :ordinal(_, scale)) if number < 100 and first.era is none =>
+      :ordinal(number, scale)
     else => first.name
   }
 }
@@ -114,7 +119,8 @@ fn completed_end(first: Name, last: Draft) -> Name fails Unreadable {
       if end <= 12 { fail :ambiguous(last.offset) }
       :year(start - start % 100 + end)
     }
-    (:plural(start), :plural(end)) if 0 < end < 100 => :plural(start - start % 100 + end)
+    (:year(start) | :plural(start), :plural(end)) if 0 < end < 100 =>
+      :plural(start - start % 100 + end)
     else => last.name
   }
 }

@@ -55,6 +55,10 @@ test "the ends of a range share words" {
     ("1850s-60s", "1850s to 1860s"),
     ("late 17th-early 18th century", "late 17th century to early 18th century"),
     ("c. 17th-18th c.", "about 1600s to about 1700s"),
+    ("1920-30s", "1920 to 1930s"),
+    ("4-5th century AD", "4th century to 5th century"),
+    ("AD 4 to 5th century", "not before AD 4 and not after 5th century"),
+    ("June 5 to August 24, AD 79", "5 June AD 79 to 24 August AD 79"),
     ("early-mid 1700s", "early 1700s to mid 1700s"),
     ("early to mid-18th century", "early 1700s to mid 1700s"),
     ("June to August 1850", "June 1850 to August 1850"),
