@@ -130,5 +130,7 @@ proof fn unit_is_recovered(term: Term, day: DayNumber) {
   require term.unit.days().0 <= day <= term.unit.days().1
 
   claim unit_containing(calendar.month_start(calendar.month_containing(day)), term.precision())
-    == term.unit
+      == term.unit by {
+    cases term.precision()
+  }
 }
