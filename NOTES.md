@@ -14,3 +14,11 @@ The brief leaves these open. Each has the answer that the package gives today.
 4. Dates that cannot overlap are reported as conflicting, and never averaged.
 5. Combining two records keeps exactly the days that both allow, whichever comes first, and makes up no end that neither gave.
 6. A search finds exactly the dates that match one at a time, by masks and comparisons alone.
+
+## Other rules
+- Where two records have an end on the same day, `combine` keeps the one without a "?", then without "about", then without "before" or "after", and then the one with the finer unit.
+- Otherwise it keeps the tighter end even if that's doubted, so "1900 to 1950" with "1920?" gives "1920?".
+- A range that's written backwards is refused, even if the margins of an "about" would overlap.
+- A short second year stays in the first one's century, so "1890-15" is refused as backwards. BC years are never short: "100-50 BC" ends in 50 BC.
+- A range that starts BC has to give its end's era.
+- BC blocks mirror AD ones, so the 5th century BC is 499 to 400 BC. The first century and millennium of each era are a year short.

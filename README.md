@@ -1,2 +1,76 @@
 # circa
-A one-word value for vague historical dates, such as "early 1700s", "before 1850" or "about 1920?".
+A Stet package for vague historical dates, such as "early 1700s", "before 1850" or "about 1920?". A `Date` is one 64-bit word that holds both ends, their precision and their doubts, so a catalog can sort and search millions of them without reading any text.
+
+Add it with `stet add DIR museum/circa`, where DIR is this folder.
+
+```stet
+import museum/circa { Date, Period }
+
+fn main() {
+  dates = ["early 1700s", "before 1850", "c. 1920 (?)"].map(text => Date.parse(text))
+  Console.print("{dates[2]}")  // about 1920?
+
+  period = Period.parse("18th century")
+  Console.print("{circa.find(dates, period, :certainly)}")  // [0]
+  Console.print("{circa.find(dates, period, :possibly)}")  // [0, 1]
+
+  Console.print("{dates[1].combine(Date.parse("after 1820"))}")  // after 1820 and before 1850
+  _ = dates[1].combine(dates[2]) catch conflict {
+    Console.print("{conflict}")  // "before 1850" conflicts with "about 1920?"
+  }
+}
+```
+
+demo/main.stet is a longer example, which `stet run demo/main.stet` builds and runs.
+
+| Call | What it does |
+|-|-|
+| `Date.parse(text)` | Reads a phrase, or fails with `Unreadable`, which says why. |
+| `date.text()` | Prints its one standard wording. |
+| `date.word`, `Date.from_word(n)` | Store and load it as a signed 64-bit integer, which sorts as the dates do. |
+| `date.earliest()`, `date.latest()` | Give an end's day, precision and qualifiers, or none if it's open. |
+| `a.combine(b)` | Keeps the days that both allow, or fails with a `Conflict` that holds both. |
+| `Period.parse(text)`, `Period.years(a, b)`, `date.period()` | Make a period to search for. |
+| `date.is_possibly_in(period)` | Says whether the date allows some day of the period. |
+| `date.is_certainly_in(period)` | Says whether it allows no other day, without relying on an end that has a "?". |
+| `circa.find(dates, period, certainty)`, `circa.count(…)` | Give the positions of the matches, or their number. |
+
+## Phrases
+| Kind | Examples |
+|-|-|
+| Units | `12 June 1850`, `June 12, 1850`, `1850-06-12`, `Jun. 1850`, `1850`, `1850s`, `1800s`, `19th century`, `2nd millennium` |
+| Thirds | `early 1920`, `mid-1920s`, `late 18th c.` |
+| Eras | `44 BC`, `30,000 BCE`, `AD 79`, `79 CE` |
+| Doubts | `about 1920`, `c. 1920`, `ca. 1920`, `circa 1920`, `around 1920`, `1920?`, `1920 (?)` |
+| Ranges | `1850 to 1860`, `1850-60`, `between 1850 and 1860`, `500-450 BC`, `late 17th-early 18th century` |
+| Limits | `before 1850`, `after 1850`, `not before 1850`, `not after 1850`, `after 1800 and before 1850` |
+| No date | `undated`, `unknown`, `n.d.` |
+
+The calendar runs from 79,999 BC to AD 9999, which is about all that the word has room for. A phrase with an unknown word is refused, and so is one that would need a guess, such as "the 20s" or "1901-05". In a range, a leading "about" and a trailing "?" apply to both ends. The 1700s are 1700 to 1799, and print as "18th century" so that nobody takes them for a decade.
+
+| Unit | Early, mid and late | "About" adds to each side | Or to each side of a third |
+|-|-|-|-|
+| Day | | 7 days | |
+| Month | | 2 months | |
+| Year | 4 months each | 5 years | 4 months |
+| Decade | 0-3, 4-6, 7-9 | 10 years | 5 years |
+| Century | 00-33, 34-66, 67-99 | 25 years | 15 years |
+| Millennium | 000-333, 334-666, 667-999 | 250 years | 150 years |
+
+Round years BC are taken as rounded: "about 500 BC" adds 50 years, and "about 3000 BC" adds 500.
+
+## Speed
+A search makes two or three comparisons of each word, in vector registers. src/words.stet has the layout. On one core of a Xeon, bench/main.stet counts the matches among ten million dates in about 6 ms, and lists them in 5 to 25 ms. Sorting those dates takes 0.2 s, and parsing or printing them takes about a second.
+
+## What's proved
+- Every certain match is also a possible match, and both kinds mean just what the table of calls says. Widening a period never loses a match.
+- `combine` fails exactly when two dates have no day in common. Otherwise its result allows just the days that both do, and each end is one of theirs, unchanged. The order of the records doesn't matter.
+- `find` and `count` give exactly the dates that match one at a time.
+- A word loses nothing: the printer is given the very units and qualifiers that the parser read.
+- Dates and their words sort by earliest day, and then by latest.
+- No input makes the package panic, short of running out of memory. Parsing always ends, and doesn't allocate.
+
+## What's only tested
+- That printed text parses to the same word, and is as vague as what was read. This is tried on every unit of the calendar, with every qualifier (for single days, those of 100 BC to AD 2100), and on many pairs of ends.
+- That a phrase is read as the right unit, and covers the right days and margins. The proofs above start from those days.
+- Which end `combine` keeps in a tie, and which date a `Conflict` calls the earlier.

@@ -8,17 +8,16 @@ import masks
 import ./src/bounds
 import ./src/calendar { DayNumber, Year }
 import ./src/reader { Phrase }
+import ./src/units
 import ./src/words { End }
 import ./src/writer
-import ./src/units
 
 must not panic
-
-pub type Scale = units.Scale
 
 pub type CalendarDay = calendar.CalendarDay
 pub type Precision = bounds.Precision
 pub type Qualifiers = bounds.Qualifiers
+pub type Scale = units.Scale
 pub type Unreadable = reader.Unreadable
 
 // Says that something happened on one day between two ends, either of which may be open.
