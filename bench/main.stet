@@ -1,50 +1,104 @@
-// Times each operation on a catalog of ten million dates.
-import circa { Certainty, Date, Period }
-import random
+// Times a union catalog of ten million records, from parsing it to printing it. To time another
+// size, pass the number of records. Each step prints a checksum, so that builds can be compared.
+import circa { Date }
+import ./records { Phrases }
 
-const catalog_size = 10_000_000
+const search_count = 400
 
-fn random_phrase(edit rng: random.Rng) -> Text {
-  year = 1000 + rng.below(1000)
-  match rng.below(8) {
-    0 => "{year}"
-    1 => "c. {year}"
-    2 => "about {year}?"
-    3 => "before {year}"
-    4 => "early {year / 100}00s"
-    5 => "{year / 10}0s"
-    6 => "{year}-{year + rng.below(30)}"
-    else => "{1 + rng.below(30)} June {year}"
-  }
-}
-
-fn timed(label: Str, work: fn() -> Int fails circa.Unreadable) {
+fn timed(label: Str, work: fn() -> Int) -> Duration {
   start = Clock.monotonic()
-  answer = work()
+  checksum = work()
   elapsed = Clock.monotonic() - start
-  Console.print("{label.pad_end(36)} {"{elapsed.ms()}".pad_start(5)} ms  ({answer})")
+  report(label, elapsed, "({checksum})")
+  elapsed
 }
 
-fn main() {
-  var rng = random.new(1), dates = List<Date>()
-  phrases = List.filled_by(100_000, _ => random_phrase(edit rng))
-  timed("parse", () => {
-    dates = List.filled_by(catalog_size, i => Date.parse(phrases[i % phrases.size]))
-    dates.size
-  })
+fn report(label: Str, elapsed: Duration, note: Str) {
+  milliseconds = (elapsed.float_seconds() * 1000.0).to_fixed(3)
+  Console.print("{label.pad_end(16)} {milliseconds.pad_start(10)} ms  {note}")
+}
 
-  for query in ["1995", "18th century"] {
-    period = Period.parse(query)
-    for certainty in Certainty.all {
-      timed("count {certainty} in {query}", () => circa.count(dates, period, certainty))
-      timed("find {certainty} in {query}", () => circa.find(dates, period, certainty).size)
+fn parse_all(take phrases: Phrases) -> List<Date> {
+  var dates = List<Date>()
+  for at in 0..phrases.size() {
+    dates.push(Date.parse(phrases.get(at)) catch _ { continue })
+  }
+
+  dates
+}
+
+fn store(take dates: List<Date>) -> List<u8> {
+  var stored = List<u8>()
+  stored.put_le64s(dates, date => u64.wrap(date.word))
+  stored
+}
+
+fn load(take stored: List<u8>) -> List<Date> {
+  stored.load_le64s(word => Date.from_word(Int.wrap(word)) else panic("a stored word is a date"))
+}
+
+// Returns the number of conflicts.
+fn combine_all(edit dates: [Date], seconds: [Date]) -> Int {
+  var conflicts = 0
+  for at, second in seconds {
+    dates[at] = dates[at].combine(second) catch _ {
+      conflicts += 1
+      continue
     }
   }
 
-  timed("print", () => dates.sum(date => date.text().size))
-  timed("check stored words", () => dates.count(date => Date.from_word(date.word) == date))
-  timed("sort", () => {
-    dates.sort_by_int(date => date.word)
-    dates.size
+  conflicts
+}
+
+fn print_all(dates: [Date]) -> Int {
+  var page = "", total = 0
+  for date in dates {
+    page.add("{date}\n")
+    if page.size >= 1 << 16 {
+      total += page.size + Int(page.bytes[page.size / 2])
+      page.clear()
+    }
+  }
+
+  total + page.size
+}
+
+fn checksum(dates: [Date]) -> Int {
+  var sum = 0
+  for at in 0..dates.size by 997 { sum = sum *% 31 +% dates[at].word }
+  sum
+}
+
+fn main() {
+  size = Env.args().first()?.to_int() else 10_000_000
+  var phrases = records.random_phrases(size), dates = List<Date>()
+  searches = records.random_searches(search_count)
+  var total = timed("parse", () => {
+    dates = parse_all(replace(edit phrases, Phrases {}))
+    checksum(dates)
   })
+
+  total += timed("store and load", () => {
+    dates = load(store(dates.take()))
+    checksum(dates)
+  })
+
+  seconds = records.second_opinions(dates[..dates.size / 10])
+  total += timed("combine", () => combine_all(edit dates, seconds))
+  total += timed("count", () => searches[..search_count / 2].sum(search => {
+    circa.count(dates, search.period, search.certainty)
+  }))
+
+  total += timed("find", () => searches[search_count / 2..].sum(search => {
+    found = circa.find(dates, search.period, search.certainty)
+    found.size + (found.get(found.size / 2) else 0)
+  }))
+
+  total += timed("sort", () => {
+    dates.sort_by_int(date => date.word)
+    checksum(dates)
+  })
+
+  total += timed("print", () => print_all(dates))
+  report("total", total, "")
 }
