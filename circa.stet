@@ -2,11 +2,13 @@
 
 pub module
 
-part search, proofs/laws
+part search, src/scan, proofs/laws
 
 import masks
+import parallel
 import ./src/bounds
 import ./src/calendar { DayNumber, Year }
+import ./src/marks
 import ./src/reader { Phrase }
 import ./src/units
 import ./src/words { End }

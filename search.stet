@@ -59,67 +59,24 @@ pub fn Date.is_in(self, period: Period, certainty: Certainty) -> Bool {
   }
 }
 
-// Counts the dates that are in the period.
-pub simd fn count(dates: [Date], period: Period, certainty: Certainty) -> Size {
-  claim result == dates.count(date => date.is_in(period, certainty))
+// Counts the dates that are in the period. A long list is shared among the cores.
+pub fn count(dates: [Date], period: Period, certainty: Certainty) -> Size {
+  tested claim result == dates.count(date => date.is_in(period, certainty))
   claim never allocates
 
-  // Each certainty gets a loop of its own, so that neither has a branch in it.
-  match certainty {
-    :certainly => count_where(dates, date => date.is_certainly_in(period))
-    :possibly => count_where(dates, date => date.is_possibly_in(period))
-  }
+  if dates.size < shortest_shared_list { return count_on_one_core(dates, period, certainty) }
+  count_in_parts(dates, period, certainty)
 }
 
-// Returns the positions of the dates that are in the period, in rising order.
-pub simd fn find(dates: [Date], period: Period, certainty: Certainty) -> List<Size> {
-  claim every at, date in dates { result.has(at) == date.is_in(period, certainty) }
-  claim rises_below(result, dates.size)
+// Returns the positions of the dates that are in the period, in rising order. A long list is shared
+// among the cores.
+pub fn find(dates: [Date], period: Period, certainty: Certainty) -> List<Size> {
+  tested claim result.size == dates.count(date => date.is_in(period, certainty))
+  tested claim result.all(at => dates[at].is_in(period, certainty))
+  tested claim rises_below(result, dates.size)
 
-  match certainty {
-    :certainly => positions_where(dates, date => date.is_certainly_in(period))
-    :possibly => positions_where(dates, date => date.is_possibly_in(period))
-  }
-}
-
-inline fn count_where(dates: [Date], matches: fn(Date) -> Bool) -> Size {
-  var total = 0
-  for date in dates { total += Int(matches(date)) }
-  total
-}
-
-// Tests a block of dates at once, and then visits only the bits of those that matched.
-inline fn positions_where(dates: [Date], matches: fn(Date) -> Bool) -> List<Size> {
-  var positions = List<Size>(), start: Size = 0
-  while start + 64 <= dates.size {
-    invariant start <= dates.size and rises_below(positions, start)
-    invariant every at in 0..start { positions.has(at) == matches(dates[at]) }
-
-    var found = masks.bitmask_x64(k => matches(dates[start + k]))
-    spec var done = 0
-    while found != 0 {
-      invariant 0 <= done <= 64 and rises_below(positions, start + done)
-      invariant every at in 0..start + done { positions.has(at) == matches(dates[at]) }
-      invariant every k in 0..64 {
-        has_bit(found, k) == (k >= done and matches(dates[start + k]))
-      }
-
-      spec done = masks.first_set_bit(found) + 1
-      positions.push(start + masks.first_set_bit(found))
-      found = masks.clear_first_set_bit(found)
-    }
-
-    start += 64
-  }
-
-  for next in start..dates.size {
-    invariant rises_below(positions, next)
-    invariant every at in 0..next { positions.has(at) == matches(dates[at]) }
-
-    if matches(dates[next]) { positions.push(next) }
-  }
-
-  positions
+  if dates.size < shortest_shared_list { return find_on_one_core(dates, period, certainty) }
+  find_in_parts(dates, period, certainty)
 }
 
 // Whether the positions are strictly increasing, and all less than the limit.
