@@ -8,6 +8,7 @@ import masks
 import parallel
 import ./src/bounds
 import ./src/calendar { DayNumber, Year }
+import ./src/edges
 import ./src/marks
 import ./src/reader { Phrase }
 import ./src/units
@@ -24,7 +25,8 @@ pub type Unreadable = reader.Unreadable
 
 // Says that something happened on one day between two ends, either of which may be open.
 pub type Date { pub readonly word: Int }
-  claim is_date(@word)
+  claim words.start_of(@word).day <= words.end_of(@word).day
+  tested claim is_date(@word)
 
 // Dates sort by their earliest day, and then by their latest.
 pub Date is Equal, Ordered
@@ -66,11 +68,11 @@ pub Date is Shown {
 }
 
 // Takes back a word that was stored. Returns none if no date has that word.
-pub fn Date.from_word(word: Int) -> Date? {
-  claim (result is not none) == is_date(word)
+pub inline fn Date.from_word(word: Int) -> Date? {
+  tested claim (result is not none) == is_date(word)
   claim if result is some(date) { date.word == word }
 
-  if is_date(word) { Date { word } } else { none }
+  if is_known_date(word) or is_date(word) { Date { word } } else { none }
 }
 
 // Returns none if the start is open, as in "before 1850".
@@ -110,6 +112,11 @@ fn Date.end(self) -> End { words.end_of(@word) }
 
 fn Date.phrase(self) -> Phrase {
   Phrase { start: @start().term(:start), end: @end().term(:end) }
+}
+
+inline fn is_known_date(word: Int) -> Bool {
+  (start, end) = (words.start_of(word), words.end_of(word))
+  edges.is_known_valid(start, :start) and edges.is_known_valid(end, :end) and start.day <= end.day
 }
 
 fn is_date(word: Int) -> Bool {

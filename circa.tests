@@ -22,8 +22,8 @@ test "a search in parts finds the matches, from none of the list to all of it" {
 
 test "it also does among every kind of date" {
   terms = samples.all_terms().map(term => Date.parse(term.phrase()))
-  var rng = random.new(1)
-  dates = List.filled_by(10_001, _ => terms[rng.below(terms.size)])
+  var rng = random.new(1), dates = terms.repeat(30)
+  rng.shuffle(edit dates)
   period = Period.parse(each("1920s", "before 1920", "after 1 BC"))
   check_search_in_parts(dates, period, each(Certainty.all))
 }

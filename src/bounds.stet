@@ -68,7 +68,7 @@ pub fn Bound.term(self, side: Side) -> Term? {
   if term.bound(side) == self { term } else { none }
 }
 
-fn Term.precision(self) -> Precision {
+pub fn Term.precision(self) -> Precision {
   match @unit {
     :day(_) => :day
     :month(_, _) => :month

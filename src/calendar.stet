@@ -13,7 +13,7 @@ pub const last_year = 9999
 // the leap day last, and starting early leaves room for an "about" around the first year.
 const epoch_year = -81_000
 
-const days_in_four_years = 4 * 365 + 1
+pub const days_in_four_years = 4 * 365 + 1
 
 pub const day_bits = 25
 pub const last_day = (1 << day_bits) - 1
