@@ -62,9 +62,37 @@ pub Date is Shown {
     tested claim Date.parse(result) == self
 
     var out = ""
-    writer.write_phrase(edit out, @phrase())
+    out.reserve(32)  // This fits most dates.
+    writer.write_date(edit out, @start(), @end())
     out
   }
+}
+
+// Appends each date's text and a newline. It's much faster than calling `text` for each, above all
+// for sorted dates, since a run of equal ones is only worded once.
+pub fn add_lines(edit out: Text, dates: [Date]) {
+  var line = "", at: Size = 0
+  while at < dates.size {
+    date = dates[at]
+    var end = at + 1
+    while end < dates.size and dates[end] == date { end += 1 }
+    line.clear()
+    writer.write_date(edit line, date.start(), date.end())
+    line.add("\n")
+    add_repeated(edit out, line, end - at)
+    at = end
+  }
+}
+
+inline fn add_repeated(edit out: Text, line: Str, times: Size) {
+  // Copying a batch of lines takes little longer than copying one.
+  batch_size = 32
+  if times >= batch_size {
+    batch = line.repeat(batch_size)
+    for _ in 0..times / batch_size { out.add(batch) }
+  }
+
+  for _ in 0..times % batch_size { out.add(line) }
 }
 
 // Takes back a word that was stored. Returns none if no date has that word.

@@ -1,5 +1,6 @@
 import random
-import ./tests/samples
+import ./tests/plain_writer
+import ./tests/samples { Sample, SampleEnd }
 
 fn check_search_in_parts(dates: [Date], period: Period, certainty: Certainty) {
   var expected = List<Size>()
@@ -26,4 +27,39 @@ test "it also does among every kind of date" {
   rng.shuffle(edit dates)
   period = Period.parse(each("1920s", "before 1920", "after 1 BC"))
   check_search_in_parts(dates, period, each(Certainty.all))
+}
+
+fn plain_text(date: Date) -> Text {
+  var out = ""
+  plain_writer.write_phrase(edit out, date.phrase())
+  out
+}
+
+test "a date prints as the plain version does" (sample: Sample) {
+  date = sample.date() else return
+  expect date.text() == plain_text(date)
+}
+
+test "so does every pair of sample ends" {
+  first = each(samples.all_terms())
+  for last in samples.all_terms() {
+    for start in [SampleEnd.including(first), :excluding(first)] {
+      if Sample.limits(start, :including(last)).date() is some(date) {
+        expect date.text() == plain_text(date)
+      }
+    }
+  }
+}
+
+test "add_lines gives each date's text, in runs of any length" (runs: List<(Sample, u8)>) {
+  var dates = List<Date>(), expected = "title\n"
+  for (sample, length) in runs.first_items(8) {
+    date = sample.date() else continue
+    dates.grow_by(length % 70, date)
+    expected.add("{plain_text(date)}\n".repeat(length % 70))
+  }
+
+  var out = "title\n"
+  add_lines(edit out, dates)
+  expect out == expected
 }

@@ -50,17 +50,20 @@ fn combine_all(edit dates: [Date], seconds: [Date]) -> Int {
   conflicts
 }
 
-fn print_all(dates: [Date]) -> Int {
+// Prints a page at a time.
+fn print_all(dates: [Date], add_lines: fn(edit Text, [Date])) -> Int {
   var page = "", total = 0
-  for date in dates {
-    page.add("{date}\n")
-    if page.size >= 1 << 16 {
-      total += page.size + Int(page.bytes[page.size / 2])
-      page.clear()
-    }
+  for part in dates.chunks(4096) {
+    page.clear()
+    add_lines(edit page, part)
+    total += page.size + Int(page.bytes[page.size / 2])
   }
 
-  total + page.size
+  total
+}
+
+fn add_each_text(edit page: Text, dates: [Date]) {
+  for date in dates { page.add("{date}\n") }
 }
 
 fn checksum(dates: [Date]) -> Int {
@@ -99,6 +102,9 @@ fn main() {
     checksum(dates)
   })
 
-  total += timed("print", () => print_all(dates))
+  total += timed("print", () => print_all(dates, circa.add_lines))
   report("total", total, "")
+
+  // The same work, for a caller that doesn't use the calls that are made for it.
+  _ = timed("print by text", () => print_all(dates, add_each_text))
 }

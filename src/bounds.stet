@@ -94,7 +94,7 @@ fn rounding_of(year: Year) -> Precision {
 }
 
 // How far a bound is from the nearest day or month of its unit. It's negative if it's earlier.
-fn shift(precision: Precision, qualifiers: Qualifiers, side: Side) -> Int {
+pub fn shift(precision: Precision, qualifiers: Qualifiers, side: Side) -> Int {
   margin = if qualifiers.is_approximate { precision.margin } else { 0 }
   outward = margin - Int(qualifiers.is_exclusive)
   if side is :start { -outward } else { outward }

@@ -14,6 +14,7 @@ pub const last_year = 9999
 const epoch_year = -81_000
 
 pub const days_in_four_years = 4 * 365 + 1
+pub const march_to_january = 306
 
 pub const day_bits = 25
 pub const last_day = (1 << day_bits) - 1
@@ -70,6 +71,16 @@ pub fn calendar_day(day: DayNumber) -> CalendarDay {
     month: (month + 2) % 12 + 1,
     day: day - month_start(month) + 1,
   }
+}
+
+// The year alone, which is quicker to find.
+pub inline fn year_containing(day: Int) -> Int {
+  require -(1 << 32) < day < 1 << 32
+  claim if DayNumber.of(day) is some(number) { result == calendar_day(number).year }
+
+  quarters_after_new_year = 4 * day + 3 + (days_in_four_years - 4 * march_to_january)
+  astronomical_year = quarters_after_new_year / days_in_four_years + epoch_year
+  if astronomical_year <= 0 { astronomical_year - 1 } else { astronomical_year }
 }
 
 pub proof fn month_is_recovered(month: MonthNumber) {

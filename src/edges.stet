@@ -4,7 +4,7 @@
 // only on the year and on the day within the year. So each kind of edge has a bit, one table has
 // the kinds that each year allows, and another has the kinds that each day of a year allows.
 import ./bounds { Bound, Precision, Qualifiers, Side, Term }
-import ./calendar { Year, days_in_four_years }
+import ./calendar { Year, days_in_four_years, march_to_january }
 import ./units { Part, Scale, Unit }
 import ./words { End }
 
@@ -14,7 +14,6 @@ must not panic
 const first_year = -5193
 const first_day = calendar.month_start(calendar.month_number(first_year, 3))
 const year_count = 8192
-const march_to_january = 306
 
 // The offset takes an end to the day after its edge. It's in quarters of a day, so that it can
 // take off whole years.

@@ -1,117 +1,241 @@
-// Writes a phrase in its one standard wording, which the reader takes back unchanged.
-import ./bounds { Side, Term }
-import ./calendar { Year }
-import ./reader { Phrase }
-import ./units { Unit }
+// Writes a date in its one standard wording, which the reader takes back unchanged.
+//
+// A date's ends are valid, so there's no need to recover their terms. Any day inside an end's unit
+// is enough to name it.
+import hint
+import ./bounds { Bound, Precision, Qualifiers, Side }
+import ./calendar { days_in_four_years }
+import ./units
+import ./words { End }
 
 must not panic
 
 const month_names = [
-  "January", "February", "March", "April", "May", "June", "July", "August", "September", "October",
-  "November", "December",
+  "January ", "February ", "March ", "April ", "May ", "June ", "July ", "August ", "September ",
+  "October ", "November ", "December ",
 ]
 
-pub fn write_phrase(edit out: Text, phrase: Phrase) {
-  match (phrase.start, phrase.end) {
-    (none, none) => out.add("undated")
-    (some(start), none) => write_limit(edit out, start, :start)
-    (none, some(end)) => write_limit(edit out, end, :end)
-    (some(start), some(end)) => write_both_ends(edit out, start, end)
-  }
+// What an end's tag says.
+data Meaning {
+  is_open: Bool = true,
+  precision: Precision = :day,
+  qualifiers: Qualifiers = Qualifiers {},
+  inward: i32 = 0,  // Adding this to the end's day gives a day inside its unit.
+
+  // If both ends have the tag, they name the same unit when the days between them are in this
+  // range.
+  least_span: i32 = 0,
+  span_limit: i32 = 0,
 }
 
-fn write_both_ends(edit out: Text, start: Term, end: Term) {
-  follows_bc = is_bc(start.unit)
-  if start == end and not start.qualifiers.is_exclusive {
-    write_term(edit out, start)
-  } else if reads_as_range(start, end) {
-    write_term(edit out, start)
-    out.add(" to ")
-    write_term(edit out, end, follows_bc)
-  } else {
-    write_limit(edit out, start, :start)
-    out.add(" and ")
-    write_limit(edit out, end, :end, follows_bc)
+const meanings: [[Meaning; 128]; 2] = [meanings_for(:start), meanings_for(:end)]
+
+// Each of these is two digits, from 00 to 99.
+const digit_pairs: [[Ascii; 2]; 100] = make_digit_pairs()
+
+pub fn write_date(edit out: Text, start: End, end: End) {
+  first = meanings[0][start.tag]
+  if start.tag == end.tag and first.least_span <= end.day - start.day < first.span_limit {
+    return write_term(edit out, start.day + first.inward, first, false)
   }
+
+  write_ends(edit out, start, end)
+}
+
+fn write_ends(edit out: Text, start: End, end: End) {
+  (first, last) = (meanings[0][start.tag], meanings[1][end.tag])
+  if first.is_open and last.is_open { return out.add("undated") }
+  (first_day, last_day) = (start.day + first.inward, end.day + last.inward)
+  is_range = not first.is_open
+    and not last.is_open
+    and can_be_range(first.qualifiers, last.qualifiers)
+    and (first_day <= last_day or are_in_order(start, end))
+  if not first.is_open {
+    if not is_range {
+      if first.qualifiers.is_exclusive { out.add("after ") } else { out.add("not before ") }
+    }
+
+    write_term(edit out, first_day, first, false)
+    if last.is_open { return }
+    if is_range { out.add(" to ") } else { out.add(" and ") }
+  }
+
+  if not is_range {
+    if last.qualifiers.is_exclusive { out.add("before ") } else { out.add("not after ") }
+  }
+
+  follows_bc = not first.is_open and calendar.year_containing(first_day) < 0
+  write_term(edit out, last_day, last, follows_bc)
 }
 
 // In a range, a leading "about" and a trailing "?" apply to both ends.
-fn reads_as_range(start: Term, end: Term) -> Bool {
-  (first, last) = (start.qualifiers, end.qualifiers)
+fn can_be_range(first: Qualifiers, last: Qualifiers) -> Bool {
   not first.is_exclusive
     and not last.is_exclusive
     and (last.is_approximate or not first.is_approximate)
     and (first.is_doubted or not last.is_doubted)
-    and units.are_in_order(start.unit, end.unit)
 }
 
-fn write_limit(edit out: Text, term: Term, side: Side, follows_bc: Bool = false) {
-  out.add(limit_words(side, term.qualifiers.is_exclusive))
-  write_term(edit out, term, follows_bc)
+fn are_in_order(start: End, end: End) -> Bool {
+  hint.no_inline()
+  start.term(:start) is some(first)
+    and end.term(:end) is some(last)
+    and units.are_in_order(first.unit, last.unit)
 }
 
-table limit_words(side: Side, is_exclusive: Bool) -> Str {
-  :start | true  => "after "
-  :start | false => "not before "
-  :end   | true  => "before "
-  :end   | false => "not after "
-}
-
-fn write_term(edit out: Text, term: Term, follows_bc: Bool = false) {
-  if term.qualifiers.is_approximate { out.add("about ") }
-  write_unit(edit out, term.unit, follows_bc)
-  if term.qualifiers.is_doubted { out.add("?") }
-}
-
-fn write_unit(edit out: Text, unit: Unit, follows_bc: Bool) {
-  match unit {
-    :day(number) => {
-      date = calendar.calendar_day(number)
-      out.add("{date.day} {month_names[date.month - 1]} ")
-      write_year(edit out, date.year, "", follows_bc)
-    }
-    :month(year, month) => {
-      out.add("{month_names[month - 1]} ")
-      write_year(edit out, year, "", follows_bc)
-    }
-    :block(scale, year, part) => {
-      if part is not :whole { out.add("{part.name} ") }
-      match scale {
-        :year => write_year(edit out, year, "", follows_bc)
-        :decade => write_year(edit out, year, "s", follows_bc)
-        // A century is never printed as "1700s", which a reader could take for a decade.
-        :century | :millennium => {
-          ordinal = year.abs() / scale.years + 1
-          out.add("{ordinal}{ordinal_suffix(ordinal)} {scale.name}")
-          if year < 0 { out.add(" BC") }
-          if needs_ad(year, follows_bc) { out.add(" AD") }
-        }
-      }
-    }
+// Each piece of text is added by its own line, since one of a constant size is a single store.
+inline fn write_term(edit out: Text, day: Int, meaning: Meaning, follows_bc: Bool) {
+  if meaning.qualifiers.is_approximate { out.add("about ") }
+  year = calendar.year_containing(day)
+  needs_ad = year > 0 and (year < 1000 or follows_bc)
+  if meaning.precision is :year {
+    write_year(edit out, year.abs(), needs_ad)
+  } else {
+    write_other_unit(edit out, day, meaning.precision, needs_ad)
   }
-}
 
-fn write_year(edit out: Text, year: Year, suffix: Str, follows_bc: Bool) {
-  if needs_ad(year, follows_bc) { out.add("AD ") }
-  out.add("{year.abs()}{suffix}")
   if year < 0 { out.add(" BC") }
+  if meaning.qualifiers.is_doubted { out.add("?") }
 }
 
-fn needs_ad(year: Year, follows_bc: Bool) -> Bool { year > 0 and (year < 1000 or follows_bc) }
+fn write_other_unit(edit out: Text, day: Int, precision: Precision, needs_ad: Bool) {
+  require -(1 << 32) < day < 1 << 32
 
-fn is_bc(unit: Unit) -> Bool {
-  match unit {
-    :day(number) => calendar.calendar_day(number).year < 0
-    :month(year, _) | :block(_, year, _) => year < 0
+  year = calendar.year_containing(day)
+  match precision {
+    :day | :month | :third_of_year => {
+      // The months and their days repeat every four years.
+      date = calendar.calendar_day(day.floor_mod(days_in_four_years))
+      if precision is :day {
+        write_number(edit out, date.day)
+        out.add(" ")
+      }
+
+      if precision is :third_of_year {
+        write_third(edit out, date.month - 1, 12)
+      } else {
+        out.add(month_names[date.month - 1])
+      }
+
+      write_year(edit out, year.abs(), needs_ad)
+    }
+    :year | :nearest_hundred_years | :nearest_thousand_years =>
+      write_year(edit out, year.abs(), needs_ad)
+    :decade | :third_of_decade => {
+      if precision is :third_of_decade { write_third_of_block(edit out, year, 10) }
+      write_year(edit out, year.abs() / 10 * 10, needs_ad)
+      out.add("s")
+    }
+    // A century is never printed as "1700s", which a reader could take for a decade.
+    :century | :third_of_century => {
+      if precision is :third_of_century { write_third_of_block(edit out, year, 100) }
+      write_ordinal(edit out, year.abs() / 100 + 1)
+      out.add(" century")
+      if needs_ad { out.add(" AD") }
+    }
+    :millennium | :third_of_millennium => {
+      if precision is :third_of_millennium { write_third_of_block(edit out, year, 1000) }
+      write_ordinal(edit out, year.abs() / 1000 + 1)
+      out.add(" millennium")
+      if needs_ad { out.add(" AD") }
+    }
   }
 }
 
-fn ordinal_suffix(number: Int) -> Str {
-  if number % 100 is 11..=13 { return "th" }
+inline fn write_third_of_block(edit out: Text, year: Int, length: Int) {
+  // The first block of each era lacks a year 0.
+  missing = Int(year.abs() < length)
+  digits = year.abs() % length
+  write_third(
+    edit out,
+    if year < 0 { length - 1 - digits } else { digits - missing },
+    length - missing,
+  )
+}
+
+inline fn write_third(edit out: Text, passed: Int, length: Int) {
+  if 3 * passed < length {
+    out.add("early ")
+  } else if 3 * passed < 2 * length {
+    out.add("mid ")
+  } else {
+    out.add("late ")
+  }
+}
+
+inline fn write_year(edit out: Text, digits: Int, needs_ad: Bool) {
+  if needs_ad { out.add("AD ") }
+  write_number(edit out, digits)
+}
+
+inline fn write_ordinal(edit out: Text, number: Int) {
+  write_number(edit out, number)
+  if number % 100 is 11..=13 { return out.add("th") }
   match number % 10 {
-    1 => "st"
-    2 => "nd"
-    3 => "rd"
-    else => "th"
+    1 => out.add("st")
+    2 => out.add("nd")
+    3 => out.add("rd")
+    else => out.add("th")
+  }
+}
+
+inline fn write_number(edit out: Text, number: Int) {
+  if 1000 <= number < 10_000 {
+    out.add(digit_pairs[number / 100][..].as_str())
+    out.add(digit_pairs[number % 100][..].as_str())
+  } else if 10 <= number < 100 {
+    out.add(digit_pairs[number][..].as_str())
+  } else if 100 <= number < 1000 {
+    out.push(digit_pairs[number / 100][1])
+    out.add(digit_pairs[number % 100][..].as_str())
+  } else {
+    out.add_int(number)
+  }
+}
+
+fn make_digit_pairs() -> [[Ascii; 2]; 100] {
+  var table = [[Ascii('0'); 2]; 100]
+  for number in 0..100 {
+    table[number] = ['0' + u8(number / 10), '0' + u8(number % 10)]
+  }
+
+  table
+}
+
+fn meanings_for(side: Side) -> [Meaning; 128] {
+  var table = [Meaning {}; 128]
+  for tag in 0..128 {
+    if End { day: 0, tag }.bound() is some(bound) { table[tag] = meaning_of(bound, side) }
+  }
+
+  table
+}
+
+fn meaning_of(bound: Bound, side: Side) -> Meaning {
+  Bound { precision, qualifiers, .. } = bound
+  shift = bounds.shift(precision, qualifiers, side)
+
+  // Months of average length miss by a few days at most, so this aims for the middle of one.
+  distance = if precision is :day { shift } else { shift * days_in_four_years / 48 }
+  to_middle = if precision is :day { 0 } else if side is :start { 14 } else { -14 }
+
+  // Units of one precision differ in length, but by much less than half.
+  length = typical_days(precision)
+  least_span = 2 * distance.abs() + length / 2
+  Meaning {
+    is_open: false,
+    precision,
+    qualifiers,
+    inward: i32(to_middle - distance),
+    least_span: i32(least_span),
+    span_limit: i32(if qualifiers.is_exclusive { 0 } else { least_span + length }),
+  }
+}
+
+fn typical_days(precision: Precision) -> Int {
+  match precision {
+    :day => 1
+    :month => 30
+    else => 365 * precision.scale.years / if precision.is_third { 3 } else { 1 }
   }
 }
