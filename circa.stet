@@ -4,6 +4,7 @@ pub module
 
 part search, src/scan, proofs/laws
 
+import hint
 import masks
 import parallel
 import ./src/bounds
@@ -11,6 +12,7 @@ import ./src/calendar { DayNumber, Year }
 import ./src/edges
 import ./src/marks
 import ./src/reader { Phrase }
+import ./src/shapes
 import ./src/units
 import ./src/words { End }
 import ./src/writer
@@ -42,10 +44,23 @@ pub Conflict is Shown {
   fn text(self) -> Text { "\"{@earlier}\" conflicts with \"{@later}\"" }
 }
 
-pub fn Date.parse(text: Str) -> Date fails Unreadable {
+pub inline fn Date.parse(text: Str) -> Date fails Unreadable {
   claim never allocates
   claim terminates
+  tested claim same as read_date
 
+  (start, end) = shapes.parse_short(text) else return parse_uncommon(text)
+  Date { word: words.pack(start, end) }
+}
+
+fn parse_uncommon(text: Str) -> Date fails Unreadable {
+  hint.no_inline()
+  (start, end) = shapes.parse_other(text) else return read_date(text)
+  Date { word: words.pack(start, end) }
+}
+
+// Reads any phrase, a token at a time.
+fn read_date(text: Str) -> Date fails Unreadable {
   // The word keeps the units and qualifiers that were read, and those are what's printed.
   claim if succeeds { result.phrase() == reader.read_phrase(text) }
 

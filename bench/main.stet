@@ -20,6 +20,7 @@ fn report(label: Str, elapsed: Duration, note: Str) {
 
 fn parse_all(take phrases: Phrases) -> List<Date> {
   var dates = List<Date>()
+  dates.reserve(phrases.size())
   for at in 0..phrases.size() {
     dates.push(Date.parse(phrases.get(at)) catch _ { continue })
   }

@@ -1,0 +1,45 @@
+fn has_shortcut(text: [u8]) -> Bool {
+  parse_short(text) is not none or parse_other(text) is not none
+}
+
+// test/every_shape.stet compares their answers with the reader's.
+test "every template is in a table" {
+  expect templates.size == patterns.flat_map(choices).size
+  expect short_shapes.shapes.size + long_shapes.shapes.size == templates.size + 2
+}
+
+test "common phrases take a shortcut" {
+  expect has_shortcut(
+    each(
+      "1850",
+      "Ca. 1850 (?)",
+      "1765–70",
+      "AD 79",
+      "about 500 BC",
+      "early 1700s",
+      "mid-1920s",
+      "n.d.",
+      "1850-06-12",
+      "late 17th-early 18th century",
+      "June 12, 1850",
+      "before 44 BC",
+    )
+  )
+}
+
+test "phrases that only look like them don't" {
+  expect not has_shortcut(
+    each(
+      "0000",
+      "18:0",
+      "185?",
+      "1901-05",
+      "1890-15",
+      "c. 1852-1850",
+      "1925s",
+      "0th century",
+      "29 February 1851",
+      "400-500 BC",
+    )
+  )
+}
