@@ -2,7 +2,7 @@
 
 pub module
 
-part search, src/scan, proofs/laws
+part search, src/scan, src/sorting, proofs/laws
 
 import hint
 import masks
@@ -108,6 +108,17 @@ inline fn add_repeated(edit out: Text, line: Str, times: Size) {
   }
 
   for _ in 0..times % batch_size { out.add(line) }
+}
+
+// Gives the result of `dates.sort()`, several times faster for a large catalog.
+pub fn sort(edit dates: List<Date>) {
+  tested claim dates == (old dates).sorted()
+
+  if dates.size < shortest_tallied_list {
+    dates.sort_by_int(date => date.word)
+  } else {
+    sort_by_tally(edit dates)
+  }
 }
 
 // Takes back a word that was stored. Returns none if no date has that word.

@@ -63,3 +63,26 @@ test "add_lines gives each date's text, in runs of any length" (runs: List<(Samp
   add_lines(edit out, dates)
   expect out == expected
 }
+
+fn check_sort_by_tally(dates: [Date]) {
+  var sorted = copy dates
+  sort_by_tally(edit sorted)
+  expect sorted == dates.sorted()
+}
+
+test "a tally sorts as the plain sort does" (catalog: List<Sample>) {
+  dates = catalog.filter_map(sample => sample.date())
+  check_sort_by_tally(dates + dates.reversed() + dates.first_items(3))
+}
+
+// With this many, dates compete for slots, whether they have been seen once or several times.
+test "it also does with more dates than can keep a slot" {
+  var dates = List<Date>()
+  for year in 1000..4000 { dates.grow_by(1 + year % 3, Date.parse("{year}")) }
+  if each(false, true) {
+    var rng = random.new(1)
+    rng.shuffle(edit dates)
+  }
+
+  check_sort_by_tally(dates)
+}

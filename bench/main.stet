@@ -99,7 +99,7 @@ fn main() {
   }))
 
   total += timed("sort", () => {
-    dates.sort_by_int(date => date.word)
+    circa.sort(edit dates)
     checksum(dates)
   })
 

@@ -60,4 +60,8 @@ test "dates sort by their earliest day and then their latest, and so do their wo
   dates = in_order.map(text => Date.parse(text))
   expect dates.reversed().sorted() == dates
   expect dates.map(date => date.word).is_sorted()
+
+  var catalog = dates.reversed()
+  circa.sort(edit catalog)
+  expect catalog == dates
 }
