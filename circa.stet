@@ -2,7 +2,7 @@
 
 pub module
 
-part search, src/scan, src/sorting, proofs/laws
+part lines, search, src/scan, src/sorting, proofs/laws
 
 import hint
 import masks
@@ -47,20 +47,25 @@ pub Conflict is Shown {
 pub inline fn Date.parse(text: Str) -> Date fails Unreadable {
   claim never allocates
   claim terminates
+
+  parse_bytes(text)
+}
+
+inline fn parse_bytes(text: [u8]) -> Date fails Unreadable {
   tested claim same as read_date
 
   (start, end) = shapes.parse_short(text) else return parse_uncommon(text)
   Date { word: words.pack(start, end) }
 }
 
-fn parse_uncommon(text: Str) -> Date fails Unreadable {
+fn parse_uncommon(text: [u8]) -> Date fails Unreadable {
   hint.no_inline()
   (start, end) = shapes.parse_other(text) else return read_date(text)
   Date { word: words.pack(start, end) }
 }
 
 // Reads any phrase, a token at a time.
-fn read_date(text: Str) -> Date fails Unreadable {
+fn read_date(text: [u8]) -> Date fails Unreadable {
   // The word keeps the units and qualifiers that were read, and those are what's printed.
   claim if succeeds { result.phrase() == reader.read_phrase(text) }
 
@@ -81,33 +86,6 @@ pub Date is Shown {
     writer.write_date(edit out, @start(), @end())
     out
   }
-}
-
-// Appends each date's text and a newline. It's much faster than calling `text` for each, above all
-// for sorted dates, since a run of equal ones is only worded once.
-pub fn add_lines(edit out: Text, dates: [Date]) {
-  var line = "", at: Size = 0
-  while at < dates.size {
-    date = dates[at]
-    var end = at + 1
-    while end < dates.size and dates[end] == date { end += 1 }
-    line.clear()
-    writer.write_date(edit line, date.start(), date.end())
-    line.add("\n")
-    add_repeated(edit out, line, end - at)
-    at = end
-  }
-}
-
-inline fn add_repeated(edit out: Text, line: Str, times: Size) {
-  // Copying a batch of lines takes little longer than copying one.
-  batch_size = 32
-  if times >= batch_size {
-    batch = line.repeat(batch_size)
-    for _ in 0..times / batch_size { out.add(batch) }
-  }
-
-  for _ in 0..times % batch_size { out.add(line) }
 }
 
 // Gives the result of `dates.sort()`, several times faster for a large catalog.

@@ -86,3 +86,37 @@ test "it also does with more dates than can keep a slot" {
 
   check_sort_by_tally(dates)
 }
+
+fn plain_parse_lines(text: Str) -> (List<Date>, List<Refusal>) {
+  var dates = List<Date>(), refusals = List<Refusal>()
+  for line, phrase in text.lines() {
+    date = read_date(phrase) catch problem {
+      refusals.push(Refusal { line, problem })
+      continue
+    }
+
+    dates.push(date)
+  }
+
+  (dates, refusals)
+}
+
+test "parse_lines takes the same lines as Str.lines" {
+  text = each(
+    "",
+    "\n",
+    "1850",
+    "1850\n\nMing\n1765–70\n",
+    "1850\r\nabout\r\n\r\nabout\r",
+    "\u{feff}1850\n\u{feff}1850",
+    "\u{feff}",
+    "\u{feff}\n",
+  )
+  expect parse_lines(text) == plain_parse_lines(text)
+}
+
+// Small pieces make for several rounds.
+test "it gives the same answers wherever its pieces end" (lines: List<Sample?>, size: u8) {
+  text = lines.first_items(8).map(line => "{line?.phrase() else "1765–7"}\n").join("").repeat(12)
+  expect parse_in_pieces(text, size % 50) == plain_parse_lines(text)
+}

@@ -1,7 +1,11 @@
-// Times a union catalog of ten million records, from parsing it to printing it. To time another
-// size, pass the number of records. Each step prints a checksum, so that builds can be compared.
+// Times a union catalog of ten million records, from parsing it to printing it. Each step prints a
+// checksum, so that builds can be compared.
+//
+//   main [RECORDS] [singly]
+//
+// With "singly", it does without parse_lines, sort and add_lines.
 import circa { Date }
-import ./records { Phrases }
+import ./records
 
 const search_count = 400
 
@@ -18,11 +22,11 @@ fn report(label: Str, elapsed: Duration, note: Str) {
   Console.print("{label.pad_end(16)} {milliseconds.pad_start(10)} ms  {note}")
 }
 
-fn parse_all(take phrases: Phrases) -> List<Date> {
+fn parse_all(take phrases: Text, is_single: Bool) -> List<Date> {
+  if not is_single { return circa.parse_lines(phrases).0 }
   var dates = List<Date>()
-  dates.reserve(phrases.size())
-  for at in 0..phrases.size() {
-    dates.push(Date.parse(phrases.get(at)) catch _ { continue })
+  for phrase in phrases.split('\n') {
+    dates.push(Date.parse(phrase) catch _ { continue })
   }
 
   dates
@@ -51,20 +55,25 @@ fn combine_all(edit dates: [Date], seconds: [Date]) -> Int {
   conflicts
 }
 
+fn sort_all(edit dates: List<Date>, is_single: Bool) {
+  if is_single { dates.sort_by_int(date => date.word) } else { circa.sort(edit dates) }
+}
+
 // Prints a page at a time.
-fn print_all(dates: [Date], add_lines: fn(edit Text, [Date])) -> Int {
+fn print_all(dates: [Date], is_single: Bool) -> Int {
   var page = "", total = 0
   for part in dates.chunks(4096) {
     page.clear()
-    add_lines(edit page, part)
+    if is_single {
+      for date in part { page.add("{date}\n") }
+    } else {
+      circa.add_lines(edit page, part)
+    }
+
     total += page.size + Int(page.bytes[page.size / 2])
   }
 
   total
-}
-
-fn add_each_text(edit page: Text, dates: [Date]) {
-  for date in dates { page.add("{date}\n") }
 }
 
 fn checksum(dates: [Date]) -> Int {
@@ -75,10 +84,11 @@ fn checksum(dates: [Date]) -> Int {
 
 fn main() {
   size = Env.args().first()?.to_int() else 10_000_000
+  is_single = Env.args().any(arg => arg == "singly")
   var phrases = records.random_phrases(size), dates = List<Date>()
   searches = records.random_searches(search_count)
   var total = timed("parse", () => {
-    dates = parse_all(replace(edit phrases, Phrases {}))
+    dates = parse_all(replace(edit phrases, ""), is_single)
     checksum(dates)
   })
 
@@ -99,13 +109,10 @@ fn main() {
   }))
 
   total += timed("sort", () => {
-    circa.sort(edit dates)
+    sort_all(edit dates, is_single)
     checksum(dates)
   })
 
-  total += timed("print", () => print_all(dates, circa.add_lines))
+  total += timed("print", () => print_all(dates, is_single))
   report("total", total, "")
-
-  // The same work, for a caller that doesn't use the calls that are made for it.
-  _ = timed("print by text", () => print_all(dates, add_each_text))
 }

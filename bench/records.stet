@@ -10,21 +10,12 @@ const months = [
 const thirds = ["early ", "mid ", "mid-", "late "]
 const refused = ["Ming dynasty", "the 20s", "1901-05", "1850 or later", "1860-1850", "", "Edo"]
 
-// A column of text, as a database exports one.
-pub data Phrases { text: Text = "", ends: List<u32> = [0] }
-
-pub fn Phrases.size(self) -> Int { @ends.size - 1 }
-pub fn Phrases.get(self, at: Int) -> Str { @text[@ends[at]..@ends[at + 1]] }
-
 pub data Search { period: Period, certainty: Certainty }
 
-pub fn random_phrases(count: Int) -> Phrases {
-  var rng = random.new(1), phrases = Phrases {}
-  for _ in 0..count {
-    phrases.text.add(random_phrase(edit rng))
-    phrases.ends.push(u32(phrases.text.size))
-  }
-
+// Returns a phrase on each line, as a database exports a column.
+pub fn random_phrases(count: Int) -> Text {
+  var rng = random.new(1), phrases = ""
+  for _ in 0..count { phrases.add("{random_phrase(edit rng)}\n") }
   phrases
 }
 

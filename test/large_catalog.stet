@@ -1,5 +1,5 @@
-// Searches ten million dates, in a repeating pattern whose matches are known in advance, and
-// sorts three million.
+// Prints, parses and searches ten million dates, in a repeating pattern whose matches are known in
+// advance, and sorts three million.
 import circa { Certainty, Date, Period }
 import random
 
@@ -23,10 +23,24 @@ fn check_sort(years: Int) {
   if dates != expected { fail WrongOrder { years } }
 }
 
+data WrongLines {}
+
+// The dates go out as lines and come back, apart from a line that's added in the middle.
+fn check_lines(dates: [Date]) {
+  var text = ""
+  half = dates.size / 2
+  circa.add_lines(edit text, dates[..half])
+  text.add("Ming\n")
+  circa.add_lines(edit text, dates[half..])
+  (parsed, refusals) = circa.parse_lines(text)
+  if parsed != dates or refusals.map(refusal => refusal.line) != [half] { fail WrongLines {} }
+}
+
 fn main() {
   for years in [1, 200, 4000] { check_sort(years) }
   parsed = pattern.map(phrase => Date.parse(phrase))
   dates = List.filled_by(10_000_003, at => parsed[at % pattern.size])
+  check_lines(dates)
   period = Period.parse("18th century")
   for (certainty, matching) in [(Certainty.certainly, 2), (Certainty.possibly, 5)] {
     var expected = List<Size>()
