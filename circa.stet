@@ -26,9 +26,9 @@ pub type Scale = units.Scale
 pub type Unreadable = reader.Unreadable
 
 // Says that something happened on one day between two ends, either of which may be open.
+// Each function that makes one also claims is_date, which printing relies on.
 pub type Date { pub readonly word: Int }
   claim words.start_of(@word).day <= words.end_of(@word).day
-  tested claim is_date(@word)
 
 // Dates sort by their earliest day, and then by their latest.
 pub Date is Equal, Ordered
@@ -47,6 +47,7 @@ pub Conflict is Shown {
 pub inline fn Date.parse(text: Str) -> Date fails Unreadable {
   claim never allocates
   claim terminates
+  tested claim if succeeds { is_date(result.word) }
 
   parse_bytes(text)
 }
@@ -68,6 +69,7 @@ fn parse_uncommon(text: [u8]) -> Date fails Unreadable {
 fn read_date(text: [u8]) -> Date fails Unreadable {
   // The word keeps the units and qualifiers that were read, and those are what's printed.
   claim if succeeds { result.phrase() == reader.read_phrase(text) }
+  claim if succeeds { is_date(result.word) }
 
   phrase = reader.read_phrase(text)
   start = End.of_term(phrase.start, :start)
@@ -79,7 +81,7 @@ fn read_date(text: [u8]) -> Date fails Unreadable {
 pub Date is Shown {
   // Returns the date's one standard wording, which parses to the same word.
   fn text(self) -> Text {
-    tested claim Date.parse(result) == self
+    tested claim if is_date(@word) { Date.parse(result) == self }
 
     var out = ""
     out.reserve(32)  // This fits most dates.
@@ -127,6 +129,7 @@ pub fn Date.combine(self, other: Date) -> Date fails Conflict {
   }
 
   claim if succeeds { result.end() == @end() or result.end() == other.end() }
+  claim if succeeds and is_date(@word) and is_date(other.word) { is_date(result.word) }
 
   if @end().day < other.start().day { fail Conflict { earlier: self, later: other } }
   if other.end().day < @start().day { fail Conflict { earlier: other, later: self } }

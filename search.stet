@@ -62,7 +62,6 @@ pub fn Date.is_in(self, period: Period, certainty: Certainty) -> Bool {
 // Counts the dates that are in the period. A long list is shared among the cores.
 pub fn count(dates: [Date], period: Period, certainty: Certainty) -> Size {
   tested claim result == dates.count(date => date.is_in(period, certainty))
-  claim never allocates
 
   if dates.size < shortest_shared_list { return count_on_one_core(dates, period, certainty) }
   count_in_parts(dates, period, certainty)
@@ -87,8 +86,9 @@ pub spec fn rises_below(positions: [Size], limit: Int) -> Bool {
 
 pub spec fn Period.has(self, day: Int) -> Bool { @first <= day <= @last }
 
-// Whether the day is beyond an end that isn't doubted.
+// Whether the day is beyond an end that isn't doubted. No day of the calendar is beyond an open
+// end.
 pub spec fn Date.firmly_excludes(self, day: Int) -> Bool {
-  (@start().bound() is some(start) and day < start.day and not start.qualifiers.is_doubted)
-    or (@end().bound() is some(end) and day > end.day and not end.qualifiers.is_doubted)
+  (day < @start().day and not @start().is_doubted())
+    or (day > @end().day and not @end().is_doubted())
 }

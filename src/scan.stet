@@ -43,8 +43,12 @@ fn find_in_parts(dates: [Date], period: Period, certainty: Certainty) -> List<Si
   positions
 }
 
-// In these three, each certainty gets a loop of its own, so that neither has a branch in it.
-simd fn count_on_one_core(dates: [Date], period: Period, certainty: Certainty) -> Size {
+// Gives the same answer as `count`, for a caller that mustn't start threads or allocate.
+pub simd fn count_on_one_core(dates: [Date], period: Period, certainty: Certainty) -> Size {
+  claim result <= dates.size
+  claim never allocates
+
+  // Each certainty gets a loop of its own, so that neither has a branch in it.
   match certainty {
     :certainly => count_where(dates, date => date.is_certainly_in(period))
     :possibly => count_where(dates, date => date.is_possibly_in(period))
