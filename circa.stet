@@ -4,7 +4,6 @@ pub module
 
 part lines, search, src/scan, src/sorting, proofs/laws
 
-import hint
 import masks
 import parallel
 import ./src/bounds
@@ -60,7 +59,6 @@ inline fn parse_bytes(text: [u8]) -> Date fails Unreadable {
 }
 
 fn parse_uncommon(text: [u8]) -> Date fails Unreadable {
-  hint.no_inline()
   (start, end) = shapes.parse_other(text) else return read_date(text)
   Date { word: words.pack(start, end) }
 }
@@ -103,7 +101,8 @@ pub fn sort(edit dates: List<Date>) {
 
 // Takes back a word that was stored. Returns none if no date has that word.
 pub inline fn Date.from_word(word: Int) -> Date? {
-  tested claim (result is not none) == is_date(word)
+  claim if is_date(word) { result is not none }
+  tested claim if result is not none { is_date(word) }
   claim if result is some(date) { date.word == word }
 
   if is_known_date(word) or is_date(word) { Date { word } } else { none }

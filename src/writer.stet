@@ -2,7 +2,6 @@
 //
 // A date's ends are valid, so there's no need to recover their terms. Any day inside an end's unit
 // is enough to name it.
-import hint
 import ./bounds { Bound, Precision, Qualifiers, Side }
 import ./calendar { days_in_four_years }
 import ./units
@@ -77,7 +76,6 @@ fn can_be_range(first: Qualifiers, last: Qualifiers) -> Bool {
 }
 
 fn are_in_order(start: End, end: End) -> Bool {
-  hint.no_inline()
   start.term(:start) is some(first)
     and end.term(:end) is some(last)
     and units.are_in_order(first.unit, last.unit)
