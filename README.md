@@ -34,6 +34,10 @@ demo/main.stet is a longer example, which `stet run demo/main.stet` builds and r
 | `date.is_possibly_in(period)` | Says whether the date allows some day of the period. |
 | `date.is_certainly_in(period)` | Says whether it allows no other day, without relying on an end that has a "?". |
 | `circa.find(dates, period, certainty)`, `circa.count(…)` | Give the positions of the matches, or their number. |
+| `circa.count_on_one_core(…)` | Counts without starting threads or allocating. |
+| `circa.parse_lines(text)` | Reads a phrase on each line. Gives the dates that it read, and each refused line's index and reason. |
+| `circa.sort(edit dates)` | Sorts a list of dates, faster than the list's own `sort`. |
+| `circa.add_lines(edit out, dates)` | Prints dates, one on each line. |
 
 ## Phrases
 | Kind | Examples |
@@ -60,17 +64,37 @@ The calendar runs from 79,999 BC to AD 9999, which is about all that the word ha
 Round years BC are taken as rounded: "about 500 BC" adds 50 years, and "about 3000 BC" adds 500.
 
 ## Speed
-A search makes two or three comparisons of each word, in vector registers. src/words.stet has the layout. On one core of a Xeon, bench/main.stet counts the matches among ten million dates in about 6 ms, and lists them in 5 to 25 ms. Sorting those dates takes 0.2 s, and parsing or printing them takes about a second.
+bench/main.stet times a catalog of ten million records in no order. For a whole catalog, use `parse_lines`, `sort` and `add_lines`. The first two share a long list among the cores, and so do `find` and `count`.
+
+| On four cores of a Xeon | Time | Without those three calls |
+|-|-|-|
+| Parse every phrase | 110 ms | 250 ms |
+| Store the words and load them back | 70 ms | |
+| Combine a million pairs | 8 ms | |
+| Count the matches, 200 times | 150 ms | |
+| List the matches, 200 times | 370 ms | |
+| Sort | 50 ms | 300 ms |
+| Print every date | 40 ms | 300 ms |
+
+That's 0.8 s in all, or 2.3 s on one core. It peaks at about 205 MB, of which the dates are 80 MB and the longest list of matches is nearly as much.
+
+- A search makes two or three comparisons of each word, in vector registers, and is limited by the speed of memory. src/words.stet has the layout.
+- The common wordings in src/patterns.stet are parsed by looking up their shape. Any other takes about six times as long.
+- `from_word` checks dates from about 5200 BC to AD 3000 by table, and takes 20 times as long outside those years.
 
 ## What's proved
 - Every certain match is also a possible match, and both kinds mean just what the table of calls says. Widening a period never loses a match.
 - `combine` fails exactly when two dates have no day in common. Otherwise its result allows just the days that both do, and each end is one of theirs, unchanged. The order of the records doesn't matter.
-- `find` and `count` give exactly the dates that match one at a time.
-- A word loses nothing: the printer is given the very units and qualifiers that the parser read.
-- Dates and their words sort by earliest day, and then by latest.
-- No input makes the package panic, short of running out of memory. Parsing always ends, and doesn't allocate.
+- The general parser's word keeps the very units and qualifiers that it read. The shortcuts for common wordings are only tested.
+- `from_word` takes back every valid word, unchanged.
+- Dates and their words compare by earliest day, and then by latest.
+- No input makes the package panic, short of running out of memory. `Date.parse` always ends, and doesn't allocate.
 
 ## What's only tested
 - That printed text parses to the same word, and is as vague as what was read. This is tried on every unit of the calendar, with every qualifier (for single days, those of 100 BC to AD 2100), and on many pairs of ends.
 - That a phrase is read as the right unit, and covers the right days and margins. The proofs above start from those days.
+- That the shortcuts give the general parser's answers. This is tried on every shape, with every value of each of its numbers.
+- That `from_word` refuses any other number. Its tables are tried on every possible end.
+- That `find` and the two counts give exactly the dates that match one at a time.
+- That `parse_lines`, `sort` and `add_lines` give the same answers as the plain loops and the list's own `sort`.
 - Which end `combine` keeps in a tie, and which date a `Conflict` calls the earlier.
