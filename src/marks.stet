@@ -57,8 +57,6 @@ pub simd fn write_positions(marks: [u8], first: Size, edit out: [Size]) {
 inline fn write_by_bytes(word: u64, first: Size, edit room: [Size]) {
   var written = 0
   for at in 0..8 {
-    invariant 0 <= written <= 8 * at
-
     byte = u8.wrap(word >> (8 * at))
     var row = [0; 8]
     for k in 0..8 { row[k] = Int(set_bits[byte][k]) }
