@@ -112,6 +112,47 @@ fn unit_containing(day: DayNumber, precision: Precision) -> Unit? {
   units.block_of(scale, year, part)
 }
 
+// With no "about", an end is its unit's own edge, or the next day for a "before" or an "after".
+pub proof fn exact_end_is_at_its_unit(term: Term) {
+  require not term.qualifiers.is_approximate
+
+  spec days = (term.bound(:start).day, term.bound(:end).day)
+  spec first = term.unit.days().0
+  spec last = term.unit.days().1
+  claim if term.qualifiers.is_exclusive { days.0 == last + 1 and days.1 == first - 1 }
+  claim if not term.qualifiers.is_exclusive { days.0 == first and days.1 == last }
+
+  units.unit_is_whole_months(term.unit)
+}
+
+// "About" moves each end outward, by just its margin, with or without a "?".
+pub proof fn about_only_widens(exact: Term, vague: Term, side: Side) {
+  require exact.unit == vague.unit, exact.qualifiers.is_exclusive == vague.qualifiers.is_exclusive
+  require vague.qualifiers.is_approximate, not exact.qualifiers.is_approximate
+
+  spec earlier = (if side is :start { vague } else { exact }).bound(side).day
+  spec later = (if side is :start { exact } else { vague }).bound(side).day
+  claim earlier < later
+  claim vague.precision().margin
+    == if vague.unit is :day(_) {
+      later - earlier
+    } else {
+      calendar.month_containing(later) - calendar.month_containing(earlier)
+    }
+
+  bound_is_shifted(exact, side)
+  bound_is_shifted(vague, side)
+}
+
+proof fn bound_is_shifted(term: Term, side: Side) {
+  spec days = term.unit.days()
+  spec edge = if (side is :start) == term.qualifiers.is_exclusive { days.1 } else { days.0 }
+  spec month = calendar.month_containing(edge) + shift(term.precision(), term.qualifiers, side)
+  claim if term.unit is not :day(_) { calendar.month_containing(term.bound(side).day) == month }
+
+  calendar.month_is_recovered(month)
+}
+
 // A bound forgets nothing: it gives back the very unit and qualifiers that it was made from.
 pub proof fn term_is_recovered(term: Term, side: Side) {
   claim term.bound(side).term(side) == term

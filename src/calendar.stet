@@ -55,6 +55,7 @@ pub fn month_containing(day: DayNumber) -> MonthNumber {
 
 // Returns none if there's no such day, as with 31 April.
 pub fn day_number(year: Year, month: Int, day: Int) -> NamedDay? {
+  claim (result is not none) == (1 <= month <= 12 and 1 <= day <= days_in_month(year, month))
   claim if result is some(number) { calendar_day(number) == CalendarDay { year, month, day } }
 
   if not (1 <= month <= 12 and 1 <= day <= 31) { return none }
@@ -81,6 +82,48 @@ pub inline fn year_containing(day: Int) -> Int {
   quarters_after_new_year = 4 * day + 3 + (days_in_four_years - 4 * march_to_january)
   astronomical_year = quarters_after_new_year / days_in_four_years + epoch_year
   if astronomical_year <= 0 { astronomical_year - 1 } else { astronomical_year }
+}
+
+// The calendar as people know it, for claims to compare the arithmetic above with.
+pub spec fn days_in_month(year: Int, month: Int) -> Int {
+  is_leap = if year > 0 { year % 4 == 0 } else { -year % 4 == 1 }
+  match month {
+    2 => if is_leap { 29 } else { 28 }
+    4 | 6 | 9 | 11 => 30
+    else => 31
+  }
+}
+
+pub spec fn CalendarDay.starts(self, year: Int, month: Int) -> Bool {
+  @year == year and @month == month and @day == 1
+}
+
+pub spec fn CalendarDay.ends(self, year: Int, month: Int) -> Bool {
+  @year == year and @month == month and @day == days_in_month(year, month)
+}
+
+// The next number is always the next day, so none is skipped or numbered twice.
+pub proof fn days_are_consecutive(day: DayNumber) {
+  require day < last_day
+
+  spec today = calendar_day(day)
+  spec next = calendar_day(day + 1)
+  claim if not today.ends(today.year, today.month) {
+    next.year == today.year and next.month == today.month and next.day == today.day + 1
+  } else if today.month < 12 {
+    next.starts(today.year, today.month + 1)
+  } else {
+    next.starts(if today.year == -1 { 1 } else { today.year + 1 }, 1)
+  }
+}
+
+pub proof fn month_has_its_days(year: Year, month: Int) {
+  require 1 <= month <= 12
+
+  claim calendar_day(month_start(month_number(year, month))).starts(year, month)
+  claim calendar_day(month_start(month_number(year, month) + 1) - 1).ends(year, month)
+
+  month_is_recovered(month_number(year, month))
 }
 
 pub proof fn month_is_recovered(month: MonthNumber) {

@@ -92,3 +92,74 @@ pub fn Unit.days(self) -> (NamedDay, NamedDay) {
 
 // Whether "first to last" reads forwards.
 pub fn are_in_order(first: Unit, last: Unit) -> Bool { first.days().0 <= last.days().1 }
+
+// The first and last years of the block that has this year in it.
+pub spec fn years_of_block(scale: Scale, year: Int) -> (Int, Int) {
+  lowest = year.abs() / scale.years * scale.years
+  (nearest, furthest) = (max(lowest, 1), lowest + scale.years - 1)
+  if year > 0 { (nearest, furthest) } else { (-furthest, -nearest) }
+}
+
+// README.md's table of units: the year and month that a part starts in, and those that it ends in.
+pub spec fn named_months(scale: Scale, year: Int, part: Part) -> ((Int, Int), (Int, Int)) {
+  (first, last) = years_of_block(scale, year)
+
+  // Mid and late have 3, 33 or 333 years each, and early has the rest.
+  third = scale.years / 3
+  match (scale, part) {
+    (_, :whole) => ((first, 1), (last, 12))
+    (:year, :early) => ((year, 1), (year, 4))
+    (:year, :mid) => ((year, 5), (year, 8))
+    (:year, :late) => ((year, 9), (year, 12))
+    (_, :early) => ((first, 1), (last - 2 * third, 12))
+    (_, :mid) => ((last - 2 * third + 1, 1), (last - third, 12))
+    (_, :late) => ((last - third + 1, 1), (last, 12))
+  }
+}
+
+pub proof fn unit_covers_its_days(unit: Unit) {
+  spec first = calendar.calendar_day(unit.days().0)
+  spec last = calendar.calendar_day(unit.days().1)
+  claim if unit is :day(day) { unit.days() == (day, day) }
+  claim if unit is :month(year, month) { first.starts(year, month) and last.ends(year, month) }
+  claim if unit is :block(scale, year, part) {
+    (from, to) = named_months(scale, year, part)
+    first.starts(from.0, from.1) and last.ends(to.0, to.1)
+  }
+
+  if unit is :month(year, month) { calendar.month_has_its_days(year, month) }
+  if unit is :block(scale, year, part) {
+    (from, to) = named_months(scale, year, part)
+    block_has_its_months(scale, year, part)
+    calendar.month_has_its_days(from.0, from.1)
+    calendar.month_has_its_days(to.0, to.1)
+  }
+}
+
+proof fn block_has_its_months(scale: Scale, year: Year, part: Part) {
+  spec from = named_months(scale, year, part).0
+  spec to = named_months(scale, year, part).1
+  claim Year.of(from.0) is some(first)
+      and Year.of(to.0) is some(last)
+      and months_of(scale, year, part).0 == calendar.month_number(first, from.1)
+      and months_of(scale, year, part).1 == calendar.month_number(last, to.1) + 1 by {
+    cases scale, part, year > 0
+  }
+}
+
+pub proof fn unit_is_whole_months(unit: Unit) {
+  spec days = unit.days()
+  claim if unit is not :day(_) {
+    days.0 == calendar.month_start(calendar.month_containing(days.0))
+      and days.1 == calendar.month_start(calendar.month_containing(days.1) + 1) - 1
+  }
+
+  if unit is :month(year, month) {
+    calendar.month_is_recovered(calendar.month_number(year, month))
+  }
+
+  if unit is :block(scale, year, part) {
+    calendar.month_is_recovered(months_of(scale, year, part).0)
+    calendar.month_is_recovered(months_of(scale, year, part).1 - 1)
+  }
+}
