@@ -2,7 +2,7 @@
 
 pub module
 
-part lines, search, src/scan, src/sorting, proofs/laws
+part lines, search, src/scan, src/sorting, proofs/laws, proofs/scan
 
 import masks
 import parallel

@@ -61,7 +61,7 @@ pub fn Date.is_in(self, period: Period, certainty: Certainty) -> Bool {
 
 // Counts the dates that are in the period. A long list is shared among the cores.
 pub fn count(dates: [Date], period: Period, certainty: Certainty) -> Size {
-  tested claim result == dates.count(date => date.is_in(period, certainty))
+  claim result == dates.count(date => date.is_in(period, certainty))
 
   if dates.size < shortest_shared_list { return count_on_one_core(dates, period, certainty) }
   count_in_parts(dates, period, certainty)

@@ -12,9 +12,14 @@ const streams = 4
 const prefetch_distance = 256
 
 fn count_in_parts(dates: [Date], period: Period, certainty: Certainty) -> Size {
+  claim result == dates.count(date => date.is_in(period, certainty))
+
   size = dates.size / part_count
   var counts = [Size(0); part_count]
   parallel.each_index(part_count, part => {
+    invariant counts[..part].sum()
+      == dates[..part * size].count(date => date.is_in(period, certainty))
+
     counts[part] = count_on_one_core(dates.chunk(part, size), period, certainty)
   })
 
@@ -45,7 +50,7 @@ fn find_in_parts(dates: [Date], period: Period, certainty: Certainty) -> List<Si
 
 // Gives the same answer as `count`, for a caller that mustn't start threads or allocate.
 pub simd fn count_on_one_core(dates: [Date], period: Period, certainty: Certainty) -> Size {
-  claim result <= dates.size
+  claim result == dates.count(date => date.is_in(period, certainty))
   claim never allocates
 
   // Each certainty gets a loop of its own, so that neither has a branch in it.
@@ -76,21 +81,28 @@ simd fn mark(dates: [Date], period: Period, certainty: Certainty, edit marked: [
 }
 
 inline fn count_where(dates: [Date], matches: fn(Date) -> Bool) -> Size {
+  claim result == dates.count(matches)
+
   steps = dates.size / (streams * 8)
   var lanes = [0; 8]
   for step in 0..steps {
     invariant every k in 0..8 { 0 <= lanes[k] <= step * streams }
+    invariant lanes.sum() == streamed_count(dates, steps * 8, step * 8, step * 8, 0, matches)
 
     for stream in 0..streams {
       invariant every k in 0..8 { 0 <= lanes[k] <= step * streams + stream }
+      invariant lanes.sum()
+        == streamed_count(dates, steps * 8, step * 8, step * 8 + 8, stream, matches)
 
       at = (stream * steps + step) * 8
       dates.prefetch(at + prefetch_distance)
+      proof count_of_eight(dates, at, matches)
       for k in 0..8 { lanes[k] += Int(matches(dates[at + k])) }
     }
   }
 
   var total = lanes.sum()
+  prove total == count_before(dates, steps * streams * 8, matches)
   for date in dates[steps * streams * 8..] { total += Int(matches(date)) }
   total
 }
