@@ -70,9 +70,10 @@ pub fn count(dates: [Date], period: Period, certainty: Certainty) -> Size {
 // Returns the positions of the dates that are in the period, in rising order. A long list is shared
 // among the cores.
 pub fn find(dates: [Date], period: Period, certainty: Certainty) -> List<Size> {
-  tested claim result.size == dates.count(date => date.is_in(period, certainty))
-  tested claim result.all(at => dates[at].is_in(period, certainty))
-  tested claim rises_below(result, dates.size)
+  claim every at, date in dates { result.has(at) == date.is_in(period, certainty) }
+  claim result.size == dates.count(date => date.is_in(period, certainty))
+  claim result.all(at => dates[at].is_in(period, certainty))
+  claim rises_below(result, dates.size)
 
   if dates.size < shortest_shared_list { return find_on_one_core(dates, period, certainty) }
   find_in_parts(dates, period, certainty)

@@ -28,23 +28,51 @@ fn count_in_parts(dates: [Date], period: Period, certainty: Certainty) -> Size {
 
 // Marks the matches first, so that the list is allocated once and each part knows its place in it.
 fn find_in_parts(dates: [Date], period: Period, certainty: Certainty) -> List<Size> {
+  claim every at, date in dates { result.has(at) == date.is_in(period, certainty) }
+  claim result.size == dates.count(date => date.is_in(period, certainty))
+  claim rises_below(result, dates.size)
+
+  spec search = Search { dates, period, certainty }
   blocks = dates.size / (part_count * 64)
   (size, marks_size) = (blocks * 64, blocks * 8)
   var marked = List<u8>.filled(part_count * marks_size, 0), counts = [Size(0); part_count]
   parallel.each_index(part_count, part => {
+    invariant every done in 0..part {
+      search.has_marks(done * size, marked.chunk(done, marks_size), counts[done])
+    }
+
     counts[part] =
       mark(dates.chunk(part, size), period, certainty, edit marked.chunk(part, marks_size))
+    proof part_is_marked(search, part * size, marked.chunk(part, marks_size), counts[part])
   })
 
   var bounds = [0; part_count + 1]
-  for part in 0..part_count { bounds[part + 1] = bounds[part] + counts[part] }
+  for part in 0..part_count {
+    invariant every done in 0..part + 1 { bounds[done] == search.matches_before(done * size) }
+    invariant every done in 0..part { bounds[done + 1] == bounds[done] + counts[done] }
+    invariant every done in 0..part + 1 { 0 <= bounds[done] <= bounds[part] }
+
+    proof marks_are_counted(search, part * size, marked.chunk(part, marks_size), counts[part])
+    bounds[part + 1] = bounds[part] + counts[part]
+  }
+
   rest = find_on_one_core(dates[part_count * size..], period, certainty)
   var positions = List<Size>.filled(bounds[part_count] + rest.size, 0)
   parallel.parts(edit positions, bounds, (part, edit out) => {
+    invariant every n in 0..bounds[part] { search.is_nth_match(positions[n], n) }
+
     marks.write_positions(marked.chunk(part, marks_size), part * size, edit out)
+    proof marks_are_matches(search, part * size, marked.chunk(part, marks_size), out)
   })
 
-  for i, at in rest { positions[bounds[part_count] + i] = part_count * size + at }
+  proof rest_follows(search, part_count * size, rest)
+  for i, at in rest {
+    invariant every n in 0..bounds[part_count] + i { search.is_nth_match(positions[n], n) }
+
+    positions[bounds[part_count] + i] = part_count * size + at
+  }
+
+  proof numbered_matches_are_all(search, positions)
   positions
 }
 
@@ -62,6 +90,7 @@ pub simd fn count_on_one_core(dates: [Date], period: Period, certainty: Certaint
 
 simd fn find_on_one_core(dates: [Date], period: Period, certainty: Certainty) -> List<Size> {
   claim every at, date in dates { result.has(at) == date.is_in(period, certainty) }
+  claim result.size == dates.count(date => date.is_in(period, certainty))
   claim rises_below(result, dates.size)
 
   match certainty {
@@ -73,6 +102,8 @@ simd fn find_on_one_core(dates: [Date], period: Period, certainty: Certainty) ->
 // Sets a bit for each date that matches, and returns their number.
 simd fn mark(dates: [Date], period: Period, certainty: Certainty, edit marked: [u8]) -> Size {
   require dates.size % 64 == 0, marked.size * 8 == dates.size
+  claim every at, date in dates { marks.is_marked(marked, at) == date.is_in(period, certainty) }
+  claim result == dates.count(date => date.is_in(period, certainty))
 
   match certainty {
     :certainly => mark_where(dates, edit marked, date => date.is_certainly_in(period))
@@ -108,15 +139,37 @@ inline fn count_where(dates: [Date], matches: fn(Date) -> Bool) -> Size {
 }
 
 inline fn mark_where(dates: [Date], edit marked: [u8], matches: fn(Date) -> Bool) -> Size {
+  require dates.size % 64 == 0, marked.size * 8 == dates.size
+  claim every at, date in dates { marks.is_marked(marked, at) == matches(date) }
+  claim result == dates.count(matches)
+
   steps = dates.size / (streams * 16)
   var total = 0
   for step in 0..steps {
+    invariant total == streamed_count(dates, steps * 16, step * 16, step * 16, 0, matches)
+    invariant every at in 0..dates.size {
+      if is_streamed(at, steps * 16, step * 16, step * 16, 0) {
+        marks.is_marked(marked, at) == matches(dates[at])
+      }
+    }
+
     for stream in 0..streams {
+      invariant total
+        == streamed_count(dates, steps * 16, step * 16, step * 16 + 16, stream, matches)
+      invariant every at in 0..dates.size {
+        if is_streamed(at, steps * 16, step * 16, step * 16 + 16, stream) {
+          marks.is_marked(marked, at) == matches(dates[at])
+        }
+      }
+
       group = stream * steps + step
       dates.prefetch(group * 16 + prefetch_distance)
       dates.prefetch(group * 16 + prefetch_distance + 8)
       found = masks.bitmask_x16(k => matches(dates[group * 16 + k]))
+      spec earlier = marked
       marked.store_le16(group * 2, found)
+      proof marks.sixteen_are_stored(earlier, marked, group, found)
+      proof count_of_sixteen(dates, group * 16, found, matches)
       total += found.count_ones()
     }
   }
@@ -155,5 +208,6 @@ inline fn positions_where(dates: [Date], matches: fn(Date) -> Bool) -> List<Size
     if matches(dates[next]) { positions.push(next) }
   }
 
+  proof rising_matches_are_numbered(dates, positions, dates.size, matches)
   positions
 }
