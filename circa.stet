@@ -2,7 +2,7 @@
 
 pub module
 
-part lines, search, src/scan, src/sorting, proofs/laws, proofs/scan
+part lines, search, src/scan, src/sorting, proofs/laws, proofs/scan, proofs/sorting
 
 import masks
 import parallel
@@ -90,7 +90,7 @@ pub Date is Shown {
 
 // Gives the result of `dates.sort()`, several times faster for a large catalog.
 pub fn sort(edit dates: List<Date>) {
-  tested claim dates == (old dates).sorted()
+  claim dates == (old dates).sorted()
 
   if dates.size < shortest_tallied_list {
     dates.sort_by_int(date => date.word)
