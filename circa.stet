@@ -102,7 +102,7 @@ pub fn sort(edit dates: List<Date>) {
 // Takes back a word that was stored. Returns none if no date has that word.
 pub inline fn Date.from_word(word: Int) -> Date? {
   claim if is_date(word) { result is not none }
-  tested claim if result is not none { is_date(word) }
+  claim if result is not none { is_date(word) }
   claim if result is some(date) { date.word == word }
 
   if is_known_date(word) or is_date(word) { Date { word } } else { none }

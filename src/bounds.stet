@@ -101,7 +101,7 @@ pub fn shift(precision: Precision, qualifiers: Qualifiers, side: Side) -> Int {
 }
 
 // Returns none for a day outside the years that a record may name.
-fn unit_containing(day: DayNumber, precision: Precision) -> Unit? {
+pub fn unit_containing(day: DayNumber, precision: Precision) -> Unit? {
   date = calendar.calendar_day(day)
   year = try Year.of(date.year)
   if precision is :day { return :day(day) }
@@ -122,7 +122,11 @@ pub proof fn exact_end_is_at_its_unit(term: Term) {
   claim if term.qualifiers.is_exclusive { days.0 == last + 1 and days.1 == first - 1 }
   claim if not term.qualifiers.is_exclusive { days.0 == first and days.1 == last }
 
-  units.unit_is_whole_months(term.unit)
+  if term.unit is not :day(_) {
+    units.unit_is_whole_months(term.unit)
+    bound_is_at_a_month(term, :start)
+    bound_is_at_a_month(term, :end)
+  }
 }
 
 // "About" moves each end outward, by just its margin, with or without a "?".
@@ -140,17 +144,35 @@ pub proof fn about_only_widens(exact: Term, vague: Term, side: Side) {
       calendar.month_containing(later) - calendar.month_containing(earlier)
     }
 
-  bound_is_shifted(exact, side)
-  bound_is_shifted(vague, side)
+  if vague.unit is not :day(_) {
+    bound_is_at_a_month(exact, side)
+    bound_is_at_a_month(vague, side)
+  }
 }
 
-proof fn bound_is_shifted(term: Term, side: Side) {
-  spec days = term.unit.days()
-  spec edge = if (side is :start) == term.qualifiers.is_exclusive { days.1 } else { days.0 }
-  spec month = calendar.month_containing(edge) + shift(term.precision(), term.qualifiers, side)
-  claim if term.unit is not :day(_) { calendar.month_containing(term.bound(side).day) == month }
+// Whether an end is measured from its unit's last day, and not from its first.
+pub spec fn ends_unit(qualifiers: Qualifiers, side: Side) -> Bool {
+  (side is :start) == qualifiers.is_exclusive
+}
 
-  calendar.month_is_recovered(month)
+// How far any "about" moves an end. It's negative if that's earlier.
+pub spec fn reach(precision: Precision, qualifiers: Qualifiers, side: Side) -> Int {
+  margin = if qualifiers.is_approximate { precision.margin } else { 0 }
+  if side is :start { -margin } else { margin }
+}
+
+// Unless its unit is a day, a start is on the first day of a month, and an end is just before one.
+pub proof fn bound_is_at_a_month(term: Term, side: Side) {
+  require term.unit is not :day(_)
+
+  spec month = term.unit.edge_month(ends_unit(term.qualifiers, side))
+    + reach(term.precision(), term.qualifiers, side)
+  claim 0 < month < calendar.month_containing(calendar.last_day)
+  claim term.bound(side).day == calendar.month_start(month) - Int(side is :end)
+  claim calendar.month_containing(term.bound(side).day) == month - Int(side is :end)
+
+  units.unit_is_whole_months(term.unit)
+  calendar.month_is_recovered(month - Int(side is :end))
 }
 
 // A bound forgets nothing: it gives back the very unit and qualifiers that it was made from.

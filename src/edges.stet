@@ -3,6 +3,9 @@
 // An end is valid if it falls on the edge of a unit, once any margin is taken off. That depends
 // only on the year and on the day within the year. So each kind of edge has a bit, one table has
 // the kinds that each year allows, and another has the kinds that each day of a year allows.
+
+part proofs/edges
+
 import ./bounds { Bound, Precision, Qualifiers, Side, Term }
 import ./calendar { Year, days_in_four_years, march_to_january }
 import ./units { Part, Scale, Unit }
@@ -19,20 +22,26 @@ const year_count = 8192
 // take off whole years.
 data Rule { offset: i32, kinds: u32 }
 
+type YearTable { kinds: [u32; year_count] }
+  claim every year in 0..year_count { is_year_right(year, @kinds[year]) }
+
 const open_kind = u32(1) << 31
 const short_kinds = either_edge(:day) | either_edge(:month) | either_edge(:third_of_year)
 
 const rules: [[Rule; 128]; 2] = [rules_for(:start), rules_for(:end)]
-const kinds_by_year: [u32; year_count] = make_kinds_by_year()
+const year_table: YearTable = YearTable.of(make_kinds_by_year())
 const kinds_by_day: [u32; 366] = make_kinds_by_day()
 
 // Returns false for a valid end that's outside the tables, and for any that isn't valid.
 pub inline fn is_known_valid(end: End, side: Side) -> Bool {
+  claim if result { end.is_valid(side) }
+
   rule = rules[Int(side)][end.tag]
   quarters = 4 * end.day + rule.offset
   if not (0 <= quarters < year_count * days_in_four_years) { return false }
   (year, day) = (quarters / days_in_four_years, quarters % days_in_four_years / 4)
-  kinds_by_year[year] & kinds_by_day[day] & rule.kinds != 0
+  proof tables_allow_only_valid_ends(end, side, year_table, year, day)
+  year_table.kinds[year] & kinds_by_day[day] & rule.kinds != 0
 }
 
 fn kind(precision: Precision, ends_unit: Bool) -> u32 {
@@ -71,6 +80,19 @@ fn rule_for(bound: Bound, side: Side) -> Rule {
   margin = Int(qualifiers.is_approximate) * (precision.margin / 12) * days_in_four_years
   inward = if side is :start { margin } else { 4 - margin }
   Rule { offset: i32(3 - 4 * first_day + inward), kinds }
+}
+
+// Leaves out a year that fails the check, which would only make its dates slower to load.
+fn YearTable.of(proposed: [u32; year_count]) -> YearTable {
+  var kinds = [u32(0); year_count]
+  for year in 0..year_count {
+    invariant every done in 0..year { is_year_right(done, kinds[done]) }
+
+    prove is_year_right(year, 0)
+    kinds[year] = if is_year_right(year, proposed[year]) { proposed[year] } else { 0 }
+  }
+
+  YearTable { kinds }
 }
 
 fn make_kinds_by_year() -> [u32; year_count] {

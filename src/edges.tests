@@ -22,3 +22,5 @@ test "an open end is known only with its own day" (side: Side) {
   expect is_known_valid(End.open(side), side)
   expect not is_known_valid(End { ..End.open(side), day: each(1, last_day - 1) }, side)
 }
+
+test "no year fails the build's check" { expect year_table.kinds == make_kinds_by_year() }

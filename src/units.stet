@@ -147,19 +147,35 @@ proof fn block_has_its_months(scale: Scale, year: Year, part: Part) {
   }
 }
 
+// The number of the unit's first month, or of the month after its last.
+pub spec fn Unit.edge_month(self, ends_unit: Bool) -> Int {
+  opaque
+
+  match self {
+    :day(day) => calendar.month_containing(day) + Int(ends_unit)
+    :month(year, month) => calendar.month_number(year, month) + Int(ends_unit)
+    :block(scale, year, part) => if ends_unit {
+      months_of(scale, year, part).1
+    } else {
+      months_of(scale, year, part).0
+    }
+  }
+}
+
 pub proof fn unit_is_whole_months(unit: Unit) {
-  spec days = unit.days()
-  claim if unit is not :day(_) {
-    days.0 == calendar.month_start(calendar.month_containing(days.0))
-      and days.1 == calendar.month_start(calendar.month_containing(days.1) + 1) - 1
-  }
+  require unit is not :day(_)
 
-  if unit is :month(year, month) {
-    calendar.month_is_recovered(calendar.month_number(year, month))
-  }
+  spec start = unit.edge_month(false)
+  spec end = unit.edge_month(true)
+  claim calendar.month_number(calendar.first_year, 1) <= start < end
+  claim end <= calendar.month_number(calendar.last_year, 12) + 1
+  claim unit.days().0 == calendar.month_start(start)
+    and unit.days().1 == calendar.month_start(end) - 1
+  claim calendar.month_containing(unit.days().0) == start
+  claim calendar.month_containing(unit.days().1) == end - 1
 
-  if unit is :block(scale, year, part) {
-    calendar.month_is_recovered(months_of(scale, year, part).0)
-    calendar.month_is_recovered(months_of(scale, year, part).1 - 1)
-  }
+  unfold unit.edge_month(false)
+  unfold unit.edge_month(true)
+  calendar.month_is_recovered(start)
+  calendar.month_is_recovered(end - 1)
 }

@@ -128,3 +128,12 @@ pub inline fn is_firmly_within(word: Int, first: DayNumber, last: DayNumber) -> 
 
 // Every bit of a word is in one of its ends.
 pub proof fn word_is_recovered(word: Int) { claim pack(start_of(word), end_of(word)) == word }
+
+// An end is valid if it has the bound of any term.
+pub proof fn bound_of_term_is_valid(end: End, term: Term, side: Side) {
+  require end.bound() == term.bound(side)
+
+  claim end.is_valid(side)
+
+  bounds.term_is_recovered(term, side)
+}
