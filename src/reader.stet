@@ -4,9 +4,12 @@
 //   range  = ["from"] term ("to" | "-") term | "between" term "and" term
 //   limit  = ["not"] ("before" | "after") term
 //   term   = ["about"] ["the"] ["early" | "mid" | "late"] name [era] ["?"]
+
+part proofs/outlines
+
 import ./bounds { Qualifiers, Side, Term }
 import ./calendar { Year }
-import ./tokens { CountedScale, Era, Number, Scanner }
+import ./tokens { CountedScale, Era, Number, Scanner, Token }
 import ./units { Month, Part, Unit }
 
 must not panic
@@ -31,7 +34,7 @@ Unreadable is Shown {
 const calendar_range = "{-calendar.first_year} BC to AD {calendar.last_year}"
 
 // A unit as it's written, with no era and with numbers that haven't been checked.
-type Name =
+pub type Name =
   | day(year: Number, month: Number, day: Number)
   | month(Number, Month)
   | year(Number)
@@ -43,9 +46,13 @@ type Name =
   | omitted               // early to mid 1700s
 
 // A term as it's written.
-data Draft { offset: Size, qualifiers: Qualifiers, part: Part, name: Name, era: Era? }
+pub data Draft { offset: Size, qualifiers: Qualifiers, part: Part, name: Name, era: Era? }
 
 pub fn read_phrase(text: [u8]) -> Phrase fails Unreadable {
+  claim if outline_of(tokens.token_list(text))?.phrase() is some(said) {
+    succeeds and result == said
+  }
+
   var scanner = Scanner.new(text)
   phrase = if scanner.accept(:undated) {
     Phrase { start: none, end: none }
@@ -60,22 +67,36 @@ pub fn read_phrase(text: [u8]) -> Phrase fails Unreadable {
 }
 
 fn read_term_or_range(edit scanner: Scanner) -> Phrase fails Unreadable {
+  claim if term_or_range_outline((old scanner).upcoming())?.phrase() is some(said) {
+    succeeds and result == said and scanner.token is :end
+  }
+
   has_between = scanner.accept(:between)
   needs_end = has_between or scanner.accept(:from)
   first = read_draft(edit scanner)
   if scanner.accept(:to)
       or scanner.accept(:dash)
       or (has_between and scanner.accept(:conjunction)) {
-    return range_of(first, read_draft(edit scanner))
+    last = read_draft(edit scanner)
+    proof range_ignores_offsets(first, last)
+    return range_of(first, last)
   }
 
   if needs_end { fail :unexpected(scanner.start) }
+  proof term_ignores_offset(first)
   term = first.term()
   Phrase { start: term, end: term }
 }
 
-// The ends of a range share the words that only one of them has, as in "about 500 to 450 BC".
 fn range_of(written_first: Draft, written_last: Draft) -> Phrase fails Unreadable {
+  (first, last) = completed(written_first, written_last)
+  (start, end) = (first.term(), last.term())
+  if not units.are_in_order(start.unit, end.unit) { fail :backwards }
+  Phrase { start, end }
+}
+
+// The ends of a range share the words that only one of them has, as in "about 500 to 450 BC".
+fn completed(written_first: Draft, written_last: Draft) -> (Draft, Draft) fails Unreadable {
   var first = written_first, last = written_last
 
   // Either of these might be meant for just one end, but assuming so would sharpen the other.
@@ -90,9 +111,7 @@ fn range_of(written_first: Draft, written_last: Draft) -> Phrase fails Unreadabl
     last.era = first.era
   }
 
-  (start, end) = (first.term(), last.term())
-  if not units.are_in_order(start.unit, end.unit) { fail :backwards }
-  Phrase { start, end }
+  (first, last)
 }
 
 // A small number with no era, as in "5-12 June 1850" or "4-5th century", isn't a year after all.
@@ -126,6 +145,10 @@ fn completed_end(first: Name, last: Draft) -> Name fails Unreadable {
 }
 
 fn read_limits(edit scanner: Scanner) -> Phrase fails Unreadable {
+  claim if limits_outline((old scanner).upcoming())?.phrase() is some(said) {
+    succeeds and result == said and scanner.token is :end
+  }
+
   (side, term) = read_limit(edit scanner)
   var other: Term? = none
   if scanner.accept(:conjunction) or scanner.accept(:comma) {
@@ -142,16 +165,28 @@ fn read_limits(edit scanner: Scanner) -> Phrase fails Unreadable {
 }
 
 fn read_limit(edit scanner: Scanner) -> (Side, Term) fails Unreadable {
+  claim if first_limit((old scanner).upcoming()) is some((side, written, size))
+      and term_of(written) is some(said) {
+    succeeds and result == (side, said) and scanner.upcoming() == (old scanner).upcoming()[size..]
+  }
+
   is_negated = scanner.accept(:negation)
   is_after = scanner.accept(:after)
   if not is_after and not scanner.accept(:before) { fail :unexpected(scanner.start) }
 
   var draft = read_draft(edit scanner)
   draft.qualifiers.is_exclusive = not is_negated
+  proof term_ignores_offset(draft)
   (if is_after == is_negated { :end } else { :start }, draft.term())
 }
 
 fn read_draft(edit scanner: Scanner) -> Draft fails Unreadable {
+  claim if first_draft((old scanner).upcoming()) is some((written, size)) {
+    succeeds
+      and Draft { ..result, offset: 0 } == written
+      and scanner.upcoming() == (old scanner).upcoming()[size..]
+  }
+
   is_approximate = scanner.accept(:about) or scanner.accept(:letter_c)
   _ = scanner.accept(:the)
   part = read_part(edit scanner)
@@ -182,6 +217,13 @@ fn read_era(edit scanner: Scanner, edit era: Era?) {
 }
 
 fn read_name(edit scanner: Scanner, edit era: Era?) -> Name fails Unreadable {
+  claim if old era is none and first_name((old scanner).upcoming()) is some((name, its_era, size)) {
+    succeeds
+      and result == name
+      and era == its_era
+      and scanner.upcoming() == (old scanner).upcoming()[size..]
+  }
+
   read_era(edit scanner, edit era)
   (first, offset) = (scanner.token, scanner.start)
   scanner.advance()

@@ -45,14 +45,60 @@ const longest_word = "millennium".size
 // Holds the next token, which is text[start..end].
 pub type Scanner { text: [u8], pub readonly token: Token, pub readonly start: Size, end: Size }
   where end <= text.size
+  claim @end > 0 or @token is :end | :unknown  // So a text has no more tokens than bytes.
+
+// All of a text's tokens, as far as the first that's unknown.
+pub spec fn token_list(text: [u8]) -> [Token] {
+  opaque
+
+  decreases text.size
+  claim result.size <= min(text.size, Size.max_items())
+
+  if text.size > Size.max_items() { return [] }
+  rest = text[text.skip(0, spaces)..]
+  (token, size) = first_token(rest)
+  if token is :end {
+    []
+  } else if token is :unknown {
+    [token]
+  } else {
+    [token] + token_list(rest[size..])
+  }
+}
+
+// The next token, and those after it.
+pub spec fn Scanner.upcoming(self) -> [Token] {
+  opaque
+
+  claim @token == (result.first() else :end) and result.size <= Size.max_items()
+
+  if @token is :end {
+    []
+  } else if @token is :unknown {
+    [@token]
+  } else {
+    [@token] + token_list(@text[@end..])
+  }
+}
 
 pub fn Scanner.new(text: [u8]) -> Scanner {
+  claim result.upcoming() == token_list(text)
+
   var scanner = Scanner { text, token: :end, start: 0, end: 0 }
   scanner.advance()
   scanner
 }
 
 pub fn Scanner.advance(edit self) {
+  claim @upcoming() == token_list((old @text)[old @end..])
+  claim if old @token is not :end | :unknown { @upcoming() == (old self).upcoming()[1..] }
+
+  proof {
+    unfold token_list(@text[@end..])
+    unfold @upcoming()
+  }
+
+  prove @text[@end..].skip(0, spaces) + @end == @text.skip(@end, spaces)
   @start = @text.skip(@end, spaces)
   (token, size) = first_token(@text[@start..])
   @token = token
@@ -60,7 +106,17 @@ pub fn Scanner.advance(edit self) {
 }
 
 // Returns the token after the next one.
-pub fn Scanner.peek(self) -> Token { first_token(@text[@text.skip(@end, spaces)..]).0 }
+pub fn Scanner.peek(self) -> Token {
+  claim if @token is not :end | :unknown { result == (@upcoming().get(1) else :end) }
+
+  proof {
+    unfold token_list(@text[@end..])
+    unfold @upcoming()
+  }
+
+  prove @text[@end..].skip(0, spaces) + @end == @text.skip(@end, spaces)
+  first_token(@text[@text.skip(@end, spaces)..]).0
+}
 
 // Moves past the next token if it's this one.
 pub inline fn Scanner.accept(edit self, token: Token) -> Bool {
@@ -72,6 +128,7 @@ pub inline fn Scanner.accept(edit self, token: Token) -> Bool {
 // This and the functions below return a token and its size in bytes.
 fn first_token(text: [u8]) -> (Token, Size) {
   claim result.1 <= text.size
+  claim result.1 > 0 or result.0 is :unknown | :end
 
   first = text.first() else return (:end, 0)
   if first.is_digit() { return numeric_token(text) }
@@ -87,7 +144,9 @@ fn first_token(text: [u8]) -> (Token, Size) {
 }
 
 fn numeric_token(text: [u8]) -> (Token, Size) {
+  proved require text.first() is some(first) and first.is_digit()
   claim result.1 <= text.size
+  claim result.1 > 0 or result.0 is :unknown | :end
 
   if iso_day(text) is some(day) { return (day, 10) }
   size = text.skip(0, digits)
@@ -110,7 +169,9 @@ fn numeric_token(text: [u8]) -> (Token, Size) {
 }
 
 fn word_token(text: [u8]) -> (Token, Size) {
+  proved require text.first() is some(first) and first.is_letter()
   claim result.1 <= text.size
+  claim result.1 > 0 or result.0 is :unknown | :end
 
   // Dots are dropped, so that "B.C." is "bc".
   var letters = [u8(0); longest_word], count = 0
