@@ -1,4 +1,7 @@
 // Splits a phrase into the tokens of the vocabulary, without allocating.
+
+part proofs/spelling
+
 import ./units { Month, Part, Scale }
 
 must not panic
@@ -157,25 +160,49 @@ fn numeric_token(text: [u8]) -> (Token, Size) {
     return (:number(number), size + 4)
   }
 
-  // Any other letters are the next token, as in "500BC".
-  if starts_with_word(rest, "s") { return (:plural(leading), size + 1) }
-  if starts_with_word(rest, "'s") { return (:plural(leading), size + 2) }
-  if starts_with_word(rest, "’s") { return (:plural(leading), size + "’s".size) }
+  (token, suffix_size) = with_suffix(leading, rest)
+  (token, size + suffix_size)
+}
+
+// The size is that of the suffix. Any other letters are the next token, as in "500BC".
+inline fn with_suffix(number: Number, rest: [u8]) -> (Token, Size) {
+  claim result.1 <= rest.size
+
+  if starts_with_word(rest, "s") { return (:plural(number), 1) }
+  if starts_with_word(rest, "'s") { return (:plural(number), 2) }
+  if starts_with_word(rest, "’s") { return (:plural(number), "’s".size) }
   for suffix in ["st", "nd", "rd", "th"] {
-    if starts_with_word(rest, suffix) { return (:ordinal(leading), size + suffix.size) }
+    if starts_with_word(rest, suffix) { return (:ordinal(number), suffix.size) }
   }
 
-  (:number(leading), size)
+  (:number(number), 0)
 }
 
 fn word_token(text: [u8]) -> (Token, Size) {
   proved require text.first() is some(first) and first.is_letter()
   claim result.1 <= text.size
   claim result.1 > 0 or result.0 is :unknown | :end
+  claim every end: Size {
+    if is_word(text, end) {
+      word = letters_before(text, end)
+      if word.size > longest_word {
+        result.0 is :unknown and result.1 == 0
+      } else {
+        result.0 == meaning(word) and result.1 == end
+      }
+    }
+  }
 
   // Dots are dropped, so that "B.C." is "bc".
   var letters = [u8(0); longest_word], count = 0
   for size, byte in text {
+    invariant 0 <= count <= longest_word and letters[..count] == letters_before(text, size)
+    invariant every at in 0..size { is_in_word(text[at]) }
+
+    prove every end in size + 1..text.size + 1 {
+      letters_before(text, end).size >= letters_before(text, size + 1).size
+    }
+
     if byte == '.' { continue }
     if not byte.is_letter() { return (meaning(letters[..count]), size) }
     if count == longest_word { return (:unknown, 0) }

@@ -1,10 +1,7 @@
-// Shows that the tables allow only valid ends. The build checks each table's entries, so that the
-// proof needn't follow how they're made.
+// Shows that the tables allow only valid ends. The proof goes by their entries, and doesn't
+// follow how they're made. The build checks those of the largest table, and the prover the rest.
 
 part of edges
-
-const has_right_rules: Bool = are_rules_right(:start) and are_rules_right(:end)
-const has_right_days: Bool = are_days_right()
 
 const first_month = calendar.month_number(first_year, 3)
 
@@ -73,11 +70,9 @@ fn block_at(year: TableYear, precision: Precision, ends_unit: Bool) -> Unit? {
 proof fn tables_are_right(end: End, side: Side, day: Int) {
   require 0 <= day < 366
 
-  claim is_rule_right(End { day: 0, tag: end.tag }, side) by {
-    prove has_right_rules and are_rules_right(side)
-  }
+  claim is_rule_right(End { day: 0, tag: end.tag }, side) by { prove are_rules_right(side) }
 
-  claim is_day_right(day, kinds_by_day[day]) by { prove has_right_days and are_days_right() }
+  claim is_day_right(day, kinds_by_day[day]) by { prove are_days_right() }
 }
 
 // Whether the end is at the start of this month, once its margin is taken off.

@@ -121,9 +121,7 @@ pub proof fn sixteen_are_stored(earlier: [u8], marks: [u8], group: Int, found: u
   }
 }
 
-// The build checks the table, so that the proof needn't follow how it's made.
-const has_right_rows: Bool = are_rows_right(set_bits)
-
+// The prover checks the table's values, so it needn't follow how they're made.
 fn are_rows_right(table: [[Bit; 8]; 256]) -> Bool {
   every byte in 0..256 {
     every n in 0..8 {
@@ -156,6 +154,6 @@ proof fn row_has_its_bits(word: u64, at: Int, byte: u8) {
     bits_before(word, 8 * at + k) == earlier + bits_before(byte, k)
   }
 
-  prove has_right_rows and are_rows_right(set_bits)
+  prove are_rows_right(set_bits)
   prove every n in 0..byte.count_ones() { is_nth_of_byte(byte, set_bits[byte][n], n) }
 }

@@ -1,0 +1,242 @@
+// How printed dates spell their tokens, and a proof that the scanner reads those spellings back.
+
+part of tokens
+
+// A token that's never printed as a word has an empty one.
+pub table standard_word(token: Token) -> Str {
+  :about              => "about"
+  :part(:early)       => "early"
+  :part(:mid)         => "mid"
+  :part(:late)        => "late"
+  :scale(:century)    => "century"
+  :scale(:millennium) => "millennium"
+  :era(:bc)           => "BC"
+  :era(:ad)           => "AD"
+  :before             => "before"
+  :after              => "after"
+  :negation           => "not"
+  :conjunction        => "and"
+  :to                 => "to"
+  :undated            => "undated"
+  :month(1)           => "January"
+  :month(2)           => "February"
+  :month(3)           => "March"
+  :month(4)           => "April"
+  :month(5)           => "May"
+  :month(6)           => "June"
+  :month(7)           => "July"
+  :month(8)           => "August"
+  :month(9)           => "September"
+  :month(10)          => "October"
+  :month(11)          => "November"
+  :month(12)          => "December"
+  else                => ""
+}
+
+pub spec fn ordinal_suffix(number: Int) -> [u8] {
+  match number % 10 {
+    _ if number / 10 % 10 == 1 => "th"
+    1 => "st"
+    2 => "nd"
+    3 => "rd"
+    else => "th"
+  }
+}
+
+pub spec fn Token.spelling(self) -> [u8] {
+  match self {
+    :number(number) => decimal(number)
+    :plural(number) => decimal(number) + "s"
+    :ordinal(number) => decimal(number) + ordinal_suffix(number)
+    :question_mark => "?"
+    else => standard_word(self).bytes
+  }
+}
+
+pub spec fn Token.is_printed(self) -> Bool {
+  self is :number(_) | :plural(_) | :ordinal(_) | :question_mark or standard_word(self).size > 0
+}
+
+// Tokens have a space between them, except before a "?".
+pub spec fn spelled(list: [Token]) -> [u8] {
+  opaque
+
+  if list.size == 0 {
+    []
+  } else {
+    list[0].spelling() + gap_before(list[1..]) + spelled(list[1..])
+  }
+}
+
+pub spec fn gap_before(list: [Token]) -> [u8] {
+  if list.size == 0 or list[0] is :question_mark { [] } else { " " }
+}
+
+pub proof fn spellings_join(a: [Token], b: [Token]) {
+  claim spelled(a + b)
+    == if a.size == 0 { spelled(b) } else { spelled(a) + gap_before(b) + spelled(b) }
+
+  unfold spelled(a)
+  if a.size > 0 {
+    unfold spelled(a + b)
+    unfold spelled(a[1..])
+    prove (a + b)[1..] == a[1..] + b
+    spellings_join(a[1..], b)
+  }
+}
+
+pub proof fn spelled_tokens_are_read_back(list: [Token]) {
+  require spelled(list).size <= Size.max_items(), every token in list { token.is_printed() }
+
+  claim token_list(spelled(list)) == list
+
+  unfold spelled(list)
+  unfold token_list(spelled(list))
+  if list.size > 0 {
+    rest = gap_before(list[1..]) + spelled(list[1..])
+    unfold spelled(list[1..])
+    prove spelled(list) == list[0].spelling() + rest
+    spelling_is_read_back(list[0], rest)
+    spelled_tokens_are_read_back(list[1..])
+    if gap_before(list[1..]).size > 0 {
+      space_is_skipped(rest)
+      prove rest[1..] == spelled(list[1..])
+    }
+
+    first_token_starts_the_list(spelled(list))
+    prove spelled(list)[list[0].spelling().size..] == rest
+  }
+}
+
+pub proof fn space_is_skipped(text: [u8]) {
+  require 0 < text.size <= Size.max_items(), text[0] == ' '
+
+  claim token_list(text) == token_list(text[1..])
+
+  unfold token_list(text)
+  unfold token_list(text[1..])
+  prove text.skip(0, spaces) == text[1..].skip(0, spaces) + 1
+}
+
+pub proof fn first_token_starts_the_list(text: [u8]) {
+  require text.size <= Size.max_items(), first_token(text).0 is not :end | :unknown
+
+  claim token_list(text) == [first_token(text).0] + token_list(text[first_token(text).1..])
+
+  unfold token_list(text)
+  prove text.skip(0, spaces) == 0
+}
+
+proof fn spelling_is_read_back(token: Token, rest: [u8]) {
+  spec text = token.spelling() + rest
+
+  require token.is_printed(), text.size <= Size.max_items(), rest.size == 0 or rest[0] is ' ' | '?'
+
+  claim first_token(text).0 == token and first_token(text).1 == token.spelling().size
+
+  if token is :number(number) | :plural(number) | :ordinal(number) {
+    size = decimal(number).size
+    number_reads_back(number, 0)
+    prove text[..size] == decimal(number)
+    digits_are_a_number(text, size, number)
+    prove with_suffix(number, text[size..]).0 == token
+      and with_suffix(number, text[size..]).1 == token.spelling().size - size
+  } else if token is not :question_mark {
+    prove checked_words.list.has(token)
+    prove is_word_right(token)
+    same_word_is_same_token(text, standard_word(token), standard_word(token).size)
+  }
+}
+
+// Digits are read as a number, unless they start "1850-06-12" or "30,000".
+proof fn digits_are_a_number(text: [u8], size: Int, number: Number) {
+  require 0 < size <= text.size <= Size.max_items(), text[..size].parse_digits(10) == number
+  require size == text.size or not (text[size].is_digit() or text[size] == ',')
+  require size != 4 or text.size < 10 or text[4] != '-' or text[7] != '-'
+
+  claim first_token(text).0 == with_suffix(number, text[size..]).0
+  claim first_token(text).1 == size + with_suffix(number, text[size..]).1
+
+  prove every at in 0..size { text[at].is_digit() } by { prove digit_of(text[..size][at]) < 10 }
+  prove text.skip(0, digits) == size
+  prove iso_day(text) is none by {
+    if size < 4 and text.size >= 10 { prove digit_of(text[..4][size]) >= 10 }
+  }
+}
+
+spec fn is_in_word(byte: u8) -> Bool { byte.is_letter() or byte == '.' }
+
+spec fn is_word(text: [u8], size: Int) -> Bool {
+  0 <= size <= text.size
+    and (every at in 0..size { is_in_word(text[at]) })
+    and (size == text.size or not is_in_word(text[size]))
+}
+
+spec fn letters_before(text: [u8], end: Int) -> [u8] {
+  if not (0 < end <= text.size) { return [] }
+  if text[end - 1] == '.' {
+    letters_before(text, end - 1)
+  } else {
+    letters_before(text, end - 1) + [text[end - 1].lower_ascii()]
+  }
+}
+
+// Neither a word's case nor what follows it matters.
+proof fn same_word_is_same_token(a: [u8], b: [u8], size: Int) {
+  require 0 < size <= a.size <= Size.max_items(),
+    size <= b.size <= Size.max_items(),
+    b[0].is_letter()
+  require every at in 0..size {
+    is_in_word(b[at]) and a[at].lower_ascii() == b[at].lower_ascii()
+  }
+
+  require size == a.size or not is_in_word(a[size]), size == b.size or not is_in_word(b[size])
+
+  claim first_token(a) == first_token(b)
+
+  prove a[0].is_letter()
+  prove every end in 0..size + 1 { letters_before(a, end) == letters_before(b, end) }
+  prove is_word(a, size) and is_word(b, size)
+}
+
+// The build checks that each standard word, on its own, is read as its token.
+const checked_words: CheckedWords = CheckedWords.of([
+  :about,
+  :part(:early),
+  :part(:mid),
+  :part(:late),
+  :scale(:century),
+  :scale(:millennium),
+  :era(:bc),
+  :era(:ad),
+  :before,
+  :after,
+  :negation,
+  :conjunction,
+  :to,
+  :undated,
+  :month(1),
+  :month(2),
+  :month(3),
+  :month(4),
+  :month(5),
+  :month(6),
+  :month(7),
+  :month(8),
+  :month(9),
+  :month(10),
+  :month(11),
+  :month(12),
+])
+
+type CheckedWords { list: List<Token> }
+  claim every token in @list { is_word_right(token) }
+
+fn CheckedWords.of(list: [Token]) -> CheckedWords {
+  CheckedWords { list: list.filter(is_word_right) }
+}
+
+fn is_word_right(token: Token) -> Bool {
+  word = standard_word(token).bytes
+  (every at in 0..word.size { word[at].is_letter() }) and first_token(word) == (token, word.size)
+}
