@@ -65,6 +65,8 @@ pub fn day_number(year: Year, month: Int, day: Int) -> NamedDay? {
 }
 
 pub fn calendar_day(day: DayNumber) -> CalendarDay {
+  claim 1 <= result.month <= 12 and 1 <= result.day <= 31
+
   month = month_containing(day)
   astronomical_year = (month + 2) / 12 + epoch_year
   CalendarDay {

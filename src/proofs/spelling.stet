@@ -54,7 +54,12 @@ pub spec fn Token.spelling(self) -> [u8] {
 }
 
 pub spec fn Token.is_printed(self) -> Bool {
-  self is :number(_) | :plural(_) | :ordinal(_) | :question_mark or standard_word(self).size > 0
+  match self {
+    :number(_) | :plural(_) | :ordinal(_) | :month(_) | :scale(_) | :era(_) => true
+    :about | :question_mark | :before | :after | :negation | :conjunction | :to | :undated => true
+    :part(part) => part is not :whole
+    else => false
+  }
 }
 
 // Tokens have a space between them, except before a "?".
