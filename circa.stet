@@ -13,6 +13,7 @@ import ./src/marks
 import ./src/reader { Phrase }
 import ./src/shapes
 import ./src/units
+import ./src/wording
 import ./src/words { End }
 import ./src/writer
 
@@ -80,10 +81,16 @@ pub Date is Shown {
   // Returns the date's one standard wording, which parses to the same word.
   fn text(self) -> Text {
     tested claim if is_date(@word) { Date.parse(result) == self }
+    claim if is_date(@word) { read_date(result) == self }
+
+    // It gains no precision: the text names the date's own units, with each "about" and "?".
+    claim if is_date(@word) { reader.read_phrase(result) == @phrase() }
+    claim if is_date(@word) { result == writer.text_of(@start(), @end()) }
 
     var out = ""
     out.reserve(32)  // This fits most dates.
     writer.write_date(edit out, @start(), @end())
+    proof if is_date(@word) { text_is_read_back(self, out) }
     out
   }
 }

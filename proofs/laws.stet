@@ -40,3 +40,18 @@ pub proof fn a_wider_search_loses_nothing(
 
   claim if date.is_in(narrow, certainty) { date.is_in(wide, certainty) }
 }
+
+proof fn text_is_read_back(date: Date, text: [u8]) {
+  require is_date(date.word),
+    text == writer.text_of(date.start(), date.end()),
+    text.size <= Size.max_items()
+
+  claim reader.read_phrase(text) == date.phrase()
+  claim read_date(text) == date
+
+  unfold writer.text_of(date.start(), date.end())
+  wording.wording_is_read_back(date.phrase(), text)
+  words.end_is_recovered(date.start(), :start)
+  words.end_is_recovered(date.end(), :end)
+  words.word_is_recovered(date.word)
+}

@@ -175,6 +175,49 @@ pub proof fn bound_is_at_a_month(term: Term, side: Side) {
   calendar.month_is_recovered(month - Int(side is :end))
 }
 
+// The fewest and the most months in a unit that has this precision.
+pub spec fn months_in(precision: Precision) -> (Int, Int) {
+  years = precision.scale.years
+  match precision {
+    :day | :month => (1, 1)
+    :third_of_year => (4, 4)
+    _ if precision.is_third => (years / 3 * 12, years / 3 * 12 + 12)
+    else => (max(years - 1, 1) * 12, years * 12)
+  }
+}
+
+pub proof fn unit_has_its_length(term: Term) {
+  require term.unit is not :day(_)
+
+  spec length = months_in(term.precision())
+  claim length.0 <= term.unit.edge_month(true) - term.unit.edge_month(false) <= length.1 by {
+    unfold term.unit.edge_month(true)
+    unfold term.unit.edge_month(false)
+    cases term.precision()
+  }
+}
+
+pub proof fn units_of_one_precision_are_apart(a: Term, b: Term) {
+  require a.precision() == b.precision(), a.unit is not :day(_)
+
+  claim a.unit == b.unit
+    or a.unit.edge_month(true) <= b.unit.edge_month(false)
+    or b.unit.edge_month(true) <= a.unit.edge_month(false)
+
+  units.unit_is_whole_months(a.unit)
+  units.unit_is_whole_months(b.unit)
+  day = max(a.unit.days().0, b.unit.days().0)
+  if day <= min(a.unit.days().1, b.unit.days().1) {
+    unit_is_recovered(a, day)
+    unit_is_recovered(b, day)
+  } else {
+    calendar.months_are_near_average(a.unit.edge_month(false))
+    calendar.months_are_near_average(a.unit.edge_month(true))
+    calendar.months_are_near_average(b.unit.edge_month(false))
+    calendar.months_are_near_average(b.unit.edge_month(true))
+  }
+}
+
 // A bound forgets nothing: it gives back the very unit and qualifiers that it was made from.
 pub proof fn term_is_recovered(term: Term, side: Side) {
   claim term.bound(side).term(side) == term

@@ -179,3 +179,33 @@ pub proof fn unit_is_whole_months(unit: Unit) {
   calendar.month_is_recovered(start)
   calendar.month_is_recovered(end - 1)
 }
+
+// Compares two months, each with its year first.
+pub spec fn is_no_later(a: (Int, Int), b: (Int, Int)) -> Bool {
+  a.0 < b.0 or (a.0 == b.0 and a.1 <= b.1)
+}
+
+proof fn months_are_in_order(earlier: NamedDay, later: NamedDay) {
+  require earlier <= later
+
+  spec a = calendar.calendar_day(earlier)
+  spec b = calendar.calendar_day(later)
+  claim is_no_later((a.year, a.month), (b.year, b.month))
+
+  calendar.later_day_has_no_earlier_month(earlier, later)
+}
+
+pub proof fn inner_day_is_in_named_months(unit: Unit, day: NamedDay) {
+  require unit.days().0 <= day <= unit.days().1
+
+  spec date = calendar.calendar_day(day)
+  claim if unit is :month(year, month) { date.year == year and date.month == month }
+  claim if unit is :block(scale, year, part) {
+    (from, to) = named_months(scale, year, part)
+    is_no_later(from, (date.year, date.month)) and is_no_later((date.year, date.month), to)
+  }
+
+  unit_covers_its_days(unit)
+  months_are_in_order(unit.days().0, day)
+  months_are_in_order(day, unit.days().1)
+}

@@ -137,3 +137,22 @@ pub proof fn bound_of_term_is_valid(end: End, term: Term, side: Side) {
 
   bounds.term_is_recovered(term, side)
 }
+
+pub proof fn tag_is_precision_and_qualifiers(a: End, b: End) {
+  claim if a.bound() is some(first) and b.bound() is some(second) {
+    (a.tag == b.tag)
+      == (first.precision == second.precision and first.qualifiers == second.qualifiers)
+  }
+}
+
+// No two valid ends have the same term.
+pub proof fn end_is_recovered(end: End, side: Side) {
+  require end.is_valid(side)
+
+  claim End.of_term(end.term(side), side) == end
+
+  if end.term(side) is some(term) {
+    prove end.bound() == term.bound(side)
+    tag_is_precision_and_qualifiers(end, End.of_bound(term.bound(side)))
+  }
+}

@@ -2,9 +2,15 @@
 //
 // A date's ends are valid, so there's no need to recover their terms. Any day inside an end's unit
 // is enough to name it.
-import ./bounds { Bound, Precision, Qualifiers, Side }
-import ./calendar { days_in_four_years }
-import ./units
+
+part proofs/writer
+
+import ./bounds { Bound, Precision, Qualifiers, Side, Term }
+import ./calendar { NamedDay, days_in_four_years }
+import ./reader { Name, Phrase }
+import ./tokens { spelled }
+import ./units { Part }
+import ./wording
 import ./words { End }
 
 must not panic
@@ -32,7 +38,22 @@ const meanings: [[Meaning; 128]; 2] = [meanings_for(:start), meanings_for(:end)]
 // Each of these is two digits, from 00 to 99.
 const digit_pairs: [[Ascii; 2]; 100] = make_digit_pairs()
 
+pub spec fn text_of(start: End, end: End) -> [u8] {
+  opaque
+
+  spelled(wording.of_phrase(Phrase { start: start.term(:start), end: end.term(:end) }))
+}
+
 pub fn write_date(edit out: Text, start: End, end: End) {
+  claim if are_valid(start, end) { out == old out + text_of(start, end) }
+
+  proof if are_valid(start, end) {
+    tags_tell_one_term(start, end)
+    end_is_written(start, :start, false)
+    phrase_is_spelled(Phrase { start: start.term(:start), end: end.term(:end) })
+    unfold text_of(start, end)
+  }
+
   first = meanings[0][start.tag]
   if start.tag == end.tag and first.least_span <= end.day - start.day < first.span_limit {
     return write_term(edit out, start.day + first.inward, first, false)
@@ -42,6 +63,17 @@ pub fn write_date(edit out: Text, start: End, end: End) {
 }
 
 fn write_ends(edit out: Text, start: End, end: End) {
+  claim if are_valid(start, end) and not is_one_term(start, end) {
+    out == old out + text_of(start, end)
+  }
+
+  proof if are_valid(start, end) {
+    end_is_written(start, :start, false)
+    end_is_written(end, :end, start.term(:start) is some(term) and wording.year_of(term.unit) < 0)
+    phrase_is_spelled(Phrase { start: start.term(:start), end: end.term(:end) })
+    unfold text_of(start, end)
+  }
+
   (first, last) = (meanings[0][start.tag], meanings[1][end.tag])
   if first.is_open and last.is_open { return out.add("undated") }
   (first_day, last_day) = (start.day + first.inward, end.day + last.inward)
@@ -83,6 +115,8 @@ fn are_in_order(start: End, end: End) -> Bool {
 
 // Each piece of text is added by its own line, since one of a constant size is a single store.
 inline fn write_term(edit out: Text, day: Int, meaning: Meaning, follows_bc: Bool) {
+  claim if is_named(day) { out == old out + term_text(day, meaning, follows_bc) }
+
   if meaning.qualifiers.is_approximate { out.add("about ") }
   year = calendar.year_containing(day)
   needs_ad = year > 0 and (year < 1000 or follows_bc)
@@ -98,11 +132,15 @@ inline fn write_term(edit out: Text, day: Int, meaning: Meaning, follows_bc: Boo
 
 fn write_other_unit(edit out: Text, day: Int, precision: Precision, needs_ad: Bool) {
   require -(1 << 32) < day < 1 << 32
+  claim if is_named(day) {
+    out == old out + name_text(name_at(day, precision), part_at(day, precision), needs_ad)
+  }
 
   year = calendar.year_containing(day)
   match precision {
     :day | :month | :third_of_year => {
       // The months and their days repeat every four years.
+      proof if is_named(day) { calendar.days_repeat_every_four_years(day) }
       date = calendar.calendar_day(day.floor_mod(days_in_four_years))
       if precision is :day {
         write_number(edit out, date.day)
@@ -141,6 +179,8 @@ fn write_other_unit(edit out: Text, day: Int, precision: Precision, needs_ad: Bo
 }
 
 inline fn write_third_of_block(edit out: Text, year: Int, length: Int) {
+  claim out == old out + part_text(third_of_block(year, length))
+
   // The first block of each era lacks a year 0.
   missing = Int(year.abs() < length)
   digits = year.abs() % length
@@ -167,6 +207,10 @@ inline fn write_year(edit out: Text, digits: Int, needs_ad: Bool) {
 }
 
 inline fn write_ordinal(edit out: Text, number: Int) {
+  claim if number >= 0 {
+    out == old out + decimal(number) + tokens.ordinal_suffix(number)
+  }
+
   write_number(edit out, number)
   if number % 100 is 11..=13 { return out.add("th") }
   match number % 10 {
@@ -178,6 +222,9 @@ inline fn write_ordinal(edit out: Text, number: Int) {
 }
 
 inline fn write_number(edit out: Text, number: Int) {
+  claim if number >= 0 { out == old out + decimal(number) }
+
+  proof if 0 <= number < 10_000 { pairs_spell_the_number(number) }
   if 1000 <= number < 10_000 {
     out.add(digit_pairs[number / 100][..].as_str())
     out.add(digit_pairs[number % 100][..].as_str())

@@ -90,6 +90,26 @@ pub proof fn spellings_join(a: [Token], b: [Token]) {
   }
 }
 
+pub proof fn short_list_is_spelled(list: [Token]) {
+  require list.size <= 4
+
+  claim spelled(list)
+      == piece_of(list, 0) + piece_of(list, 1) + piece_of(list, 2) + piece_of(list, 3) by {
+    unfold spelled(list) 5
+    cases list.size
+  }
+}
+
+// A token's spelling, and any space before it.
+pub spec fn piece_of(list: [Token], at: Int) -> [u8] {
+  if not (0 <= at < list.size) { return [] }
+  if at == 0 or list[at] is :question_mark {
+    list[at].spelling()
+  } else {
+    " " + list[at].spelling()
+  }
+}
+
 pub proof fn spelled_tokens_are_read_back(list: [Token]) {
   require spelled(list).size <= Size.max_items(), every token in list { token.is_printed() }
 
