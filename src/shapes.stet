@@ -4,11 +4,12 @@
 // Among the phrases of one shape, each end's day is a linear function of the digits. The tables
 // have those functions, which are worked out from the reader's answers when the package is built.
 
-part patterns, fitting
+part patterns, fitting, proofs/labels
 
 import ./bounds { Precision }
 import ./calendar { Year, days_in_four_years, last_day }
-import ./reader
+import ./reader { Draft, Name, Outline }
+import ./tokens { Token }
 import ./words { End }
 
 must not panic

@@ -43,3 +43,9 @@ test "phrases that only look like them don't" {
     )
   )
 }
+
+test "every template has an outline" {
+  for template in templates {
+    expect template.labeled_tokens() is some(labeled) and reader.outline_of(labeled) is not none
+  }
+}

@@ -1,6 +1,6 @@
 // Splits a phrase into the tokens of the vocabulary, without allocating.
 
-part proofs/spelling
+part proofs/spelling, proofs/likeness
 
 import ./units { Month, Part, Scale }
 

@@ -174,10 +174,16 @@ proof fn spelling_is_read_back(token: Token, rest: [u8]) {
 }
 
 // Digits are read as a number, unless they start "1850-06-12" or "30,000".
+fn number_ends_at(text: [u8], size: Size) -> Bool {
+  next = text.get(size) else return true
+  not next.is_digit()
+    and (next != ',' or text.get(size + 1) == ' ')
+    and (next != '-' or size != 4 or text.get(7) != '-')
+}
+
 proof fn digits_are_a_number(text: [u8], size: Int, number: Number) {
   require 0 < size <= text.size <= Size.max_items(), text[..size].parse_digits(10) == number
-  require size == text.size or not (text[size].is_digit() or text[size] == ',')
-  require size != 4 or text.size < 10 or text[4] != '-' or text[7] != '-'
+  require number_ends_at(text, size)
 
   claim first_token(text).0 == with_suffix(number, text[size..]).0
   claim first_token(text).1 == size + with_suffix(number, text[size..]).1
