@@ -4,12 +4,13 @@
 // Among the phrases of one shape, each end's day is a linear function of the digits. The tables
 // have those functions, which are worked out from the reader's answers when the package is built.
 
-part patterns, fitting, proofs/labels
+part patterns, fitting, proofs/labels, proofs/steps
 
-import ./bounds { Precision }
+import ./bounds { Precision, Side, Term }
 import ./calendar { Year, days_in_four_years, last_day }
 import ./reader { Draft, Name, Outline }
 import ./tokens { Token }
+import ./units
 import ./words { End }
 
 must not panic

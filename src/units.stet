@@ -209,3 +209,31 @@ pub proof fn inner_day_is_in_named_months(unit: Unit, day: NamedDay) {
   months_are_in_order(unit.days().0, day)
   months_are_in_order(day, unit.days().1)
 }
+
+// Whether two months, or two blocks of one length, differ only by so many years.
+pub spec fn is_same_but_later(from: Unit, to: Unit, years: Int) -> Bool {
+  match (from, to) {
+    (:month(a, month), :month(b, same_month)) =>
+      month == same_month and b - a == years and (a < 0) == (b < 0)
+    (:block(scale, a, part), :block(same_scale, b, same_part)) => scale == same_scale
+      and part == same_part
+      and b - a == years
+      and (a < 0) == (b < 0)
+      and (years == 0 or (a % scale.years == 0 and b % scale.years == 0))
+    else => false
+  }
+}
+
+pub proof fn later_unit_has_later_months(from: Unit, to: Unit, years: Int) {
+  require is_same_but_later(from, to, years)
+
+  claim to.edge_month(false) == from.edge_month(false) + 12 * years
+  claim to.edge_month(true) == from.edge_month(true) + 12 * years
+
+  if (from, to) is (:block(scale, a, part), :block(_, b, _)) {
+    prove months_of(scale, b, part).0 == months_of(scale, a, part).0 + 12 * years
+        and months_of(scale, b, part).1 == months_of(scale, a, part).1 + 12 * years by {
+      cases scale, part, a < 0, years == 0
+    }
+  }
+}

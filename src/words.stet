@@ -156,3 +156,7 @@ pub proof fn end_is_recovered(end: End, side: Side) {
     tag_is_precision_and_qualifiers(end, End.of_bound(term.bound(side)))
   }
 }
+
+pub proof fn end_has_its_bound(term: Term, side: Side) {
+  claim End.of_term(term, side).bound() == term.bound(side)
+}
