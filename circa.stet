@@ -47,13 +47,13 @@ pub Conflict is Shown {
 pub inline fn Date.parse(text: Str) -> Date fails Unreadable {
   claim never allocates
   claim terminates
-  tested claim if succeeds { is_date(result.word) }
+  claim if succeeds { is_date(result.word) }
 
   parse_bytes(text)
 }
 
 inline fn parse_bytes(text: [u8]) -> Date fails Unreadable {
-  tested claim same as read_date
+  claim same as read_date
 
   (start, end) = shapes.parse_short(text) else return parse_uncommon(text)
   Date { word: words.pack(start, end) }
@@ -80,7 +80,7 @@ fn read_date(text: [u8]) -> Date fails Unreadable {
 pub Date is Shown {
   // Returns the date's one standard wording, which parses to the same word.
   fn text(self) -> Text {
-    tested claim if is_date(@word) { Date.parse(result) == self }
+    claim if is_date(@word) { Date.parse(result) == self }
     claim if is_date(@word) { read_date(result) == self }
 
     // It gains no precision: the text names the date's own units, with each "about" and "?".

@@ -27,13 +27,15 @@ fn long_table() -> Table<5> {
   table
 }
 
+fn masks_of(template: Template) -> List<u8> { template.text.bytes.map(mask_of) }
+
 // A digit's mask also lets in the six characters after "9", which the formula refuses.
-fn masks_of(template: Template) -> List<u8> {
-  template.text.bytes.map(byte => match byte {
-    '0'..='9' => u8(0xf0)
+fn mask_of(byte: u8) -> u8 {
+  match byte {
+    '0'..='9' => 0xf0
     _ if byte.is_letter() => 0xdf
     else => 0xff
-  })
+  }
 }
 
 fn empty_table<n>() -> Table<n> {
@@ -41,10 +43,16 @@ fn empty_table<n>() -> Table<n> {
   Table { slots: [u16(0); 1 << slot_bits], shapes: [nothing] }
 }
 
-// Leaves out a template that has no formula. The tests check that each has one.
+// Leaves out a template whose formula fails the check. The tests see that none does.
 fn Table.add(edit self, chunks: [u64; n], masks: [u64; n], template: Template) {
+  proved require chunks[..] == chunks_of(template.text)
+  proved require masks[..] == chunks_of(template.text.bytes.map(mask_of))
+
   formula = formula_for(template) else return
+  if not formula.is_right_for(template) { return }
   size = u8.of(template.text.size) else return
+  added = Shape { chunks, masks, formula, size, next: 0 }
+  proof checked_shape_agrees(added, template)
   index = u16.of(@shapes.size) else return
   slot = slot_of(chunks, size)
   if @slots[slot] == 0 {
@@ -60,7 +68,7 @@ fn Table.add(edit self, chunks: [u64; n], masks: [u64; n], template: Template) {
     if edit @shapes.get(last) is some(shape) { shape.next = index }
   }
 
-  @shapes.push(Shape { chunks, masks, formula, size, next: 0 })
+  @shapes.push(added)
 }
 
 fn formula_for(template: Template) -> Formula? {
@@ -136,8 +144,7 @@ fn example_of(template: Template) -> [Number; 2] {
 }
 
 fn ends_of(template: Template, numbers: [Int; 2]) -> (End, End)? {
-  phrase = reader.read_phrase(try template.filled(numbers)) catch _ { return none }
-  (End.of_term(phrase.start, :start), End.of_term(phrase.end, :end))
+  read_ends(try template.filled(numbers))
 }
 
 // The end is measured by the day after it, since February's last day isn't always the same one.

@@ -5,7 +5,7 @@
 //
 // A phrase means whatever src/reader says, so one that's missing here is only slower. But over all
 // of a pattern's numbers, the ends have to keep their precision and move in equal steps. That's why
-// "1st century" and "about 500 BC" are apart from their neighbors. test/every_shape.stet checks it.
+// "1st century" and "about 500 BC" are apart from their neighbors. The build checks it.
 
 part of shapes
 

@@ -4,7 +4,7 @@
 // Among the phrases of one shape, each end's day is a linear function of the digits. The tables
 // have those functions, which are worked out from the reader's answers when the package is built.
 
-part patterns, fitting, proofs/labels, proofs/steps
+part patterns, fitting, proofs/labels, proofs/steps, proofs/formulas
 
 import ./bounds { Precision, Side, Term }
 import ./calendar { Year, days_in_four_years, last_day }
@@ -52,7 +52,8 @@ data Formula {
 data Shape<n> { chunks: [u64; n], masks: [u64; n], formula: Formula, size: u8, next: u16 }
 
 // Shapes that share a slot are chained in rising order. Shape 0 matches nothing.
-data Table<n> { slots: [u16; 1 << slot_bits], shapes: List<Shape<n>> }
+type Table<n> { slots: [u16; 1 << slot_bits], shapes: List<Shape<n>> }
+  claim every shape in @shapes { shape.agrees_with_reader() }
 
 const short_shapes: Table<2> = short_table()
 const long_shapes: Table<5> = long_table()
@@ -60,6 +61,7 @@ const long_shapes: Table<5> = long_table()
 // Returns none if the phrase isn't a short and common one, or isn't a date.
 pub inline fn parse_short(text: [u8]) -> (End, End)? {
   claim if result is some((start, end)) { start.day <= end.day }
+  claim result is none or result == read_ends(text)
 
   if not (shortest <= text.size <= longest_short) { return none }
   look_up(short_shapes, short_chunks(text), text)
@@ -68,18 +70,29 @@ pub inline fn parse_short(text: [u8]) -> (End, End)? {
 // The same for the other common phrases.
 pub inline fn parse_other(text: [u8]) -> (End, End)? {
   claim if result is some((start, end)) { start.day <= end.day }
+  claim result is none or result == read_ends(text)
 
   if longest_short < text.size <= longest { return look_up(long_shapes, long_chunks(text), text) }
   day = try iso_day(text)
   (day, day)
 }
 
+// What the shortcuts stand in for.
+pub fn read_ends(text: [u8]) -> (End, End)? {
+  phrase = reader.read_phrase(text) catch _ { return none }
+  (End.of_term(phrase.start, :start), End.of_term(phrase.end, :end))
+}
+
 // "1850-06-12" has no formula, since months differ in length.
 fn iso_day(text: [u8]) -> End? {
+  claim if result is some(end) { read_ends(text) == (end, end) }
+
   if text.size != 10 or text[4] != '-' or text[7] != '-' or text[0] == '0' { return none }
   year = try Year.of(try text[..4].parse_digits(10))
   (month, day) = (try text[5..7].parse_digits(10), try text[8..].parse_digits(10))
-  End { day: try calendar.day_number(year, month, day), tag: Int(Precision.day) }
+  number = try calendar.day_number(year, month, day)
+  proof iso_day_is_read(text, year, month, day, number)
+  End { day: number, tag: Int(Precision.day) }
 }
 
 // The chunks overlap, so that each size takes the same steps.
@@ -118,7 +131,9 @@ inline fn slot_of<n>(chunks: [u64; n], size: Size) -> Int {
 }
 
 inline fn look_up<n>(table: Table<n>, chunks: [u64; n], text: [u8]) -> (End, End)? {
+  proved require chunks[..] == chunks_of(text) and shortest <= text.size <= longest
   claim if result is some((start, end)) { start.day <= end.day }
+  claim result is none or result == read_ends(text)
 
   var index = table.slots[slot_of(chunks, text.size)]
   loop {
@@ -127,13 +142,18 @@ inline fn look_up<n>(table: Table<n>, chunks: [u64; n], text: [u8]) -> (End, End
     shape = try table.shapes.get(index)
     var difference = u64(shape.size) ^ u64(text.size)
     for k in 0..n { difference |= (chunks[k] ^ shape.chunks[k]) & shape.masks[k] }
+    prove if difference == 0 { shape.fits(text) }
+    proof shape_gives_the_readers_ends(shape, text)
     if difference == 0 and shape.formula.apply(text) is some(ends) { return ends }
     if shape.next <= index { return none }
     index = shape.next
   }
 }
 
-inline fn Formula.apply(self, text: [u8]) -> (End, End)? {
+inline fn Formula.apply(self, text: [u8]) -> (End, End)? { @ends_for(try @pairs_in(text)) }
+
+// Returns none if a digit or a pair of them is outside its limits.
+inline fn Formula.pairs_in(self, text: [u8]) -> u64? {
   first = (try text.le32(@offsets[0])) <<% @shifts[0]
   second = (try text.le32(@offsets[1])) <<% @shifts[1]
   digits = (u64(first) | u64(second) << 32) & @digit_mask
@@ -143,6 +163,10 @@ inline fn Formula.apply(self, text: [u8]) -> (End, End)? {
     return none
   }
 
+  pairs
+}
+
+inline fn Formula.ends_for(self, pairs: u64) -> (End, End)? {
   sum = @constant
     + @weights[0] * Int(u8.wrap(pairs))
     + @weights[1] * Int(u8.wrap(pairs >> 16))

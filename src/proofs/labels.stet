@@ -46,6 +46,10 @@ spec fn Template.is_filled_as(self, text: [u8], pairs: Pairs) -> Bool {
 }
 
 spec fn filled_token(token: Token, pairs: Pairs) -> Token {
+  if token is :iso_day(year, month, day) {
+    return :iso_day(number_for(year, pairs), month, number_for(day, pairs))
+  }
+
   if token.number_in() is some(label) { token.with_number(number_for(label, pairs)) } else { token }
 }
 

@@ -27,7 +27,7 @@ pub fn leading_word(model: [u8]) -> (Token, Size)? {
 
   if (try model.first()).is_digit() { return none }
   (token, size) = first_token(model)
-  if token is :end | :unknown | :number(_) | :plural(_) | :ordinal(_) {
+  if token is :end | :unknown | :number(_) | :plural(_) | :ordinal(_) | :iso_day(_, _, _) {
     none
   } else {
     (token, size)
@@ -110,4 +110,17 @@ proof fn alike_text_starts_alike(text: [u8], model: [u8], word: Str) {
     every byte in word.bytes { not byte.is_digit() }
 
   claim starts_with_word(text, word) == starts_with_word(model, word)
+}
+
+pub proof fn iso_day_is_one_token(text: [u8], year: Number, month: Number, day: Number) {
+  require text.size == 10, text[4] == '-', text[7] == '-', text[..4].parse_digits(10) == year
+  require text[5..7].parse_digits(10) == month, text[8..].parse_digits(10) == day
+
+  claim token_list(text) == [Token.iso_day(year, month, day)]
+
+  prove digit_of(text[..4][0]) < 10 and digit_of(text[8..][0]) < 10 and digit_of(text[8..][1]) < 10
+  prove text.skip(8, digits) == 10
+  prove first_token(text).0 == :iso_day(year, month, day) and first_token(text).1 == 10
+
+  first_token_starts_the_list(text)
 }

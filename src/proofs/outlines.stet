@@ -102,7 +102,8 @@ pub fn first_draft(list: [Token]) -> (Draft, Size)? {
 
 pub fn first_name(list: [Token]) -> (Name, Era?, Size)? {
   claim if result is some((_, _, size)) {
-    0 < size <= list.size and list[0] is :number(_) | :plural(_) | :ordinal(_) | :month(_) | :era(_)
+    0 < size <= list.size
+      and list[0] is :number(_) | :plural(_) | :ordinal(_) | :iso_day(_, _, _) | :month(_) | :era(_)
   }
 
   match (
@@ -127,6 +128,7 @@ pub fn first_name(list: [Token]) -> (Name, Era?, Size)? {
     (:era(era), :plural(year), _, _, _) => (:plural(year), era, 2)
     (:ordinal(number), :scale(scale), _, _, _) => (:ordinal(number, scale), none, 2)
     (:ordinal(number), :to | :dash, _, _, _) => (:lone_ordinal(number), none, 1)
+    (:iso_day(year, month, day), _, _, _, _) => (:day(year, month, day), none, 1)
     else => none
   }
 }
