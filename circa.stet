@@ -26,8 +26,8 @@ pub type Scale = units.Scale
 pub type Unreadable = reader.Unreadable
 
 // Says that something happened on one day between two ends, either of which may be open.
-// Each function that makes one also claims is_date, which printing relies on.
 pub type Date { pub readonly word: Int }
+  claim is_date(@word)
   claim words.start_of(@word).day <= words.end_of(@word).day
 
 // Dates sort by their earliest day, and then by their latest.
@@ -47,7 +47,9 @@ pub Conflict is Shown {
 pub inline fn Date.parse(text: Str) -> Date fails Unreadable {
   claim never allocates
   claim terminates
-  claim if succeeds { is_date(result.word) }
+
+  // The word keeps the very units and qualifiers that were read.
+  claim if succeeds { result.phrase() == reader.read_phrase(text) }
 
   parse_bytes(text)
 }
@@ -66,9 +68,7 @@ fn parse_uncommon(text: [u8]) -> Date fails Unreadable {
 
 // Reads any phrase, a token at a time.
 fn read_date(text: [u8]) -> Date fails Unreadable {
-  // The word keeps the units and qualifiers that were read, and those are what's printed.
   claim if succeeds { result.phrase() == reader.read_phrase(text) }
-  claim if succeeds { is_date(result.word) }
 
   phrase = reader.read_phrase(text)
   start = End.of_term(phrase.start, :start)
@@ -80,17 +80,16 @@ fn read_date(text: [u8]) -> Date fails Unreadable {
 pub Date is Shown {
   // Returns the date's one standard wording, which parses to the same word.
   fn text(self) -> Text {
-    claim if is_date(@word) { Date.parse(result) == self }
-    claim if is_date(@word) { read_date(result) == self }
+    claim Date.parse(result) == self
 
     // It gains no precision: the text names the date's own units, with each "about" and "?".
-    claim if is_date(@word) { reader.read_phrase(result) == @phrase() }
-    claim if is_date(@word) { result == writer.text_of(@start(), @end()) }
+    claim reader.read_phrase(result) == @phrase()
+    claim result == writer.text_of(@start(), @end())
 
     var out = ""
     out.reserve(32)  // This fits most dates.
     writer.write_date(edit out, @start(), @end())
-    proof if is_date(@word) { text_is_read_back(self, out) }
+    proof text_is_read_back(self, out)
     out
   }
 }
@@ -108,8 +107,7 @@ pub fn sort(edit dates: List<Date>) {
 
 // Takes back a word that was stored. Returns none if no date has that word.
 pub inline fn Date.from_word(word: Int) -> Date? {
-  claim if is_date(word) { result is not none }
-  claim if result is not none { is_date(word) }
+  claim (result is not none) == is_date(word)
   claim if result is some(date) { date.word == word }
 
   if is_known_date(word) or is_date(word) { Date { word } } else { none }
@@ -135,7 +133,6 @@ pub fn Date.combine(self, other: Date) -> Date fails Conflict {
   }
 
   claim if succeeds { result.end() == @end() or result.end() == other.end() }
-  claim if succeeds and is_date(@word) and is_date(other.word) { is_date(result.word) }
 
   if @end().day < other.start().day { fail Conflict { earlier: self, later: other } }
   if other.end().day < @start().day { fail Conflict { earlier: other, later: self } }

@@ -42,9 +42,7 @@ pub proof fn a_wider_search_loses_nothing(
 }
 
 proof fn text_is_read_back(date: Date, text: [u8]) {
-  require is_date(date.word),
-    text == writer.text_of(date.start(), date.end()),
-    text.size <= Size.max_items()
+  require text == writer.text_of(date.start(), date.end()), text.size <= Size.max_items()
 
   claim reader.read_phrase(text) == date.phrase()
   claim read_date(text) == date
