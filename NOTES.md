@@ -16,7 +16,7 @@ The brief leaves these open. Each has the answer that the package gives today.
 6. A search finds exactly the dates that match one at a time, by masks and comparisons alone.
 
 ## Other rules
-- Where two records have an end on the same day, `combine` keeps the one without a "?", then without "about", then without "before" or "after", and then the one with the finer unit.
+- Where two records have an end on the same day, `combine` keeps the one without a "?", then without "about", then without "before" or "after", and then the one with the finer unit. A rounded year, as in "about 500 BC", counts as its hundred or thousand years.
 - Otherwise it keeps the tighter end even if that's doubted, so "1900 to 1950" with "1920?" gives "1920?".
 - A range that's written backwards is refused, even if the margins of an "about" would overlap.
 - A short second year stays in the first one's century, so "1890-15" is refused as backwards. BC years are never short: "100-50 BC" ends in 50 BC.

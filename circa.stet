@@ -114,10 +114,28 @@ pub inline fn Date.from_word(word: Int) -> Date? {
 }
 
 // Returns none if the start is open, as in "before 1850".
-pub fn Date.earliest(self) -> Bound? { public_bound(@start()) }
+pub fn Date.earliest(self) -> Bound? {
+  claim describes(result, @phrase().start, @start().day)
+
+  public_bound(@start())
+}
 
 // Returns none if the end is open, as in "after 1850".
-pub fn Date.latest(self) -> Bound? { public_bound(@end()) }
+pub fn Date.latest(self) -> Bound? {
+  claim describes(result, @phrase().end, @end().day)
+
+  public_bound(@end())
+}
+
+// Whether the bound has this day, and the precision and qualifiers of what the record said.
+spec fn describes(bound: Bound?, said: bounds.Term?, day: DayNumber) -> Bool {
+  term = said else return bound is none
+  bound == Bound {
+    day: calendar.calendar_day(day),
+    precision: term.precision(),
+    qualifiers: term.qualifiers,
+  }
+}
 
 // Returns what two records of the same event say together: the later start and the earlier end,
 // each with its own precision and qualifiers.
@@ -134,12 +152,50 @@ pub fn Date.combine(self, other: Date) -> Date fails Conflict {
 
   claim if succeeds { result.end() == @end() or result.end() == other.end() }
 
+  // Of two ends on the same day, the firmer is kept.
+  claim if succeeds {
+    not (is_firmer(@start(), result.start()) or is_firmer(other.start(), result.start()))
+      and not (is_firmer(@end(), result.end()) or is_firmer(other.end(), result.end()))
+  }
+
+  claim if fails Conflict { earlier, later } {
+    earlier.end().day < later.start().day
+      and (earlier, later) == if self < other { (self, other) } else { (other, self) }
+  }
+
   if @end().day < other.start().day { fail Conflict { earlier: self, later: other } }
   if other.end().day < @start().day { fail Conflict { earlier: other, later: self } }
   start = words.tighter(@start(), other.start(), :start)
   end = words.tighter(@end(), other.end(), :end)
+  proof firmer_end_has_the_smaller_tag(@start(), other.start())
+  proof firmer_end_has_the_smaller_tag(@end(), other.end())
   prove @allows(start.day) and other.allows(start.day)
   Date { word: words.pack(start, end) }
+}
+
+// Whether two ends are on the same day, and the first is the better evidence.
+spec fn is_firmer(a: End, b: End) -> Bool {
+  opaque
+
+  first = a.bound() else return false
+  second = b.bound() else return false
+  (mine, theirs) = (first.qualifiers, second.qualifiers)
+  if first.day != second.day { return false }
+  if mine.is_doubted != theirs.is_doubted { return theirs.is_doubted }
+  if mine.is_approximate != theirs.is_approximate { return theirs.is_approximate }
+  if mine.is_exclusive != theirs.is_exclusive { return theirs.is_exclusive }
+  coarseness(first.precision) < coarseness(second.precision)
+}
+
+// About how many days a precision stands for.
+spec fn coarseness(precision: Precision) -> Int {
+  match precision {
+    :day => 1
+    :month => 30
+    :nearest_hundred_years => 100 * 365
+    :nearest_thousand_years => 1000 * 365
+    else => precision.scale.years * if precision.is_third { 122 } else { 365 }
+  }
 }
 
 // Whether a day, as src/calendar numbers them, is between the date's ends.

@@ -15,6 +15,12 @@ pub fn Period.parse(text: Str) -> Period fails Unreadable { Date.parse(text).per
 // Both years are included, and BC years are negative. Returns none if they're in the wrong order,
 // or either is 0 or outside the calendar.
 pub fn Period.years(first: Int, last: Int) -> Period? {
+  claim (result is not none) == (-79_999 <= first <= last <= 9999 and first != 0 and last != 0)
+  claim if result is some(period) {
+    calendar.calendar_day(period.first).starts(first, 1)
+      and calendar.calendar_day(period.last).ends(last, 12)
+  }
+
   start = calendar.day_number(try Year.of(first), 1, 1)
   end = calendar.day_number(try Year.of(last), 12, 31)
   if first <= last { Period { first: try start, last: try end } } else { none }
@@ -53,6 +59,9 @@ pub inline fn Date.is_certainly_in(self, period: Period) -> Bool {
 }
 
 pub fn Date.is_in(self, period: Period, certainty: Certainty) -> Bool {
+  claim result
+    == if certainty is :certainly { @is_certainly_in(period) } else { @is_possibly_in(period) }
+
   match certainty {
     :certainly => @is_certainly_in(period)
     :possibly => @is_possibly_in(period)

@@ -19,6 +19,12 @@ pub proof fn words_sort_by_earliest_then_latest(a: Date, b: Date) {
   claim if a.start().day == b.start().day and a.end().day < b.end().day { a < b }
 }
 
+// A date's days are those of its terms, so src/units and src/bounds say which days it allows.
+pub proof fn days_come_from_the_terms(date: Date) {
+  claim date.start().day == (date.phrase().start?.bound(:start).day else 0)
+  claim date.end().day == (date.phrase().end?.bound(:end).day else calendar.last_day)
+}
+
 pub proof fn certain_matches_are_possible(date: Date, period: Period) {
   claim if date.is_certainly_in(period) { date.is_possibly_in(period) }
 }
@@ -52,4 +58,10 @@ proof fn text_is_read_back(date: Date, text: [u8]) {
   words.end_is_recovered(date.start(), :start)
   words.end_is_recovered(date.end(), :end)
   words.word_is_recovered(date.word)
+}
+
+proof fn firmer_end_has_the_smaller_tag(a: End, b: End) {
+  claim if is_firmer(a, b) { a.day == b.day and a.tag < b.tag }
+  claim if is_firmer(b, a) { a.day == b.day and b.tag < a.tag }
+  claim not is_firmer(a, a) and not is_firmer(b, b)
 }

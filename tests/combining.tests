@@ -23,6 +23,8 @@ test "where two ends fall on the same day, the firmer one is kept" {
     ("1915-1925", "about 1920"),
     ("1920s", "after 1919"),
     ("1920", "1920s"),
+    ("about 460s BC", "about 500 BC"),
+    ("after 1914 and before 1926", "about 1920"),
   )
   expect Date.parse(weak).combine(Date.parse(firm)) == Date.parse(firm)
 }
