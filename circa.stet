@@ -2,7 +2,7 @@
 
 pub module
 
-part lines, search, src/scan, src/sorting, proofs/laws, proofs/scan, proofs/sorting
+part lines, search, src/scan, src/sorting, proofs/laws, proofs/lines, proofs/scan, proofs/sorting
 
 import masks
 import parallel
@@ -84,7 +84,7 @@ pub Date is Shown {
 
     // It gains no precision: the text names the date's own units, with each "about" and "?".
     claim reader.read_phrase(result) == @phrase()
-    claim result == writer.text_of(@start(), @end())
+    claim result == @standard_text()
 
     var out = ""
     out.reserve(32)  // This fits most dates.
@@ -200,6 +200,9 @@ spec fn coarseness(precision: Precision) -> Int {
 
 // Whether a day, as src/calendar numbers them, is between the date's ends.
 pub spec fn Date.allows(self, day: Int) -> Bool { @start().day <= day <= @end().day }
+
+// What `text` returns. src/wording has the rules.
+pub spec fn Date.standard_text(self) -> [u8] { writer.text_of(@start(), @end()) }
 
 fn Date.start(self) -> End { words.start_of(@word) }
 fn Date.end(self) -> End { words.end_of(@word) }
