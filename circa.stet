@@ -50,6 +50,8 @@ pub inline fn Date.parse(text: Str) -> Date fails Unreadable {
 
   // The word keeps the very units and qualifiers that were read.
   claim if succeeds { result.phrase() == reader.read_phrase(text) }
+  claim if read_date(text) returns date { succeeds and result == date }
+  claim if read_date(text) fails problem { fails problem }
 
   parse_bytes(text)
 }

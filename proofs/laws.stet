@@ -19,6 +19,13 @@ pub proof fn words_sort_by_earliest_then_latest(a: Date, b: Date) {
   claim if a.start().day == b.start().day and a.end().day < b.end().day { a < b }
 }
 
+// Whatever a record says, its printed date says with the same units, "about"s and "?"s.
+pub proof fn printing_adds_no_precision(written: Str) {
+  claim if Date.parse(written) returns date {
+    reader.read_phrase(date.text()) == reader.read_phrase(written)
+  }
+}
+
 // A date's days are those of its terms, so src/units and src/bounds say which days it allows.
 pub proof fn days_come_from_the_terms(date: Date) {
   claim date.start().day == (date.phrase().start?.bound(:start).day else 0)

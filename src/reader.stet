@@ -97,6 +97,18 @@ fn range_of(written_first: Draft, written_last: Draft) -> Phrase fails Unreadabl
 
 // The ends of a range share the words that only one of them has, as in "about 500 to 450 BC".
 fn completed(written_first: Draft, written_last: Draft) -> (Draft, Draft) fails Unreadable {
+  // Neither end loses an "about" or a "?", and a leading "about" or a trailing "?" is on both.
+  spec opening = written_first.qualifiers
+  spec closing = written_last.qualifiers
+  claim if succeeds {
+    result.0.qualifiers
+        == Qualifiers { ..opening, is_doubted: opening.is_doubted or closing.is_doubted }
+      and result.1.qualifiers == Qualifiers {
+        ..closing,
+        is_approximate: opening.is_approximate or closing.is_approximate,
+      }
+  }
+
   var first = written_first, last = written_last
 
   // Either of these might be meant for just one end, but assuming so would sharpen the other.
