@@ -1,9 +1,9 @@
 // Compares the parser's shortcuts with the reader, on every template. Each number takes every value
-// that its digits can spell, and each byte is changed to every ASCII character.
+// that its digits can spell, and each byte is changed to every other byte.
 import parallel
 import random
 import /src/reader
-import /src/shapes { Template }
+import /src/shapes { Numeral, Template }
 import /src/words { End }
 
 data Mismatch { phrase: Text }
@@ -21,10 +21,20 @@ fn check_numbers(template: Template, numbers: [Int; 2]) {
   check(template.filled(numbers) else panic("a template has room for its numbers"))
 }
 
+// Returns the values to try for a range's other number.
+fn partners_of(number: Int, partner: Numeral, edit rng: random.Rng) -> List<Int> {
+  if partner.size <= 2 { return List.filled_by(10.pow(partner.size), value => value) }
+
+  // The ends of a range are at their most delicate when they're within two margins of each other.
+  var values: List<Int> = [partner.low, partner.high, rng.below(10_000)]
+  for distance in -12..=12 { values.push(number + distance) }
+  values
+}
+
 fn check_template(template: Template) {
   for at in 0..template.text.size {
     var changed = copy template.text.bytes
-    for byte in 0..128 {
+    for byte in 0..256 {
       changed[at] = u8(byte)
       check(changed)
     }
@@ -34,19 +44,7 @@ fn check_template(template: Template) {
   for index, numeral in template.numerals {
     other = template.numerals.get(1 - index)
     for number in 0..10.pow(numeral.size) {
-      // The ends of a range are at their most delicate when they're close together.
-      partners: List<Int> = match other {
-        none => [0]
-        some(partner) => [
-          partner.low,
-          partner.high,
-          rng.below(10_000),
-          number - 1,
-          number,
-          number + 1,
-        ]
-      }
-
+      partners = if other is some(partner) { partners_of(number, partner, edit rng) } else { [0] }
       for partner in partners {
         check_numbers(template, if index == 0 { [number, partner] } else { [partner, number] })
       }

@@ -34,6 +34,7 @@ fn check_search(dates: [Date], period: Date, certainty: Certainty) {
 
   expect circa.find(dates, period.period(), certainty) == expected
   expect circa.count(dates, period.period(), certainty) == expected.size
+  expect circa.count_on_one_core(dates, period.period(), certainty) == expected.size
 }
 
 test "a search agrees with the plain version" (
