@@ -59,8 +59,7 @@ fn parse_in_pieces(text: [u8], size: Size) -> (List<Date>, List<Refusal>) {
   pieces = pieces_of(text, size)
   spec var done = 0
   for round in pieces.chunks(pieces_in_round) {
-    invariant 0 <= done <= pieces.size
-      and _rest.remaining().flat_map(later => later) == pieces[done..]
+    // The results so far are those of the first `done` pieces.
     invariant are_read_from(lines_in(pieces[..done]), dates, refusals)
 
     prove round.size <= pieces.size - done and round == pieces[done..done + round.size]
@@ -120,11 +119,9 @@ simd fn parse_piece(text: [u8]) -> (List<Date>, List<(Size, Unreadable)>) {
       and dates.size + refusals.size == done.size
     invariant dates == dates_on(done) and renumbered(refusals, 0) == problems_on(done, 0)
 
-    spec remaining = rest.line_list()
     (ended, after) = rest.cut('\n')
     line = if after is none { ended } else { ended.strip_suffix("\r") else ended }
     rest = after else rest[..0]
-    prove remaining == [line] + rest.line_list()
     proof unfold outcome_of(line)
     spec done = done + [line]
     dates.push(parse_bytes(line) catch problem {
@@ -143,15 +140,12 @@ pub fn add_lines(edit out: Text, dates: [Date]) {
 
   var line = "", at: Size = 0
   while at < dates.size {
+    // Each run starts where the last one's lines stopped.
     invariant at <= dates.size and out == old out + listing(dates[..at])
 
     date = dates[at]
     var end = at + 1
-    while end < dates.size and dates[end] == date {
-      invariant at < end <= dates.size and every same in at..end { dates[same] == date }
-
-      end += 1
-    }
+    while end < dates.size and dates[end] == date { end += 1 }
 
     line.clear()
     writer.write_date(edit line, date.start(), date.end())
@@ -183,7 +177,6 @@ inline fn add_repeated(edit out: Text, line: Str, times: Size) {
   for added in 0..times % batch_size {
     invariant out == old out + line.bytes.repeat(in_batches + added)
 
-    proof repeats_add_up(line, in_batches + added, 1)
     out.add(line)
   }
 }

@@ -11,11 +11,7 @@ spec fn renumbered(problems: [(Size, Unreadable)], first: Int) -> [(Int, Unreada
 proof fn lines_drop_the_mark(text: Str) {
   claim text.lines().map(line => line.bytes) == text.trim_prefix("\u{feff}").bytes.line_list()
 
-  if text.starts_with("\u{feff}") {
-    prove text.bytes.find_or_end('\n') == text.bytes[3..].find_or_end('\n') + 3
-    unfold text.bytes.line_list()
-    unfold text.bytes[3..].line_list()
-  }
+  if text.starts_with("\u{feff}") { unfold text.bytes[3..].line_list() }
 }
 
 proof fn lines_split_after_a_break(text: [u8], end: Int) {
@@ -26,12 +22,7 @@ proof fn lines_split_after_a_break(text: [u8], end: Int) {
 
   if 0 < end < text.size {
     next = text.find_or_end('\n') + 1
-    prove next <= end and text[..end].find_or_end('\n') + 1 == next
     lines_split_after_a_break(text[next..], end - next)
-    prove text[next..][..end - next] == text[..end][next..]
-      and text[next..][end - next..] == text[end..]
-    unfold text.line_list()
-    unfold text[..end].line_list()
   }
 }
 
@@ -43,10 +34,7 @@ proof fn outcomes_join(lines: [[u8]], more: [[u8]]) {
   claim dates_on(lines + more) == dates_on(lines) + dates_on(more)
   claim problems_on(lines + more, 0) == problems_on(lines, 0) + problems_on(more, lines.size)
 
-  if more.size > 0 {
-    outcomes_join(lines, more[..more.size - 1])
-    prove (lines + more)[..lines.size + more.size - 1] == lines + more[..more.size - 1]
-  }
+  if more.size > 0 { outcomes_join(lines, more[..more.size - 1]) }
 }
 
 proof fn problems_are_renumbered(lines: [[u8]], first: Int) {
@@ -91,7 +79,6 @@ proof fn equal_dates_repeat_their_line(dates: [Date], start: Int, end: Int, line
 
   if start < end {
     equal_dates_repeat_their_line(dates, start, end - 1, line)
-    repeats_add_up(line, end - 1 - start, 1)
     prove dates[..end] == dates[..end - 1] + [dates[start]]
   }
 }

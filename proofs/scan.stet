@@ -48,14 +48,12 @@ proof fn count_of_eight(dates: [Date], at: Int, matches: fn(Date) -> Bool) {
       + Int(matches(dates[at + 6]))
       + Int(matches(dates[at + 7]))
 
-  count_of_one(dates, at, matches)
-  count_of_one(dates, at + 1, matches)
-  count_of_one(dates, at + 2, matches)
-  count_of_one(dates, at + 3, matches)
-  count_of_one(dates, at + 4, matches)
-  count_of_one(dates, at + 5, matches)
-  count_of_one(dates, at + 6, matches)
-  count_of_one(dates, at + 7, matches)
+  // Each lane has one date.
+  prove every k in at..at + 8 {
+    count_before(dates, k + 1, matches) == count_before(dates, k, matches) + Int(matches(dates[k]))
+  } by {
+    count_of_one(dates, k, matches)
+  }
 }
 
 // Whether those streams have read the date at this position.
@@ -72,10 +70,6 @@ proof fn count_of_sixteen(dates: [Date], at: Int, found: u16, matches: fn(Date) 
 
   claim count_before(dates, at + 16, matches)
     == count_before(dates, at, matches) + found.count_ones()
-
-  prove found.count_ones() == marks.bits_before(found, 16) by {
-    unfold marks.bits_before(found, 16) 17
-  }
 
   prove every k in 0..17 {
     count_before(dates, at + k, matches)
@@ -100,13 +94,7 @@ proof fn rising_matches_are_numbered(
   claim every n, at in positions { count_before(dates, at, matches) == n }
 
   if end > 0 {
-    count_of_one(dates, end - 1, matches)
-    prove every j in 0..positions.size {
-      every i in 0..j { positions[i] < positions[j] }
-    }
-
     if matches(dates[end - 1]) {
-      prove positions[positions.size - 1] == end - 1
       rising_matches_are_numbered(dates, positions[..positions.size - 1], end - 1, matches)
     } else {
       rising_matches_are_numbered(dates, positions, end - 1, matches)
@@ -163,14 +151,6 @@ proof fn part_is_marked(search: Search, first: Int, marked: [u8], count: Int) {
   require count == part.count(date => date.is_in(search.period, search.certainty))
 
   claim search.has_marks(first, marked, count)
-
-  slice_is_counted(search, first, first + marked.size * 8)
-}
-
-proof fn marks_are_counted(search: Search, first: Int, marked: [u8], count: Int) {
-  require search.has_marks(first, marked, count)
-
-  claim search.matches_before(first + marked.size * 8) == search.matches_before(first) + count
 }
 
 proof fn marks_are_matches(search: Search, first: Int, marked: [u8], out: [Size]) {
@@ -181,7 +161,6 @@ proof fn marks_are_matches(search: Search, first: Int, marked: [u8], out: [Size]
 
   claim every n, at in out { search.is_nth_match(at, search.matches_before(first) + n) }
 
-  unfold search.has_marks(first, marked, out.size)
   prove every at in 0..marked.size * 8 + 1 {
     search.matches_before(first + at)
       == search.matches_before(first) + marks.marks_before(marked, at)
@@ -207,7 +186,6 @@ proof fn rest_follows(search: Search, first: Int, positions: [Size]) {
     rest.size,
     date => date.is_in(search.period, search.certainty),
   )
-  slice_is_counted(search, first, search.dates.size)
   prove every n, at in positions {
     search.is_nth_match(first + at, search.matches_before(first) + n)
   } by {
@@ -227,8 +205,6 @@ proof fn numbered_matches_are_all(search: Search, positions: [Size]) {
   claim positions.size == search.dates.count(date => date.is_in(search.period, search.certainty))
   claim rises_below(positions, search.dates.size)
 
-  slice_is_counted(search, 0, search.dates.size)
-  prove every n, at in positions { search.matches_at(at) and search.matches_before(at) == n }
   prove every later in 0..search.dates.size + 1 {
     every at in 0..later {
       search.matches_before(at) + Int(search.matches_at(at)) <= search.matches_before(later)

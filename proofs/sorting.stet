@@ -67,22 +67,3 @@ proof fn tally_ignores_empty_runs(dates: [Date], runs: [Run], rare: [Date]) {
 
   claim is_tally(dates, runs.filter(run => run.count > 0), rare)
 }
-
-proof fn tally_ignores_order(
-  dates: [Date],
-  runs: [Run],
-  rare: [Date],
-  sorted_runs: [Run],
-  sorted_rare: [Date],
-) {
-  require is_tally(dates, runs, rare)
-  require is_permutation(sorted_runs, runs), is_permutation(sorted_rare, rare)
-
-  claim is_tally(dates, sorted_runs, sorted_rare)
-}
-
-proof fn same_tally_is_permutation(a: [Date], b: [Date], runs: [Run], rare: [Date]) {
-  require is_tally(a, runs, rare), is_tally(b, runs, rare)
-
-  claim is_permutation(a, b)
-}

@@ -124,7 +124,6 @@ pub proof fn exact_end_is_at_its_unit(term: Term) {
 
   if term.unit is not :day(_) {
     units.unit_is_whole_months(term.unit)
-    bound_is_at_a_month(term, :start)
     bound_is_at_a_month(term, :end)
   }
 }
@@ -190,11 +189,7 @@ pub proof fn unit_has_its_length(term: Term) {
   require term.unit is not :day(_)
 
   spec length = months_in(term.precision())
-  claim length.0 <= term.unit.edge_month(true) - term.unit.edge_month(false) <= length.1 by {
-    unfold term.unit.edge_month(true)
-    unfold term.unit.edge_month(false)
-    cases term.precision()
-  }
+  claim length.0 <= term.unit.edge_month(true) - term.unit.edge_month(false) <= length.1
 }
 
 pub proof fn units_of_one_precision_are_apart(a: Term, b: Term) {
@@ -210,11 +205,6 @@ pub proof fn units_of_one_precision_are_apart(a: Term, b: Term) {
   if day <= min(a.unit.days().1, b.unit.days().1) {
     unit_is_recovered(a, day)
     unit_is_recovered(b, day)
-  } else {
-    calendar.months_are_near_average(a.unit.edge_month(false))
-    calendar.months_are_near_average(a.unit.edge_month(true))
-    calendar.months_are_near_average(b.unit.edge_month(false))
-    calendar.months_are_near_average(b.unit.edge_month(true))
   }
 }
 

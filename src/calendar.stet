@@ -135,11 +135,6 @@ pub proof fn month_is_recovered(month: MonthNumber) {
   claim month_containing(month_start(month + 1) - 1) == month
 }
 
-// A month starts about where it would if all 48 in four years were the same length.
-pub proof fn months_are_near_average(month: MonthNumber) {
-  claim -36 <= 48 * month_start(month) - days_in_four_years * month <= 105 by { cases month % 12 }
-}
-
 pub proof fn later_day_has_no_earlier_month(earlier: DayNumber, later: DayNumber) {
   require earlier <= later
 
@@ -147,8 +142,6 @@ pub proof fn later_day_has_no_earlier_month(earlier: DayNumber, later: DayNumber
 
   (a, b) = ((4 * earlier + 3) / days_in_four_years, (4 * later + 3) / days_in_four_years)
   prove a <= b
-  prove month_containing(earlier) < 12 * a + 12 and 12 * b <= month_containing(later)
-  cases a == b
 }
 
 pub proof fn days_repeat_every_four_years(day: DayNumber) {
@@ -158,7 +151,4 @@ pub proof fn days_repeat_every_four_years(day: DayNumber) {
 
   cycles = day / days_in_four_years
   prove (4 * day + 3) / days_in_four_years == (4 * early + 3) / days_in_four_years + 4 * cycles
-  prove month_containing(day) == month_containing(early) + 48 * cycles
-  prove month_start(month_containing(day))
-    == month_start(month_containing(early)) + days_in_four_years * cycles
 }

@@ -86,8 +86,6 @@ fn rule_for(bound: Bound, side: Side) -> Rule {
 fn YearTable.of(proposed: [u32; year_count]) -> YearTable {
   var kinds = [u32(0); year_count]
   for year in 0..year_count {
-    invariant every done in 0..year { is_year_right(done, kinds[done]) }
-
     prove is_year_right(year, 0)
     kinds[year] = if is_year_right(year, proposed[year]) { proposed[year] } else { 0 }
   }

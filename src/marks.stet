@@ -93,9 +93,6 @@ pub simd fn write_positions(marks: [u8], first: Size, edit out: [Size]) {
     }
 
     while word != 0 and written < out.size {
-      invariant earlier <= written <= out.size and has_bits_left(whole, word, written - earlier)
-      invariant every n in 0..written { is_nth_mark(marks, out[n] - first, n) }
-
       proof first_bit_is_next(whole, word, written - earlier)
       proof nth_bit_is_a_mark(marks, at, masks.first_set_bit(word), written - earlier)
       out[written] = first + at * 8 + masks.first_set_bit(word)
@@ -122,11 +119,6 @@ inline fn write_by_bytes(word: u64, first: Size, edit room: [Size]) {
     for k in 0..8 { row[k] = Int(set_bits[byte][k]) }
     for k in 0..8 { room[written + k] = first + 8 * at + row[k] }
     proof row_has_its_bits(word, at, byte)
-    prove every n in written..written + byte.count_ones() {
-      is_nth_bit(word, room[n] - first, n)
-    } by {
-      prove room[n] == first + 8 * at + set_bits[byte][n - written]
-    }
 
     written += byte.count_ones()
   }
@@ -137,7 +129,6 @@ inline fn write_by_bits(word: u64, first: Size, edit room: [Size]) {
   claim every n in 0..bits_before(word, 64) { is_nth_bit(word, room[n] - first, n) }
 
   var rest = word
-  proof all_bits_are_left(word)
   for step in 0..16 {
     invariant has_bits_left(word, rest, 4 * step)
     invariant every n in 0..min(4 * step, bits_before(word, 64)) {
@@ -145,7 +136,6 @@ inline fn write_by_bits(word: u64, first: Size, edit room: [Size]) {
     }
 
     for k in 0..4 {
-      invariant has_bits_left(word, rest, 4 * step + k)
       invariant every n in 0..min(4 * step + k, bits_before(word, 64)) {
         is_nth_bit(word, room[n] - first, n)
       }
@@ -155,7 +145,6 @@ inline fn write_by_bits(word: u64, first: Size, edit room: [Size]) {
       rest = masks.clear_first_set_bit(rest)
     }
 
-    proof first_bit_is_next(word, rest, 4 * step + 4)
     if rest == 0 { break }
   }
 }

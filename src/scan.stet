@@ -49,16 +49,14 @@ fn find_in_parts(dates: [Date], period: Period, certainty: Certainty) -> List<Si
   var bounds = [0; part_count + 1]
   for part in 0..part_count {
     invariant every done in 0..part + 1 { bounds[done] == search.matches_before(done * size) }
-    invariant every done in 0..part { bounds[done + 1] == bounds[done] + counts[done] }
-    invariant every done in 0..part + 1 { 0 <= bounds[done] <= bounds[part] }
 
-    proof marks_are_counted(search, part * size, marked.chunk(part, marks_size), counts[part])
     bounds[part + 1] = bounds[part] + counts[part]
   }
 
   rest = find_on_one_core(dates[part_count * size..], period, certainty)
   var positions = List<Size>.filled(bounds[part_count] + rest.size, 0)
   parallel.parts(edit positions, bounds, (part, edit out) => {
+    // The earlier parts have each filled their own stretch of the list.
     invariant every n in 0..bounds[part] { search.is_nth_match(positions[n], n) }
 
     marks.write_positions(marked.chunk(part, marks_size), part * size, edit out)
@@ -66,11 +64,7 @@ fn find_in_parts(dates: [Date], period: Period, certainty: Certainty) -> List<Si
   })
 
   proof rest_follows(search, part_count * size, rest)
-  for i, at in rest {
-    invariant every n in 0..bounds[part_count] + i { search.is_nth_match(positions[n], n) }
-
-    positions[bounds[part_count] + i] = part_count * size + at
-  }
+  for i, at in rest { positions[bounds[part_count] + i] = part_count * size + at }
 
   proof numbered_matches_are_all(search, positions)
   positions
@@ -147,11 +141,6 @@ inline fn mark_where(dates: [Date], edit marked: [u8], matches: fn(Date) -> Bool
   var total = 0
   for step in 0..steps {
     invariant total == streamed_count(dates, steps * 16, step * 16, step * 16, 0, matches)
-    invariant every at in 0..dates.size {
-      if is_streamed(at, steps * 16, step * 16, step * 16, 0) {
-        marks.is_marked(marked, at) == matches(dates[at])
-      }
-    }
 
     for stream in 0..streams {
       invariant total
@@ -166,9 +155,7 @@ inline fn mark_where(dates: [Date], edit marked: [u8], matches: fn(Date) -> Bool
       dates.prefetch(group * 16 + prefetch_distance)
       dates.prefetch(group * 16 + prefetch_distance + 8)
       found = masks.bitmask_x16(k => matches(dates[group * 16 + k]))
-      spec earlier = marked
       marked.store_le16(group * 2, found)
-      proof marks.sixteen_are_stored(earlier, marked, group, found)
       proof count_of_sixteen(dates, group * 16, found, matches)
       total += found.count_ones()
     }

@@ -54,21 +54,15 @@ fn sort_by_tally(edit dates: List<Date>) {
       later,
     )
     dates.remove_range(part * part_size + rare_counts[part], (part + 1) * part_size)
-    prove dates[start..] == tallied[start..start + rare_counts[part]] + later
-    prove (old dates)[start..] == (old dates)[start..end] + (old dates)[end..]
     prove runs[part..].flat_map(list => list)
       == runs[part] + runs[part + 1..].flat_map(list => list)
   }
 
   var all_runs = runs.flatten()
-  spec unsorted_runs = all_runs
-  spec unsorted_dates = dates
   parallel.sort_by_int(edit all_runs, run => run.date.word)
   parallel.sort_by_int(edit dates, date => date.word)
-  proof tally_ignores_order(old dates, unsorted_runs, unsorted_dates, all_runs, dates)
   rare = copy dates
   merge(all_runs, rare, edit dates)
-  proof same_tally_is_permutation(dates, old dates, all_runs, rare)
 }
 
 // Replaces the dates with those of two sorted lists.
@@ -81,8 +75,8 @@ inline fn merge(runs: [Run], rare: [Date], edit dates: List<Date>) {
   dates.clear()
   var next: Size = 0
   for done, run in runs {
+    // The list has just what's been merged, and nothing that's left belongs before its last date.
     invariant next <= rare.size and is_tally(dates, runs[..done], rare[..next])
-    invariant every at in 1..dates.size { dates[at - 1].word <= dates[at].word }
     invariant if dates.last() is some(last) {
       (next == rare.size or last.word <= rare[next].word)
         and (done == runs.size or last.word <= runs[done].date.word)
@@ -98,16 +92,11 @@ inline fn merge(runs: [Run], rare: [Date], edit dates: List<Date>) {
 
     proof tally_takes_dates(dates, runs[..done], rare[..first], rare[first..next])
     dates.extend(rare[first..next])
-    prove rare[..next] == rare[..first] + rare[first..next]
     spec earlier = dates
     dates.grow_by(run.count, run.date)
     proof tally_takes_run(earlier, runs[..done], rare[..next], run, dates[earlier.size..])
-    prove dates == earlier + dates[earlier.size..]
-    prove runs[..done + 1] == runs[..done] + [run]
   }
 
-  proof tally_takes_dates(dates, runs, rare[..next], rare[next..])
-  prove rare == rare[..next] + rare[next..]
   dates.extend(rare[next..])
 }
 
@@ -123,6 +112,8 @@ fn tally(edit dates: [Date]) -> (List<Run>, Size) {
   for at in 0..dates.size {
     invariant 0 <= rare_count <= at
       and every later in at..dates.size { dates[later] == (old dates)[later] }
+
+    // Each date so far is counted in a slot, or is among the rare ones.
     invariant is_tally((old dates)[..at], slots, dates[..rare_count])
 
     spec earlier_slots = slots
@@ -149,7 +140,6 @@ fn tally(edit dates: [Date]) -> (List<Run>, Size) {
       slots[index],
       dates[..rare_count],
     )
-    prove (old dates)[..at + 1] == (old dates)[..at] + [date]
   }
 
   proof tally_ignores_empty_runs(old dates, slots, dates[..rare_count])

@@ -96,12 +96,6 @@ pub fn Scanner.advance(edit self) {
   claim @upcoming() == token_list((old @text)[old @end..])
   claim if old @token is not :end | :unknown { @upcoming() == (old self).upcoming()[1..] }
 
-  proof {
-    unfold token_list(@text[@end..])
-    unfold @upcoming()
-  }
-
-  prove @text[@end..].skip(0, spaces) + @end == @text.skip(@end, spaces)
   @start = @text.skip(@end, spaces)
   (token, size) = first_token(@text[@start..])
   @token = token
@@ -112,12 +106,6 @@ pub fn Scanner.advance(edit self) {
 pub fn Scanner.peek(self) -> Token {
   claim if @token is not :end | :unknown { result == (@upcoming().get(1) else :end) }
 
-  proof {
-    unfold token_list(@text[@end..])
-    unfold @upcoming()
-  }
-
-  prove @text[@end..].skip(0, spaces) + @end == @text.skip(@end, spaces)
   first_token(@text[@text.skip(@end, spaces)..]).0
 }
 
@@ -198,10 +186,6 @@ fn word_token(text: [u8]) -> (Token, Size) {
   for size, byte in text {
     invariant 0 <= count <= longest_word and letters[..count] == letters_before(text, size)
     invariant every at in 0..size { is_in_word(text[at]) }
-
-    prove every end in size + 1..text.size + 1 {
-      letters_before(text, end).size >= letters_before(text, size + 1).size
-    }
 
     if byte == '.' { continue }
     if not byte.is_letter() { return (meaning(letters[..count]), size) }

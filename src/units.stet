@@ -140,11 +140,9 @@ proof fn block_has_its_months(scale: Scale, year: Year, part: Part) {
   spec from = named_months(scale, year, part).0
   spec to = named_months(scale, year, part).1
   claim Year.of(from.0) is some(first)
-      and Year.of(to.0) is some(last)
-      and months_of(scale, year, part).0 == calendar.month_number(first, from.1)
-      and months_of(scale, year, part).1 == calendar.month_number(last, to.1) + 1 by {
-    cases scale, part, year > 0
-  }
+    and Year.of(to.0) is some(last)
+    and months_of(scale, year, part).0 == calendar.month_number(first, from.1)
+    and months_of(scale, year, part).1 == calendar.month_number(last, to.1) + 1
 }
 
 // The number of the unit's first month, or of the month after its last.
@@ -174,8 +172,6 @@ pub proof fn unit_is_whole_months(unit: Unit) {
   claim calendar.month_containing(unit.days().0) == start
   claim calendar.month_containing(unit.days().1) == end - 1
 
-  unfold unit.edge_month(false)
-  unfold unit.edge_month(true)
   calendar.month_is_recovered(start)
   calendar.month_is_recovered(end - 1)
 }
@@ -207,7 +203,6 @@ pub proof fn inner_day_is_in_named_months(unit: Unit, day: NamedDay) {
 
   unit_covers_its_days(unit)
   months_are_in_order(unit.days().0, day)
-  months_are_in_order(day, unit.days().1)
 }
 
 // Whether two months, or two blocks of one length, differ only by so many years.
@@ -221,19 +216,5 @@ pub spec fn is_same_but_later(from: Unit, to: Unit, years: Int) -> Bool {
       and (a < 0) == (b < 0)
       and (years == 0 or (a % scale.years == 0 and b % scale.years == 0))
     else => false
-  }
-}
-
-pub proof fn later_unit_has_later_months(from: Unit, to: Unit, years: Int) {
-  require is_same_but_later(from, to, years)
-
-  claim to.edge_month(false) == from.edge_month(false) + 12 * years
-  claim to.edge_month(true) == from.edge_month(true) + 12 * years
-
-  if (from, to) is (:block(scale, a, part), :block(_, b, _)) {
-    prove months_of(scale, b, part).0 == months_of(scale, a, part).0 + 12 * years
-        and months_of(scale, b, part).1 == months_of(scale, a, part).1 + 12 * years by {
-      cases scale, part, a < 0, years == 0
-    }
   }
 }

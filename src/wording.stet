@@ -122,8 +122,6 @@ pub proof fn wording_is_read_back(phrase: Phrase, text: [u8]) {
 
   claim reader.read_phrase(text) == phrase
 
-  prove every token in of_phrase(phrase) { token.is_printed() }
-
   tokens.spelled_tokens_are_read_back(of_phrase(phrase))
   phrase_is_read_back(phrase)
 }
@@ -141,7 +139,6 @@ spec fn draft_of(term: Term, era: Era?) -> Draft {
 proof fn phrase_is_read_back(phrase: Phrase) {
   claim reader.outline_of(of_phrase(phrase))?.phrase() == phrase
 
-  unfold of_phrase(phrase)
   if (phrase.start, phrase.end) is (some(start), none) {
     limit_is_read_back(start, :start, false, of_phrase(phrase))
   }
@@ -160,7 +157,6 @@ proof fn phrase_is_read_back(phrase: Phrase) {
       last = of_limit(end, :end, year_of(start.unit) < 0)
       limit_is_read_back(start, :start, false, of_phrase(phrase))
       limit_is_read_back(end, :end, year_of(start.unit) < 0, last)
-      prove of_phrase(phrase)[of_limit(start, :start, false).size + 1..] == last
     }
   }
 }
@@ -175,16 +171,10 @@ proof fn range_is_read_back(start: Term, end: Term, list: [Token]) {
   (first_era, last_era) = (era_of(start.unit, false), era_of(end.unit, follows_bc))
   term_is_read_back(start, false, list)
   term_is_read_back(end, follows_bc, of_term(end, follows_bc))
-  prove list[of_term(start, false).size + 1..] == of_term(end, follows_bc)
-  prove reader.outline_of(list)
-    == Outline.range(draft_of(start, first_era), draft_of(end, last_era))
 
   // A start with no era would take a "BC" from the end, but such a range would be backwards.
   unit_stays_in_its_era(start.unit)
   unit_stays_in_its_era(end.unit)
-  prove follows_bc or year_of(end.unit) > 0
-  unfold name_of(start.unit)
-  unfold name_of(end.unit)
   prove reader.completion_of(draft_of(start, first_era), draft_of(end, last_era))
     == (draft_of(start, first_era else last_era), draft_of(end, last_era else first_era))
   draft_has_its_term(start, first_era else last_era)
@@ -239,9 +229,5 @@ proof fn term_is_read_back(term: Term, follows_bc: Bool, list: [Token]) {
 proof fn draft_has_its_term(term: Term, era: Era?) {
   require (era == :bc) == (year_of(term.unit) < 0), era is not none or year_of(term.unit) >= 1000
 
-  claim reader.term_of(draft_of(term, era)) == term by {
-    unfold name_of(term.unit)
-    unfold year_of(term.unit)
-    cases name_of(term.unit)
-  }
+  claim reader.term_of(draft_of(term, era)) == term
 }

@@ -151,10 +151,7 @@ pub proof fn end_is_recovered(end: End, side: Side) {
 
   claim End.of_term(end.term(side), side) == end
 
-  if end.term(side) is some(term) {
-    prove end.bound() == term.bound(side)
-    tag_is_precision_and_qualifiers(end, End.of_bound(term.bound(side)))
-  }
+  if end.term(side) is some(term) { prove end.bound() == term.bound(side) }
 }
 
 pub proof fn end_has_its_bound(term: Term, side: Side) {

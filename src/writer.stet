@@ -51,7 +51,6 @@ pub fn write_date(edit out: Text, start: End, end: End) {
     tags_tell_one_term(start, end)
     end_is_written(start, :start, false)
     phrase_is_spelled(Phrase { start: start.term(:start), end: end.term(:end) })
-    unfold text_of(start, end)
   }
 
   first = meanings[0][start.tag]
@@ -71,7 +70,6 @@ fn write_ends(edit out: Text, start: End, end: End) {
     end_is_written(start, :start, false)
     end_is_written(end, :end, start.term(:start) is some(term) and wording.year_of(term.unit) < 0)
     phrase_is_spelled(Phrase { start: start.term(:start), end: end.term(:end) })
-    unfold text_of(start, end)
   }
 
   (first, last) = (meanings[0][start.tag], meanings[1][end.tag])

@@ -94,16 +94,6 @@ proof fn edge_of_unit_is_valid(end: End, bound: Bound, side: Side, unit: Unit) {
   words.bound_of_term_is_valid(end, term, side)
 }
 
-proof fn any_day_is_valid(end: End, bound: Bound, side: Side) {
-  require end.bound() == bound, bound.precision is :day
-  require first_day - 1 <= end.day <= first_day + 366 * year_count
-
-  claim end.is_valid(side)
-
-  day = end.day - bounds.shift(:day, bound.qualifiers, side)
-  words.bound_of_term_is_valid(end, Term { unit: :day(day), qualifiers: bound.qualifiers }, side)
-}
-
 proof fn edge_of_short_unit_is_valid(end: End, bound: Bound, side: Side, month: Int) {
   require end.bound() == bound, is_at_month(bound, side, month)
   require bound.precision is :month or (bound.precision is :third_of_year and month % 4 == 2)
@@ -112,16 +102,12 @@ proof fn edge_of_short_unit_is_valid(end: End, bound: Bound, side: Side, month: 
 
   ends_unit = bounds.ends_unit(bound.qualifiers, side)
   inside = month - Int(ends_unit)
-  calendar.month_is_recovered(inside)
   date = calendar.calendar_day(calendar.month_start(inside))
   prove calendar.month_number(date.year, date.month) == inside
   if bound.precision is :month {
-    unfold Unit.month(date.year, date.month).edge_month(ends_unit)
     edge_of_unit_is_valid(end, bound, side, :month(date.year, date.month))
   } else {
     part = if date.month <= 4 { Part.early } else if date.month <= 8 { Part.mid } else { Part.late }
-    unfold Unit.block(:year, date.year, part).edge_month(ends_unit)
-    prove Unit.block(:year, date.year, part).edge_month(ends_unit) == month
     edge_of_unit_is_valid(end, bound, side, :block(:year, date.year, part))
   }
 }
@@ -143,32 +129,10 @@ proof fn edge_of_block_is_valid(end: End, bound: Bound, side: Side, year: TableY
     Precision.nearest_thousand_years
   }
 
-  prove kinds & ~short_kinds & kind(listed, ends_unit) != 0 by { cases bound.precision, ends_unit }
-  prove Precision.all[Int(listed)] == listed
-  prove block_at(year, listed, ends_unit) is not none
+  prove kinds & ~short_kinds & kind(listed, ends_unit) != 0
   if block_at(year, listed, ends_unit) is some(unit) {
     edge_of_unit_is_valid(end, bound, side, unit)
   }
-}
-
-// The year and day that are looked up are the end's own, less the whole years of its margin.
-proof fn lookup_is_at_month(bound: Bound, side: Side, year: TableYear, month: Int) {
-  spec quarters = 4 * bound.day + rule_for(bound, side).offset
-
-  require bound.precision is not :day, 0 <= month < 12
-  require 0 <= quarters, year == quarters / days_in_four_years
-  require quarters % days_in_four_years / 4 == calendar.month_start(month)
-
-  spec reach = bounds.reach(bound.precision, bound.qualifiers, side)
-  claim is_at_month(bound, side, first_month + 12 * year + month - reach % 12)
-
-  years = first_month / 12 + year + reach / 12
-  prove 4 * (bound.day + Int(side is :end)) + 3
-      == (years - year) * days_in_four_years + quarters by {
-    cases bound.precision
-  }
-
-  prove bound.day + Int(side is :end) == calendar.month_start(12 * years + month)
 }
 
 proof fn tables_allow_only_valid_ends(
@@ -191,11 +155,7 @@ proof fn tables_allow_only_valid_ends(
       prove rule == rule_for(bound, side)
       allowed_bound_is_valid(end, bound, side, years.kinds[year], kinds_by_day[day])
     } else {
-      prove rule.kinds == open_kind and end.tag == End.open(side).tag
-      prove years.kinds[year] & open_kind != 0 and kinds_by_day[day] & open_kind != 0
-      prove year == 0
       prove day == 0
-      prove end == End.open(side)
     }
   }
 }
@@ -212,10 +172,8 @@ proof fn allowed_day_starts_a_month(bound: Bound, side: Side, day: Int, kinds: u
 
   wanted = rule_for(bound, side).kinds
   prove wanted & (either_edge(:day) | open_kind) == 0
-      and (bound.precision is :month or wanted & either_edge(:month) == 0)
-      and (bound.precision is :third_of_year or wanted & either_edge(:third_of_year) == 0) by {
-    cases bound.precision, bounds.ends_unit(bound.qualifiers, side)
-  }
+    and (bound.precision is :month or wanted & either_edge(:month) == 0)
+    and (bound.precision is :third_of_year or wanted & either_edge(:third_of_year) == 0)
 }
 
 proof fn allowed_bound_is_valid(
@@ -236,19 +194,15 @@ proof fn allowed_bound_is_valid(
 
   claim end.is_valid(side)
 
-  if bound.precision is :day {
-    any_day_is_valid(end, bound, side)
-    return
-  }
+  // Any day in the tables is a unit of its own.
+  if bound.precision is :day { return }
 
   month = calendar.month_containing(day)
   reach = bounds.reach(bound.precision, bound.qualifiers, side)
   allowed_day_starts_a_month(bound, side, day, day_kinds)
-  lookup_is_at_month(bound, side, year, month)
   if bound.precision is :month | :third_of_year {
     edge_of_short_unit_is_valid(end, bound, side, first_month + 12 * year + month - reach)
   } else {
-    prove reach % 12 == 0 by { cases bound.precision }
     edge_of_block_is_valid(end, bound, side, year, year_kinds)
   }
 }

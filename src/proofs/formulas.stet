@@ -128,8 +128,6 @@ proof fn shape_gives_the_readers_ends<n>(shape: Shape<n>, text: [u8]) {
   require shape.agrees_with_reader()
 
   claim if shape.fits(text) and shape.formula.apply(text) is some(ends) { read_ends(text) == ends }
-
-  unfold shape.formula.agrees_on(shape.size, shape.chunks, shape.masks)
 }
 
 proof fn checked_shape_agrees<n>(shape: Shape<n>, template: Template) {
@@ -159,7 +157,6 @@ proof fn chunks_cover_the_text(text: [u8], model: [u8], masks: [u8]) {
   if text.size <= longest_short {
     last = text.size - 4
     prove (short_chunks(text)[0] ^ short_chunks(model)[0]) & short_chunks(masks)[0] == 0
-    prove (short_chunks(text)[1] ^ short_chunks(model)[1]) & short_chunks(masks)[1] == 0
     both_halves_match(text, model, masks, 0, min(4, last))
     both_halves_match(text, model, masks, min(8, last), last)
   } else {
@@ -191,9 +188,6 @@ proof fn both_halves_match(text: [u8], model: [u8], masks: [u8], low: Int, high:
   claim every at in low..low + 4 { (text[at] ^ model[at]) & masks[at] == 0 }
   claim every at in high..high + 4 { (text[at] ^ model[at]) & masks[at] == 0 }
 
-  prove (text.load_le32(low) ^ model.load_le32(low)) & masks.load_le32(low) == 0 by bits
-  prove (text.load_le32(high) ^ model.load_le32(high)) & masks.load_le32(high) == 0 by bits
-
   four_bytes_match(text, model, masks, low)
   four_bytes_match(text, model, masks, high)
 }
@@ -205,9 +199,7 @@ proof fn four_bytes_match(text: [u8], model: [u8], masks: [u8], start: Int) {
     masks.size == text.size
   require (text.load_le32(start) ^ model.load_le32(start)) & masks.load_le32(start) == 0
 
-  claim every at in start..start + 4 { (text[at] ^ model[at]) & masks[at] == 0 } by {
-    cases at - start
-  }
+  claim every at in start..start + 4 { (text[at] ^ model[at]) & masks[at] == 0 }
 }
 
 proof fn eight_bytes_match(text: [u8], model: [u8], masks: [u8], start: Int) {
@@ -217,9 +209,7 @@ proof fn eight_bytes_match(text: [u8], model: [u8], masks: [u8], start: Int) {
     masks.size == text.size
   require (text.load_le64(start) ^ model.load_le64(start)) & masks.load_le64(start) == 0
 
-  claim every at in start..start + 8 { (text[at] ^ model[at]) & masks[at] == 0 } by {
-    cases at - start
-  }
+  claim every at in start..start + 8 { (text[at] ^ model[at]) & masks[at] == 0 }
 }
 
 // ## From its bytes to its numbers
@@ -251,25 +241,13 @@ proof fn text_has_the_pairs(
     digit_is_read(formula, template, text, k)
   }
 
-  prove every k in 0..8 { formula.reads_digit_at(k, template.place_of(k)) }
-  prove every k in 0..8 {
-    byte_at(digits, k) <= 15 and byte_at(formula.digit_limits, k) <= 15
-  }
-
   no_digit_carries(digits, formula.digit_limits)
-  prove every k in 0..8 { byte_at(digits, k) <= 9 }
   digits_are_paired(digits, word)
-  prove every k in 0..4 { pair_at(word, k) <= 99 and formula.limit(k) == limits[k] } by { cases k }
+  prove every k in 0..4 { pair_at(word, k) <= 99 and formula.limit(k) == limits[k] }
   pairs_are_in_range(word, formula.pair_floors, formula.pair_ceilings)
-  prove every k in 0..4 { limits[k].allows(pairs_of(word)[k]) } by { cases k }
-  prove every k in 0..4 {
-    pairs_of(word)[k] == 10 * template.digit_in(text, 2 * k) + template.digit_in(text, 2 * k + 1)
-  } by {
-    cases k
-  }
+  prove every k in 0..4 { limits[k].allows(pairs_of(word)[k]) }
 
   small_digits_make_it_alike(formula, template, text)
-  unfold template.is_filled_as(text, pairs_of(word))
 }
 
 spec fn is_masked_like(text: [u8], template: Template) -> Bool {
@@ -297,7 +275,7 @@ proof fn digit_is_read(formula: Formula, template: Template, text: [u8], digit: 
   if template.place_of(digit) is some(at) {
     prove (if digit < 4 { first } else { second }) == text.load_le32(offset) <<% shift
     shift_moves_bytes(text.load_le32(offset), shift, digit % 4)
-    prove byte_at(text.load_le32(offset), at - offset) == text[at] by { cases at - offset }
+    prove byte_at(text.load_le32(offset), at - offset) == text[at]
   }
 }
 
@@ -305,20 +283,16 @@ proof fn mask_keeps_its_digits(first: u32, second: u32, mask: u64, digit: Int) {
   require 0 <= digit < 8
 
   spec kept = byte_at((u64(first) | u64(second) <<% 32) & mask, digit)
-  claim if byte_at(mask, digit) == 0 { kept == 0 } by { cases digit }
+  claim if byte_at(mask, digit) == 0 { kept == 0 }
   claim if byte_at(mask, digit) == 15 {
     kept == byte_at(if digit < 4 { first } else { second }, digit % 4) % 16
-  } by {
-    cases digit
   }
 }
 
 proof fn shift_moves_bytes(word: u32, shift: Shift, index: Int) {
   require shift % 8 == 0, shift / 8 <= index < 4
 
-  claim byte_at(word <<% shift, index) == byte_at(word, index - shift / 8) by {
-    cases index, shift / 8
-  }
+  claim byte_at(word <<% shift, index) == byte_at(word, index - shift / 8)
 }
 
 proof fn no_digit_carries(digits: u64, limits: u64) {
@@ -357,26 +331,7 @@ proof fn small_digits_make_it_alike(formula: Formula, template: Template, text: 
 
   prove every at in 0..text.size {
     if template.text[at].is_digit() { text[at] % 16 <= 9 }
-  } by {
-    prove template.has_digit_at(at)
   }
-
-  prove every at in 0..text.size {
-    text[at].lower_ascii() == template.text[at].lower_ascii()
-      or (text[at].is_digit() and template.text[at].is_digit())
-  } by {
-    masked_byte_is_alike(text[at], template.text[at])
-  }
-}
-
-proof fn masked_byte_is_alike(byte: u8, model: u8) {
-  require (byte ^ model) & mask_of(model) == 0
-
-  claim if model.is_digit() {
-    byte % 16 > 9 or byte.is_digit()
-  } else {
-    byte.lower_ascii() == model.lower_ascii()
-  } by bits
 }
 
 // ## From its numbers to its ends
@@ -404,9 +359,6 @@ proof fn checked_formula_agrees(
     outline_is_filled(tokens.token_list(text), labeled, pairs)
     sum_has_the_ends(formula, first, last, limits, word, start, end)
     outline_has_its_ends(outline, limits, pairs, start, end)
-    reader_follows_the_outline(text, filled_outline(outline, pairs), start, end)
-  } else {
-    prove false
   }
 }
 
@@ -424,11 +376,8 @@ proof fn text_has_the_tokens(
 
   claim is_filling(tokens.token_list(text), labeled, pairs)
 
-  unfold template.is_filled_as(text, pairs)
   prove tokens.token_list(text)
-      == filled_tokens(labeled, pairs) + tokens.token_list(text[text.size..]) by {
-    unfold template.starts_with(labeled, template.text.size)
-  }
+    == filled_tokens(labeled, pairs) + tokens.token_list(text[text.size..])
 }
 
 proof fn reader_follows_the_outline(text: [u8], outline: Outline, start: End, end: End) {
@@ -480,11 +429,7 @@ proof fn weights_move_both_ends(
   }
 
   claim formula.sum_for(to) - formula.sum_for(from)
-      == quarters_moved(first, from, to) * (1 << quarter_bits) + quarters_moved(last, from, to) by {
-    unfold quarters_moved(first, from, to)
-    unfold quarters_moved(last, from, to)
-    cases from[0] == to[0], from[1] == to[1], from[2] == to[2], from[3] == to[3]
-  }
+    == quarters_moved(first, from, to) * (1 << quarter_bits) + quarters_moved(last, from, to)
 }
 
 proof fn sum_is_unpacked(formula: Formula, word: u64, high: Int, low: Int, start: End, end: End) {
@@ -495,9 +440,6 @@ proof fn sum_is_unpacked(formula: Formula, word: u64, high: Int, low: Int, start
   claim start.day == high / 4 and start.tag == formula.tags[0]
   claim end.day == low / 4 and end.tag == formula.tags[1]
   claim end.day - start.day >= formula.least_span
-
-  prove pairs_of(word)[0] == u8.wrap(word) and pairs_of(word)[1] == u8.wrap(word >> 16)
-  prove pairs_of(word)[2] == u8.wrap(word >> 32) and pairs_of(word)[3] == u8.wrap(word >> 48)
 }
 
 proof fn iso_day_is_read(text: [u8], year: Year, month: Int, day: Int, number: calendar.NamedDay) {
@@ -512,7 +454,7 @@ proof fn iso_day_is_read(text: [u8], year: Year, month: Int, day: Int, number: c
   spec end = End { day: number, tag: Int(Precision.day) }
   claim read_ends(text) == (end, end)
 
-  prove year >= 1000 by { unfold value_of_digits(text[..4], 10) 5 }
+  prove year >= 1000
   tokens.iso_day_is_one_token(text, year, month, day)
   draft = Draft {
     offset: 0,

@@ -102,8 +102,6 @@ fn Template.labeled_tokens(self) -> List<Token>? {
 
   var labeled = List<Token>(), at: Size = 0
   while at < @text.size {
-    invariant at <= @text.size and @starts_with(labeled, at)
-
     if @text[at] == ' ' {
       proof space_adds_no_token(self, labeled, at)
       at += 1
@@ -141,14 +139,6 @@ proof fn space_adds_no_token(template: Template, labeled: [Token], at: Size) {
   require at < template.text.size, template.text[at] == ' ', template.starts_with(labeled, at)
 
   claim template.starts_with(labeled, at + 1)
-
-  prove every text: List<u8> {
-    if tokens.are_alike(text, template.text) {
-      tokens.token_list(text[at..]) == tokens.token_list(text[at + 1..])
-    }
-  } by {
-    tokens.space_is_skipped(text[at..])
-  }
 }
 
 proof fn token_comes_next(
@@ -171,10 +161,7 @@ proof fn token_comes_next(
       }
     }
   } by {
-    unfold template.starts_with(labeled, at)
     phrase_has_the_token(template, text, pairs, at, token, size)
-    prove filled_tokens(labeled + [token], pairs)
-      == filled_tokens(labeled, pairs) + [filled_token(token, pairs)]
   }
 }
 
@@ -192,14 +179,9 @@ proof fn phrase_has_the_token(
   claim tokens.token_list(text[at..])
     == [filled_token(token, pairs)] + tokens.token_list(text[at + size..])
 
-  unfold template.is_filled_as(text, pairs)
   model = template.text.bytes[at..]
-  prove tokens.are_alike(text[at..], model)
   if token.number_in() is some(label) {
     digit_count = template.numerals[label].size
-    prove every k in at..at + digit_count { text[k].is_digit() } by {
-      prove model[..digit_count][k - at].is_digit()
-    }
 
     numeral_has_its_number(template, text, pairs, label)
     prove text[at..][..digit_count] == text[at..at + digit_count]
@@ -224,11 +206,7 @@ proof fn numeral_has_its_number(template: Template, text: [u8], pairs: Pairs, la
 
   claim text[start..end].parse_digits(10) == number_for(label, pairs)
 
-  unfold template.is_filled_as(text, pairs)
-  prove value_of_digits(text[start..end], 10) == 100 * pairs[2 * label] + pairs[2 * label + 1] by {
-    unfold value_of_digits(text[start..end], 10) 5
-    cases label, end - start
-  }
+  prove value_of_digits(text[start..end], 10) == 100 * pairs[2 * label] + pairs[2 * label + 1]
 }
 
 // Whether the list is the labeled one with these numbers. The grammar only looks at the value of a
@@ -257,7 +235,6 @@ proof fn outline_is_filled(list: [Token], labeled: [Token], pairs: Pairs) {
       limit_is_filled(list[size + 1..], labeled[size + 1..], pairs)
     }
   } else if reader.first_draft(labeled) is some((_, size)) {
-    draft_is_filled(list, labeled, pairs)
     if size < list.size {
       draft_is_filled(list[size + 1..], labeled[size + 1..], pairs)
     }

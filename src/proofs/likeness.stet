@@ -59,11 +59,7 @@ pub proof fn alike_text_has_the_word(text: [u8], model: [u8]) {
         model,
         model.find_where(byte => not is_in_word(byte)) else model.size,
       )
-    } else {
-      prove first_token(text) == first_token(model)
     }
-
-    first_token_starts_the_list(text)
   }
 }
 
@@ -121,6 +117,4 @@ pub proof fn iso_day_is_one_token(text: [u8], year: Number, month: Number, day: 
   prove digit_of(text[..4][0]) < 10 and digit_of(text[8..][0]) < 10 and digit_of(text[8..][1]) < 10
   prove text.skip(8, digits) == 10
   prove first_token(text).0 == :iso_day(year, month, day) and first_token(text).1 == 10
-
-  first_token_starts_the_list(text)
 }

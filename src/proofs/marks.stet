@@ -35,11 +35,7 @@ proof fn clear_bits_add_nothing(word: u64, from: Int, to: Int) {
   if from < to { clear_bits_add_nothing(word, from, to - 1) }
 }
 
-proof fn all_bits_are_left(word: u64) {
-  claim has_bits_left(word, word, 0)
-
-  clear_bits_add_nothing(word, 0, masks.first_set_bit(word))
-}
+proof fn all_bits_are_left(word: u64) { claim has_bits_left(word, word, 0) }
 
 proof fn first_bit_is_next(word: u64, rest: u64, cleared: Int) {
   require has_bits_left(word, rest, cleared)
@@ -49,17 +45,13 @@ proof fn first_bit_is_next(word: u64, rest: u64, cleared: Int) {
   claim has_bits_left(word, masks.clear_first_set_bit(rest), cleared + 1)
 
   unfold has_bits_left(word, rest, cleared)
-  unfold has_bits_left(word, masks.clear_first_set_bit(rest), cleared + 1)
   if rest != 0 {
     (bit, next) = (masks.first_set_bit(rest), masks.first_set_bit(masks.clear_first_set_bit(rest)))
     clear_bits_add_nothing(word, bit + 1, next)
-    prove every k in bit + 1..65 { bits_before(word, k) > cleared }
   }
 }
 
-pub proof fn ones_are_counted(word: u64) {
-  claim word.count_ones() == bits_before(word, 64) by { unfold bits_before(word, 64) 65 }
-}
+pub proof fn ones_are_counted(word: u64) { claim word.count_ones() == bits_before(word, 64) }
 
 proof fn byte_has_its_bits(word: u64, at: Int, byte: u8) {
   require 0 <= at < 8, byte == u8.wrap(word >> (8 * at))
@@ -97,28 +89,6 @@ proof fn nth_bit_is_a_mark(marks: [u8], at: Int, bit: Int, n: Int) {
   claim is_nth_mark(marks, at * 8 + bit, marks_before(marks, at * 8) + n)
 
   word_has_its_marks(marks, at)
-}
-
-// Storing a group's sixteen marks leaves the others alone.
-pub proof fn sixteen_are_stored(earlier: [u8], marks: [u8], group: Int, found: u16) {
-  require 0 <= group * 2 <= marks.size - 2, marks.size == earlier.size
-  require marks.load_le16(group * 2) == found
-  require every at, byte in marks { at / 2 == group or byte == earlier[at] }
-
-  claim every at in 0..marks.size * 8 {
-    is_marked(marks, at)
-      == if 0 <= at - group * 16 < 16 {
-        has_bit(found, at - group * 16)
-      } else {
-        is_marked(earlier, at)
-      }
-  } by {
-    if 0 <= at - group * 16 < 16 {
-      half = at / 8 - group * 2
-      byte_has_its_bits(found, half, marks[at / 8])
-      prove has_bit(found, 8 * half + at % 8) == has_bit(marks[at / 8], at % 8)
-    }
-  }
 }
 
 // The prover checks the table's values, so it needn't follow how they're made.

@@ -137,7 +137,7 @@ pub fn token_at(list: [Token], at: Int) -> Token { list.get(at) else :end }
 
 // An offset is only for saying where a problem is.
 proof fn term_ignores_offset(draft: Draft) {
-  claim term_of(Draft { ..draft, offset: 0 }) == term_of(draft) by { cases draft.name }
+  claim term_of(Draft { ..draft, offset: 0 }) == term_of(draft)
 }
 
 proof fn range_ignores_offsets(first: Draft, last: Draft) {

@@ -81,23 +81,14 @@ pub proof fn spellings_join(a: [Token], b: [Token]) {
   claim spelled(a + b)
     == if a.size == 0 { spelled(b) } else { spelled(a) + gap_before(b) + spelled(b) }
 
-  unfold spelled(a)
-  if a.size > 0 {
-    unfold spelled(a + b)
-    unfold spelled(a[1..])
-    prove (a + b)[1..] == a[1..] + b
-    spellings_join(a[1..], b)
-  }
+  if a.size > 0 { spellings_join(a[1..], b) }
 }
 
 pub proof fn short_list_is_spelled(list: [Token]) {
   require list.size <= 4
 
   claim spelled(list)
-      == piece_of(list, 0) + piece_of(list, 1) + piece_of(list, 2) + piece_of(list, 3) by {
-    unfold spelled(list) 5
-    cases list.size
-  }
+    == piece_of(list, 0) + piece_of(list, 1) + piece_of(list, 2) + piece_of(list, 3)
 }
 
 // A token's spelling, and any space before it.
@@ -115,21 +106,13 @@ pub proof fn spelled_tokens_are_read_back(list: [Token]) {
 
   claim token_list(spelled(list)) == list
 
-  unfold spelled(list)
-  unfold token_list(spelled(list))
   if list.size > 0 {
     rest = gap_before(list[1..]) + spelled(list[1..])
-    unfold spelled(list[1..])
-    prove spelled(list) == list[0].spelling() + rest
     spelling_is_read_back(list[0], rest)
     spelled_tokens_are_read_back(list[1..])
-    if gap_before(list[1..]).size > 0 {
-      space_is_skipped(rest)
-      prove rest[1..] == spelled(list[1..])
-    }
+    if gap_before(list[1..]).size > 0 { space_is_skipped(rest) }
 
     first_token_starts_the_list(spelled(list))
-    prove spelled(list)[list[0].spelling().size..] == rest
   }
 }
 
@@ -137,19 +120,12 @@ pub proof fn space_is_skipped(text: [u8]) {
   require 0 < text.size <= Size.max_items(), text[0] == ' '
 
   claim token_list(text) == token_list(text[1..])
-
-  unfold token_list(text)
-  unfold token_list(text[1..])
-  prove text.skip(0, spaces) == text[1..].skip(0, spaces) + 1
 }
 
 pub proof fn first_token_starts_the_list(text: [u8]) {
   require text.size <= Size.max_items(), first_token(text).0 is not :end | :unknown
 
   claim token_list(text) == [first_token(text).0] + token_list(text[first_token(text).1..])
-
-  unfold token_list(text)
-  prove text.skip(0, spaces) == 0
 }
 
 proof fn spelling_is_read_back(token: Token, rest: [u8]) {
@@ -189,10 +165,7 @@ proof fn digits_are_a_number(text: [u8], size: Int, number: Number) {
   claim first_token(text).1 == size + with_suffix(number, text[size..]).1
 
   prove every at in 0..size { text[at].is_digit() } by { prove digit_of(text[..size][at]) < 10 }
-  prove text.skip(0, digits) == size
-  prove iso_day(text) is none by {
-    if size < 4 and text.size >= 10 { prove digit_of(text[..4][size]) >= 10 }
-  }
+  prove iso_day(text) is none
 }
 
 spec fn is_in_word(byte: u8) -> Bool { byte.is_letter() or byte == '.' }
@@ -225,9 +198,7 @@ proof fn same_word_is_same_token(a: [u8], b: [u8], size: Int) {
 
   claim first_token(a) == first_token(b)
 
-  prove a[0].is_letter()
   prove every end in 0..size + 1 { letters_before(a, end) == letters_before(b, end) }
-  prove is_word(a, size) and is_word(b, size)
 }
 
 // The build checks that each standard word, on its own, is read as its token.

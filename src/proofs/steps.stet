@@ -139,7 +139,6 @@ proof fn end_moves_in_steps(draft: Draft?, limits: Limits, pairs: Pairs, side: S
     and end.tag == base.tag
     and 0 <= moved - 4 * (end.day + after) < 4
 
-  if draft is none { unfold quarters_moved(draft, lowest(limits), pairs) }
   if draft is some(written)
       and reader.term_of(filled_draft(written, lowest(limits))) is some(first) {
     (years, days) =
@@ -153,9 +152,6 @@ proof fn end_moves_in_steps(draft: Draft?, limits: Limits, pairs: Pairs, side: S
 
     if reader.term_of(filled_draft(written, pairs)) is some(term) {
       if written.name is not :day(_, _, _) { bound_moves_with_months(first, term, years, side) }
-      prove is_moved(first.bound(side), term.bound(side), side, years, days)
-      words.end_has_its_bound(first, side)
-      words.end_has_its_bound(term, side)
       words.tag_is_precision_and_qualifiers(base, End.of_term(term, side))
     }
   }
@@ -186,15 +182,9 @@ proof fn months_move(draft: Draft, limits: Limits, pairs: Pairs, first: Term) {
     and is_years_later(first, term, years)
 
   prove reader.term_of(filled_draft(draft, pairs)) is some(term)
-      and term.qualifiers == first.qualifiers
-      and term.precision() == first.precision()
-      and units.is_same_but_later(first.unit, term.unit, years) by {
-    cases draft.name, draft.era == :bc
-  }
-
-  if reader.term_of(filled_draft(draft, pairs)) is some(term) {
-    units.later_unit_has_later_months(first.unit, term.unit, years)
-  }
+    and term.qualifiers == first.qualifiers
+    and term.precision() == first.precision()
+    and units.is_same_but_later(first.unit, term.unit, years)
 }
 
 proof fn bound_moves_with_months(from: Term, to: Term, years: Int, side: Side) {
@@ -309,18 +299,10 @@ proof fn wide_span_is_in_order(first: Term, last: Term) {
   words.end_has_its_bound(last, :end)
   (from, to) = (first.unit.edge_month(false), last.unit.edge_month(true))
   prove margin(start) == -bounds.reach(first.precision(), first.qualifiers, :start)
-  prove margin(end) == bounds.reach(last.precision(), last.qualifiers, :end)
   prove from < to by {
     bounds.bound_is_at_a_month(first, :start)
     bounds.bound_is_at_a_month(last, :end)
-    calendar.months_are_near_average(from - margin(start))
-    calendar.months_are_near_average(to + margin(end))
   }
-
-  units.unit_is_whole_months(first.unit)
-  units.unit_is_whole_months(last.unit)
-  calendar.months_are_near_average(from)
-  calendar.months_are_near_average(to)
 }
 
 // Whether the reader gives these ends for a phrase with this outline.

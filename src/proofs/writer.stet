@@ -77,8 +77,6 @@ proof fn pairs_spell_the_number(number: Int) {
   prove every n in 0..100 {
     digit_pairs[n][0] == 48 + n / 10 and digit_pairs[n][1] == 48 + n % 10
   }
-
-  unfold decimal(number) 4
 }
 
 proof fn name_is_spelled(name: Name, part: Part, needs_ad: Bool) {
@@ -141,7 +139,6 @@ proof fn inner_day_names_the_unit(term: Term, day: NamedDay) {
   claim (year < 1000) == (wording.year_of(term.unit) < 1000)
 
   unfold wording.name_of(term.unit)
-  unfold wording.year_of(term.unit)
   date = calendar.calendar_day(day)
   units.inner_day_is_in_named_months(term.unit, day)
   if term.unit is :block(scale, first, part) {
@@ -163,20 +160,12 @@ proof fn inner_month_names_the_block(
     units.is_no_later((year, month), months.1)
 
   claim year.abs() / scale.years == first.abs() / scale.years
-      and (year < 0) == (first < 0)
-      and (year < 1000) == (first < 1000) by {
-    cases scale, part, first > 0
-  }
+    and (year < 0) == (first < 0)
+    and (year < 1000) == (first < 1000)
 
   claim part is :whole
-      or part
-        == if scale is :year {
-          third_after(month - 1, 12)
-        } else {
-          third_of_block(year, scale.years)
-        } by {
-    cases scale, part, first > 0
-  }
+    or part
+      == if scale is :year { third_after(month - 1, 12) } else { third_of_block(year, scale.years) }
 }
 
 proof fn term_is_spelled(term: Term, day: NamedDay, meaning: Meaning, follows_bc: Bool) {
@@ -194,8 +183,6 @@ proof fn term_is_spelled(term: Term, day: NamedDay, meaning: Meaning, follows_bc
     term.qualifiers,
     wording.year_of(term.unit) < 0,
   )
-  unfold wording.of_term(term, follows_bc)
-  unfold term_text(day, meaning, follows_bc)
 }
 
 proof fn qualifiers_are_spelled(name: [tokens.Token], qualifiers: Qualifiers, is_bc: Bool) {
@@ -212,10 +199,7 @@ proof fn qualifiers_are_spelled(name: [tokens.Token], qualifiers: Qualifiers, is
 
   tokens.short_list_is_spelled(lead)
   tokens.spellings_join(lead, name)
-  prove spelled(lead + name) == text_if(qualifiers.is_approximate, "about ") + spelled(name)
   tokens.short_list_is_spelled(era)
-  tokens.spellings_join(lead + name, era)
-  prove spelled(lead + name + era) == spelled(lead + name) + text_if(is_bc, " BC")
   tokens.short_list_is_spelled(doubt)
   tokens.spellings_join(lead + name + era, doubt)
 }
@@ -251,24 +235,14 @@ proof fn end_has_its_meaning(end: End, side: Side) {
   }
 
   tag_has_its_meaning(end.tag, side)
-  if end.term(side) is some(term) {
-    prove end.bound() == term.bound(side)
-    inward_is_inside(term, side)
-  }
+  if end.term(side) is some(term) { inward_is_inside(term, side) }
 }
 
 proof fn inward_is_inside(term: Term, side: Side) {
   spec bound = term.bound(side)
   claim term.unit.days().0 <= bound.day + meaning_of(bound, side).inward <= term.unit.days().1
 
-  if term.unit is not :day(_) {
-    units.unit_is_whole_months(term.unit)
-    bounds.bound_is_at_a_month(term, side)
-    edge = term.unit.edge_month(bounds.ends_unit(term.qualifiers, side))
-    calendar.months_are_near_average(term.unit.edge_month(false))
-    calendar.months_are_near_average(term.unit.edge_month(true))
-    calendar.months_are_near_average(edge + bounds.reach(term.precision(), term.qualifiers, side))
-  }
+  if term.unit is not :day(_) { units.unit_is_whole_months(term.unit) }
 }
 
 proof fn span_tells_one_unit(first: Term, last: Term) {
@@ -305,16 +279,9 @@ proof fn span_tells_the_months(bound: Bound, start: Int, end: Int, span: Int) {
   spec meaning = meaning_of(bound, :start)
   spec length = bounds.months_in(bound.precision)
   spec is_one = meaning.least_span <= span < meaning.span_limit
-  claim if length.0 <= end - start <= length.1 { is_one } by {
-    cases bound.precision, bound.qualifiers.is_approximate
-  }
+  claim if length.0 <= end - start <= length.1 { is_one }
 
-  claim if is_one { 0 < end - start < 2 * length.0 } by {
-    cases bound.precision, bound.qualifiers.is_approximate
-  }
-
-  calendar.months_are_near_average(start - reach)
-  calendar.months_are_near_average(end + reach)
+  claim if is_one { 0 < end - start < 2 * length.0 }
 }
 
 // ## The whole date
@@ -348,8 +315,6 @@ proof fn limit_is_spelled(term: Term, side: Side, follows_bc: Bool) {
 
   lead = wording.limit_words(side, term.qualifiers.is_exclusive)
   tokens.short_list_is_spelled(lead)
-  prove spelled(lead) + " " == limit_text(side, term.qualifiers.is_exclusive)
-  tokens.spellings_join(lead, wording.of_term(term, follows_bc))
 }
 
 proof fn link_is_spelled(first: [tokens.Token], link: tokens.Token, last: [tokens.Token]) {
@@ -357,10 +322,6 @@ proof fn link_is_spelled(first: [tokens.Token], link: tokens.Token, last: [token
 
   claim spelled(first + [link] + last)
     == spelled(first) + (if link is :to { " to ".bytes } else { " and ".bytes }) + spelled(last)
-
-  tokens.short_list_is_spelled([link])
-  tokens.spellings_join(first, [link])
-  tokens.spellings_join(first + [link], last)
 }
 
 spec fn phrase_text(phrase: Phrase) -> [u8] {
@@ -381,9 +342,7 @@ spec fn phrase_text(phrase: Phrase) -> [u8] {
 proof fn phrase_is_spelled(phrase: Phrase) {
   claim spelled(wording.of_phrase(phrase)) == phrase_text(phrase)
 
-  unfold wording.of_phrase(phrase)
   follows_bc = phrase.start is some(start) and wording.year_of(start.unit) < 0
-  tokens.short_list_is_spelled([:undated])
   if phrase.start is some(first) { limit_is_spelled(first, :start, false) }
   if phrase.end is some(last) { limit_is_spelled(last, :end, follows_bc) }
   if (phrase.start, phrase.end) is (some(first), some(last)) {
