@@ -39,6 +39,8 @@ fn mask_of(byte: u8) -> u8 {
 }
 
 fn empty_table<n>() -> Table<n> {
+  claim result.shapes.size == 1 and result.shapes[0].size == 0
+
   nothing = Shape { chunks: [u64(0); n], masks: [u64(0); n], formula: Formula {}, size: 0, next: 0 }
   Table { slots: [u16(0); 1 << slot_bits], shapes: [nothing] }
 }
