@@ -155,7 +155,8 @@ proof fn part_is_marked(search: Search, first: Int, marked: [u8], count: Int) {
 
 proof fn marks_are_matches(search: Search, first: Int, marked: [u8], out: [Size]) {
   require search.has_marks(first, marked, out.size)
-  require every n in 0..min(out.size, marks.marks_before(marked, marked.size * 8)) {
+  require marked.size % 8 == 0
+  require every n in 0..min(out.size, marks.marks_before(marked, marked.size / 8 * 64)) {
     marks.is_nth_mark(marked, out[n] - first, n)
   }
 

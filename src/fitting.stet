@@ -47,11 +47,12 @@ fn empty_table<n>() -> Table<n> {
 
 // Leaves out a template whose formula fails the check. The tests see that none does.
 fn Table.add(edit self, chunks: [u64; n], masks: [u64; n], template: Template) {
-  proved require chunks[..] == chunks_of(template.text)
-  proved require masks[..] == chunks_of(template.text.bytes.map(mask_of))
-
   formula = formula_for(template) else return
   if not formula.is_right_for(template) { return }
+  if not (are_chunks_of(chunks, template.text) and are_chunks_of(masks, masks_of(template))) {
+    return
+  }
+
   size = u8.of(template.text.size) else return
   added = Shape { chunks, masks, formula, size, next: 0 }
   proof checked_shape_agrees(added, template)

@@ -42,10 +42,10 @@ pub spec fn is_nth_mark(marks: [u8], at: Int, n: Int) -> Bool {
 }
 
 // Writes the positions of the first out.size marks. The lowest bit of the marks is for `first`.
+// It reads only whole words of eight bytes.
 pub simd fn write_positions(marks: [u8], first: Size, edit out: [Size]) {
   require first + marks.size * 8 <= 1 << 56
-  proved require marks.size % 8 == 0
-  claim every n in 0..min(out.size, marks_before(marks, marks.size * 8)) {
+  claim every n in 0..min(out.size, marks_before(marks, marks.size / 8 * 64)) {
     is_nth_mark(marks, out[n] - first, n)
   }
 

@@ -131,9 +131,9 @@ inline fn slot_of<n>(chunks: [u64; n], size: Size) -> Int {
 }
 
 inline fn look_up<n>(table: Table<n>, chunks: [u64; n], text: [u8]) -> (End, End)? {
-  proved require chunks[..] == chunks_of(text) and shortest <= text.size <= longest
+  spec has_its_chunks = chunks[..] == chunks_of(text) and shortest <= text.size <= longest
   claim if result is some((start, end)) { start.day <= end.day }
-  claim result is none or result == read_ends(text)
+  claim if has_its_chunks { result is none or result == read_ends(text) }
 
   var index = table.slots[slot_of(chunks, text.size)]
   loop {
@@ -142,7 +142,7 @@ inline fn look_up<n>(table: Table<n>, chunks: [u64; n], text: [u8]) -> (End, End
     shape = try table.shapes.get(index)
     var difference = u64(shape.size) ^ u64(text.size)
     for k in 0..n { difference |= (chunks[k] ^ shape.chunks[k]) & shape.masks[k] }
-    prove if difference == 0 { shape.fits(text) }
+    prove if has_its_chunks and difference == 0 { shape.fits(text) }
     proof shape_gives_the_readers_ends(shape, text)
     if difference == 0 and shape.formula.apply(text) is some(ends) { return ends }
     if shape.next <= index { return none }

@@ -67,17 +67,19 @@ fn sort_by_tally(edit dates: List<Date>) {
 
 // Replaces the dates with those of two sorted lists.
 inline fn merge(runs: [Run], rare: [Date], edit dates: List<Date>) {
-  proved require every at in 1..runs.size { runs[at - 1].date.word <= runs[at].date.word }
-  proved require every at in 1..rare.size { rare[at - 1].word <= rare[at].word }
+  spec are_sorted = (every at in 1..runs.size { runs[at - 1].date.word <= runs[at].date.word })
+    and every at in 1..rare.size { rare[at - 1].word <= rare[at].word }
   claim is_tally(dates, runs, rare)
-  claim every at in 1..dates.size { dates[at - 1].word <= dates[at].word }
+  claim if are_sorted {
+    every at in 1..dates.size { dates[at - 1].word <= dates[at].word }
+  }
 
   dates.clear()
   var next: Size = 0
   for done, run in runs {
     // The list has just what's been merged, and nothing that's left belongs before its last date.
     invariant next <= rare.size and is_tally(dates, runs[..done], rare[..next])
-    invariant if dates.last() is some(last) {
+    invariant if are_sorted and dates.last() is some(last) {
       (next == rare.size or last.word <= rare[next].word)
         and (done == runs.size or last.word <= runs[done].date.word)
     }

@@ -135,9 +135,8 @@ fn first_token(text: [u8]) -> (Token, Size) {
 }
 
 fn numeric_token(text: [u8]) -> (Token, Size) {
-  proved require text.first() is some(first) and first.is_digit()
   claim result.1 <= text.size
-  claim result.1 > 0 or result.0 is :unknown | :end
+  claim if text.size > 0 and text[0].is_digit() { result.1 > 0 or result.0 is :unknown }
 
   if iso_day(text) is some(day) { return (day, 10) }
   size = text.skip(0, digits)
@@ -167,9 +166,8 @@ inline fn with_suffix(number: Number, rest: [u8]) -> (Token, Size) {
 }
 
 fn word_token(text: [u8]) -> (Token, Size) {
-  proved require text.first() is some(first) and first.is_letter()
   claim result.1 <= text.size
-  claim result.1 > 0 or result.0 is :unknown | :end
+  claim if text.size > 0 and text[0].is_letter() { result.1 > 0 or result.0 is :unknown }
   claim every end: Size {
     if is_word(text, end) {
       word = letters_before(text, end)

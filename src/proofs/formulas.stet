@@ -102,6 +102,17 @@ spec fn chunks_of(text: [u8]) -> [u64] {
   if text.size <= longest_short { short_chunks(text)[..] } else { long_chunks(text)[..] }
 }
 
+fn are_chunks_of(chunks: [u64], text: [u8]) -> Bool {
+  claim if result { chunks == chunks_of(text) }
+
+  if not (shortest <= text.size <= longest) { return false }
+  if text.size <= longest_short {
+    chunks == short_chunks(text)[..]
+  } else {
+    chunks == long_chunks(text)[..]
+  }
+}
+
 spec fn Shape.fits(self, text: [u8]) -> Bool { has_chunks(text, @size, @chunks, @masks) }
 
 spec fn has_chunks(text: [u8], size: Int, chunks: [u64], masks: [u64]) -> Bool {

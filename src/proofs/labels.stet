@@ -102,11 +102,14 @@ fn Template.labeled_tokens(self) -> List<Token>? {
 
   var labeled = List<Token>(), at: Size = 0
   while at < @text.size {
+    decreases @text.size - at
+
     if @text[at] == ' ' {
       proof space_adds_no_token(self, labeled, at)
       at += 1
     } else {
       (token, size) = try @labeled_token_at(at)
+      if size == 0 { return none }
       proof token_comes_next(self, labeled, at, token, size)
       labeled.push(token)
       at += size
