@@ -14,6 +14,10 @@ The brief leaves these open. Each has the answer that the package gives today.
 4. Dates that cannot overlap are reported as conflicting, and never averaged.
 5. Combining two records keeps exactly the days that both allow, whichever comes first, and makes up no end that neither gave.
 6. A search finds exactly the dates that match one at a time, by masks and comparisons alone.
+7. Every `Date` is one that some phrase gives, and `from_word` takes no other word.
+8. "About" only ever widens a date.
+9. Sorting, parsing or printing a catalog loses and repeats no record.
+10. A phrase's word never changes, since catalogs store it.
 
 ## Other rules
 - Where two records have an end on the same day, `combine` keeps the one without a "?", then without "about", then without "before" or "after", and then the one with the finer unit. A rounded year, as in "about 500 BC", counts as its hundred or thousand years.

@@ -83,18 +83,39 @@ That's 0.8 s in all, or 2.3 s on one core. It peaks at about 205 MB, of which th
 - `from_word` checks dates from about 5200 BC to AD 3000 by table, and takes 20 times as long outside those years.
 
 ## What's proved
+These hold for every input, and are proved of the fast code itself.
+
+**Parsing and printing**
+- Printing any date and parsing the text gives the same word.
+- A date gains no precision in print. Its text reads as the very units, "about"s and "?"s that the record did. In a range, neither end loses an "about" or a "?".
+- `Date.parse` keeps the units and qualifiers that it read. Its shortcuts give just what the general parser does, for any text.
+- Every `Date` is valid: each end is open or is that of some phrase, and the two are in order. `from_word` takes back exactly those words, unchanged.
+
+**Days**
+- Days are numbered with none skipped or repeated, and each unit and third covers the days in the table above.
+- Without "about", an end is on its unit's edge, or on the next day out for "before" and "after". "About" only ever moves it outward, by its precision's margin.
+- `earliest` and `latest` give that day, with the end's own precision and qualifiers, and give none just for an open end.
+- `Period.years` runs from 1 January of its first year to 31 December of its last. It refuses only years that are out of order or not in the calendar.
+
+**Searching and combining**
 - Every certain match is also a possible match, and both kinds mean just what the table of calls says. Widening a period never loses a match.
-- `combine` fails exactly when two dates have no day in common. Otherwise its result allows just the days that both do, and each end is one of theirs, unchanged. The order of the records doesn't matter.
-- The general parser's word keeps the very units and qualifiers that it read. The shortcuts for common wordings are only tested.
-- `from_word` takes back every valid word, unchanged.
-- Dates and their words compare by earliest day, and then by latest.
-- No input makes the package panic, short of running out of memory. `Date.parse` always ends, and doesn't allocate.
+- `find` lists exactly the dates that match one at a time, each once and in order, on a list of any length. Both counts give their number.
+- `combine` fails exactly when two dates have no day in common, and its `Conflict` has those two, with the earlier first. Otherwise its result allows just the days that both do, and each end is one of theirs, unchanged. In a tie it keeps the firmer end, as NOTES.md defines that. The order of the records doesn't matter.
+
+**Catalogs**
+- Dates and their words compare by earliest day, and then by latest. `sort` gives that order, and loses and repeats no date.
+- `parse_lines` gives each line's date, or its number and the reason for refusing it, once and in order.
+- `add_lines` appends each date's text and a newline, once and in order, and nothing else.
+- No input makes the package panic, short of running out of memory. `Date.parse` always ends. Neither it nor `count_on_one_core` allocates.
+
+Two tables are checked when the package is built, and the proofs start from those checks: the shortcuts' formulas, and the years that `from_word` looks up. An entry that failed would be left out, so its dates would only be slower. The proofs take it that Stet's standard library is right, and that a parallel loop gives a plain loop's result.
+
+The claims are on the public functions, in proofs/laws.stet, and at the ends of src/calendar.stet, src/units.stet and src/bounds.stet. The rest of proofs/ and src/proofs/ is steps toward them.
 
 ## What's only tested
-- That printed text parses to the same word, and is as vague as what was read. This is tried on every unit of the calendar, with every qualifier (for single days, those of 100 BC to AD 2100), and on many pairs of ends.
-- That a phrase is read as the right unit, and covers the right days and margins. The proofs above start from those days.
-- That the shortcuts give the general parser's answers. This is tried on every shape, with every value of each of its numbers.
-- That `from_word` refuses any other number. Its tables are tried on every possible end.
-- That `find` and the two counts give exactly the dates that match one at a time.
-- That `parse_lines`, `sort` and `add_lines` give the same answers as the plain loops and the list's own `sort`.
-- Which end `combine` keeps in a tie, and which date a `Conflict` calls the earlier.
+- That a wording which the package doesn't print means what a person would take it for, as "ca.", "BCE", "1700s" and "1850-60" do, and that unclear phrases are refused with the right reason. The proofs take the general parser's word for those.
+- That the printed wording is the English that's shown here. The proofs only say that it reads back. Every unit of the calendar is tried, with every qualifier (for single days, those of 100 BC to AD 2100).
+- That the margins have the sizes in the table above, and which years count as rounded.
+- That stored words never change. tests/stored_words.tests pins one for each precision, margin, qualifier and open end, and test/every_unit.stet pins a digest of every unit's words.
+- That no entry fails the build's checks, so that common phrases and words do take the fast paths.
+- That the calls other than `Date.parse` end. Most of the catalog calls are tried on millions of dates.
