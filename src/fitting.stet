@@ -47,6 +47,9 @@ fn empty_table<n>() -> Table<n> {
 
 // Leaves out a template whose formula fails the check. The tests see that none does.
 fn Table.add(edit self, chunks: [u64; n], masks: [u64; n], template: Template) {
+  // This repeats the type's claim, which the prover would assume of code that only the build runs.
+  claim every shape in @shapes { shape.agrees_with_reader() }
+
   formula = formula_for(template) else return
   if not formula.is_right_for(template) { return }
   if not (are_chunks_of(chunks, template.text) and are_chunks_of(masks, masks_of(template))) {
