@@ -59,7 +59,9 @@ fn parse_in_pieces(text: [u8], size: Size) -> (List<Date>, List<Refusal>) {
   pieces = pieces_of(text, size)
   spec var done = 0
   for round in pieces.chunks(pieces_in_round) {
-    // The results so far are those of the first `done` pieces.
+    // The first `done` pieces have their results, and the rounds to come have all the others.
+    invariant 0 <= done <= pieces.size
+      and _rest.remaining().flat_map(later => later) == pieces[done..]
     invariant are_read_from(lines_in(pieces[..done]), dates, refusals)
 
     prove round.size <= pieces.size - done and round == pieces[done..done + round.size]
