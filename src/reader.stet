@@ -53,6 +53,9 @@ pub fn read_phrase(text: [u8]) -> Phrase fails Unreadable {
     succeeds and result == said
   }
 
+  // However it's worded, an end that could be BC is only taken as AD if the text says "AD" or "CE".
+  claim if succeeds and result.needs_ad() { tokens.token_list(text).has(:era(:ad)) }
+
   var scanner = Scanner.new(text)
   phrase = if scanner.accept(:undated) {
     Phrase { start: none, end: none }
@@ -66,7 +69,17 @@ pub fn read_phrase(text: [u8]) -> Phrase fails Unreadable {
   phrase
 }
 
+// Whether it ends in an AD year that would also follow its start if it were BC.
+fn Phrase.needs_ad(self) -> Bool {
+  @start is some(start)
+    and @end is some(end)
+    and 0 < end.unit.year() <= -calendar.year_containing(start.unit.days().0)
+}
+
+spec fn has_ad_ahead(scanner: Scanner) -> Bool { scanner.upcoming().has(:era(:ad)) }
+
 fn read_term_or_range(edit scanner: Scanner) -> Phrase fails Unreadable {
+  claim if succeeds and result.needs_ad() { has_ad_ahead(old scanner) }
   claim if term_or_range_outline((old scanner).upcoming())?.phrase() is some(said) {
     succeeds and result == said and scanner.token is :end
   }
@@ -157,6 +170,7 @@ fn completed_end(first: Name, last: Draft) -> Name fails Unreadable {
 }
 
 fn read_limits(edit scanner: Scanner) -> Phrase fails Unreadable {
+  claim if succeeds and result.needs_ad() { has_ad_ahead(old scanner) }
   claim if limits_outline((old scanner).upcoming())?.phrase() is some(said) {
     succeeds and result == said and scanner.token is :end
   }
@@ -193,6 +207,7 @@ fn read_limit(edit scanner: Scanner) -> (Side, Term) fails Unreadable {
 }
 
 fn read_draft(edit scanner: Scanner) -> Draft fails Unreadable {
+  claim if succeeds and (result.era == :ad or has_ad_ahead(scanner)) { has_ad_ahead(old scanner) }
   claim if first_draft((old scanner).upcoming()) is some((written, size)) {
     succeeds
       and Draft { ..result, offset: 0 } == written
@@ -229,6 +244,10 @@ fn read_era(edit scanner: Scanner, edit era: Era?) {
 }
 
 fn read_name(edit scanner: Scanner, edit era: Era?) -> Name fails Unreadable {
+  claim if succeeds and (era == :ad or has_ad_ahead(scanner)) {
+    old era == :ad or has_ad_ahead(old scanner)
+  }
+
   claim if old era is none and first_name((old scanner).upcoming()) is some((name, its_era, size)) {
     succeeds
       and result == name
@@ -287,7 +306,9 @@ fn read_year(edit scanner: Scanner, edit era: Era?) -> Number fails Unreadable {
 fn Draft.term(self) -> Term fails Unreadable { Term { unit: @unit(), qualifiers: @qualifiers } }
 
 fn Draft.unit(self) -> Unit fails Unreadable {
-  claim if succeeds { result.is_canonical() }
+  claim if succeeds {
+    result.is_canonical() and (result.year() < 0) == (@era == :bc)
+  }
 
   if @part is not :whole and @name is :day(_, _, _) | :month(_, _) { fail :unexpected(@offset) }
   match @name {

@@ -90,6 +90,16 @@ pub fn Unit.days(self) -> (NamedDay, NamedDay) {
   (calendar.month_start(start), calendar.month_start(end) - 1)
 }
 
+// Returns the year that the unit is in, or that identifies its block.
+pub fn Unit.year(self) -> Int {
+  claim (result < 0) == (calendar.year_containing(@days().0) < 0)
+
+  match self {
+    :day(day) => calendar.year_containing(day)
+    :month(year, _) | :block(_, year, _) => year
+  }
+}
+
 // Whether "first to last" reads forwards.
 pub fn are_in_order(first: Unit, last: Unit) -> Bool { first.days().0 <= last.days().1 }
 
