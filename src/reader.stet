@@ -175,25 +175,33 @@ fn read_limits(edit scanner: Scanner) -> Phrase fails Unreadable {
     succeeds and result == said and scanner.token is :end
   }
 
-  (side, term) = read_limit(edit scanner)
-  var other: Term? = none
-  if scanner.accept(:conjunction) or scanner.accept(:comma) {
-    offset = scanner.start
-    (other_side, other_term) = read_limit(edit scanner)
-    if other_side == side { fail :unexpected(offset) }
-    other = other_term
+  (side, first) = read_limit(edit scanner)
+  proof term_ignores_offset(first)
+  if not (scanner.accept(:conjunction) or scanner.accept(:comma)) {
+    return match side {
+      :start => Phrase { start: first.term(), end: none }
+      :end => Phrase { start: none, end: first.term() }
+    }
   }
 
-  match side {
-    :start => Phrase { start: term, end: other }
-    :end => Phrase { start: other, end: term }
-  }
+  offset = scanner.start
+  (other_side, second) = read_limit(edit scanner)
+  proof term_ignores_offset(second)
+  if other_side == side { fail :unexpected(offset) }
+  (start, end) = if side is :start { (first, second) } else { (second, first) }
+  phrase = Phrase { start: start.term(), end: end.term() }
+
+  // "After 500 BC and before 400" could end in either era.
+  if end.era is none and phrase.needs_ad() { fail :ambiguous(end.offset) }
+  phrase
 }
 
-fn read_limit(edit scanner: Scanner) -> (Side, Term) fails Unreadable {
-  claim if first_limit((old scanner).upcoming()) is some((side, written, size))
-      and term_of(written) is some(said) {
-    succeeds and result == (side, said) and scanner.upcoming() == (old scanner).upcoming()[size..]
+fn read_limit(edit scanner: Scanner) -> (Side, Draft) fails Unreadable {
+  claim if first_limit((old scanner).upcoming()) is some((side, written, size)) {
+    succeeds
+      and result.0 == side
+      and Draft { ..result.1, offset: 0 } == written
+      and scanner.upcoming() == (old scanner).upcoming()[size..]
   }
 
   is_negated = scanner.accept(:negation)
@@ -202,8 +210,7 @@ fn read_limit(edit scanner: Scanner) -> (Side, Term) fails Unreadable {
 
   var draft = read_draft(edit scanner)
   draft.qualifiers.is_exclusive = not is_negated
-  proof term_ignores_offset(draft)
-  (if is_after == is_negated { :end } else { :start }, draft.term())
+  (if is_after == is_negated { :end } else { :start }, draft)
 }
 
 fn read_draft(edit scanner: Scanner) -> Draft fails Unreadable {

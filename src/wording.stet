@@ -199,6 +199,7 @@ proof fn limit_is_read_back(term: Term, side: Side, follows_bc: Bool, list: [Tok
   claim reader.first_limit(list) is some((its_side, draft, size))
     and its_side == side
     and reader.term_of(draft) == term
+    and draft.era == era_of(term.unit, follows_bc)
     and size == of_limit(term, side, follows_bc).size
 
   term_is_read_back(term, follows_bc, list[limit_words(side, term.qualifiers.is_exclusive).size..])

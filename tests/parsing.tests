@@ -81,12 +81,13 @@ test "a range that's unclear or unfinished is refused" {
   expect Date.parse(each("1860-1850", "1890-15", "400-500 BC", "c. 1852-1850")) fails :backwards
 }
 
-test "limits that start BC have to give their end's era" {
+test "limits that start BC have to give the era of an end that could be in either" {
   expect Date.parse("after 500 BC and before 400") fails :ambiguous(24)
   expect Date.parse("before 400, after 500 BC") fails :ambiguous(7)
   expect Date.parse("not before 6th century BC and not after 4th century") fails :ambiguous(40)
   expect days("after 500 BC and before 400 BC") == "-499/1/1 -401/12/31"
   expect days("after 500 BC and before AD 400") == "-499/1/1 399/12/31"
+  expect days("after 500 BC and before 501") == "-499/1/1 500/12/31"
 }
 
 test "each end has its own precision and qualifiers" {

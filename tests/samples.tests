@@ -29,8 +29,8 @@ const names = [
   "early 1900s",
   "late 19th century",
   "20th century",
-  "2nd millennium",
-  "late 2nd millennium",
+  "2nd millennium AD",
+  "late 2nd millennium AD",
   "1st century AD",
   "AD 1",
   "1 BC",

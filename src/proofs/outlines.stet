@@ -54,6 +54,7 @@ pub fn limits_outline(list: [Token]) -> Outline? {
 
   if side is not :start or list[size] is not :conjunction { return none }
   (last_side, last, last_size) = try first_limit(list[size + 1..])
+  if first.era == :bc and last.era is none { return none }
   if last_side is :end and size + 1 + last_size == list.size { :limits(first, last) } else { none }
 }
 
