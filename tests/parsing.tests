@@ -126,6 +126,16 @@ test "a short year needs an era" {
   expect Date.parse(each("79", "20s", "June 12", "12 June 50")) fails :ambiguous(0)
 }
 
+test "a number that could be a day of its month doesn't borrow an era to become a year" {
+  expect Date.parse(
+    each("August 24-October AD 79", "June 5-August 1850 CE", "June 12-15 AD")
+  ) fails :ambiguous(0)
+  expect Date.parse("August 19, AD 14 to September 17") fails :ambiguous(20)
+  expect days("August AD 24-October AD 79") == "24/8/1 79/10/31"
+  expect days("August 32-October AD 79") == "32/8/1 79/10/31"
+  expect days("June to August AD 24") == "24/6/1 24/8/31"
+}
+
 test "dates that don't exist are refused" {
   text = each(
     "31 April 1850",
