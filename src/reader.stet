@@ -140,7 +140,7 @@ fn completed(written_first: Draft, written_last: Draft) -> (Draft, Draft) fails 
 }
 
 // A small number with no era, as in "5-12 June 1850" or "4-5th century", isn't a year after all.
-fn completed_start(first: Draft, last: Name) -> Name {
+fn completed_start(first: Draft, last: Name) -> Name fails Unreadable {
   match (first.name, last) {
     (:omitted, _) => last
     (:lone_month(month), :month(year, _)) => :month(year, month)
@@ -149,6 +149,8 @@ fn completed_start(first: Draft, last: Name) -> Name {
       :day(year, month, day)
     (:month(day, month), :day(year, _, _)) if day <= 31 and first.era is none =>
       :day(year, month, day)
+    // The 24 of "August 24 to October AD 79" could be a day or a year.
+    (:month(day, _), _) if day <= 31 and first.era is none => fail :ambiguous(first.offset)
     (:year(number), :ordinal(_, scale)) if number < 100 and first.era is none =>
       :ordinal(number, scale)
     else => first.name
@@ -165,6 +167,8 @@ fn completed_end(first: Name, last: Draft) -> Name fails Unreadable {
     }
     (:year(start) | :plural(start), :plural(end)) if 0 < end < 100 =>
       :plural(start - start % 100 + end)
+    // The 17 of "August AD 14 to September 17" could be a day or a year.
+    (_, :month(day, _)) if day <= 31 => fail :ambiguous(last.offset)
     else => last.name
   }
 }
