@@ -136,6 +136,14 @@ test "a number that could be a day of its month doesn't borrow an era to become 
   expect days("June to August AD 24") == "24/6/1 24/8/31"
 }
 
+test "a day and a year with no space after their comma aren't one number" {
+  expect Date.parse("September 4,476 AD") fails :unexpected(10)
+  expect Date.parse("June 12,800 BC") fails :unexpected(5)
+  expect days("June 12,1850") == "1850/6/12 1850/6/12"
+  expect days(each("12 June 1,850", "June 12, 1,850", "June 12 1,850")) == "1850/6/12 1850/6/12"
+  expect days(each("June, 1,850", "June AD 1,850")) == "1850/6/1 1850/6/30"
+}
+
 test "dates that don't exist are refused" {
   text = each(
     "31 April 1850",
