@@ -58,3 +58,15 @@ test "a range within one year is never read as reaching another" {
     }
   }
 }
+
+test "leaving out the space after a comma never gives another date" {
+  year = "{each(4, 79, 100, 476, 999, 1850, 12_000)}{each("", " AD", " BC")}"
+  for day in [1, 9, 12, 31] {
+    for written in wordings_of(day, "May", year) + ["May, {year}", "May {day}th, {year}"] {
+      for text in [written, "April 1 to {written}", "before {written}, after 20,000 BC"] {
+        date = date_of(text.replace(", ", ",")) else continue
+        expect date == date_of(text)
+      }
+    }
+  }
+}
