@@ -26,4 +26,5 @@ The brief leaves these open. Each has the answer that the package gives today.
 - A short second year stays in the first one's century, so "1890-15" is refused as backwards. BC years are never short: "100-50 BC" ends in 50 BC.
 - A range that starts BC has to give its end's era. So do limits if the end's year could be BC too: "after 500 BC and before 400" is refused, but "after 500 BC and before 1850" isn't.
 - A number up to 31 after a month is only a year if it has its own era, so "August 24 to October AD 79" is refused.
+- A number with a comma in it can't come straight after a month, so "September 4,476" is refused.
 - BC blocks mirror AD ones, so the 5th century BC is 499 to 400 BC. The first century and millennium of each era are a year short.

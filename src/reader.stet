@@ -285,7 +285,7 @@ fn read_name(edit scanner: Scanner, edit era: Era?) -> Name fails Unreadable {
     (:ordinal(number), _) => :lone_ordinal(number)
     (:month(month), :to | :dash | :conjunction) => :lone_month(month)
     (:month(month), _) => read_after_month(edit scanner, month, edit era)
-    (:number(year), _) => :year(year)
+    (:number(year) | :grouped(year), _) => :year(year)
     (:plural(year), _) => :plural(year)
     (:iso_day(year, month, day), _) => :day(year, month, day)
     (:huge_number, _) => fail :no_such_date(offset)
@@ -295,8 +295,11 @@ fn read_name(edit scanner: Scanner, edit era: Era?) -> Name fails Unreadable {
 
 // Reads the rest of "June 1850" or "June 12, 1850".
 fn read_after_month(edit scanner: Scanner, month: Month, edit era: Era?) -> Name fails Unreadable {
+  // "September 4,476" could be a day in 476 or a month in 4476.
+  if scanner.token is :grouped(_) { fail :unexpected(scanner.start) }
+
   if scanner.token is :number(day) | :ordinal(day)
-      and scanner.peek() is :comma | :number(_)
+      and scanner.peek() is :comma | :number(_) | :grouped(_)
       and day <= 31 {
     scanner.advance()
     return :day(read_year(edit scanner, edit era), month, day)
@@ -309,7 +312,7 @@ fn read_year(edit scanner: Scanner, edit era: Era?) -> Number fails Unreadable {
   _ = scanner.accept(:comma)
   read_era(edit scanner, edit era)
   if scanner.token is :huge_number { fail :no_such_date(scanner.start) }
-  :number(year) = scanner.token else fail :unexpected(scanner.start)
+  :number(year) | :grouped(year) = scanner.token else fail :unexpected(scanner.start)
   scanner.advance()
   year
 }

@@ -16,6 +16,7 @@ pub type CountedScale = Scale where it is :century | :millennium
 
 pub type Token =
   | number(Number)
+  | grouped(Number)                  // 30,000
   | plural(Number)                   // 1920s
   | ordinal(Number)                  // 18th
   | iso_day(Number, Number, Number)  // 1850-06-12
@@ -144,7 +145,7 @@ fn numeric_token(text: [u8]) -> (Token, Size) {
   rest = text[size..]
   if thousands_group(rest) is some(group) {
     number = Number.of(leading * 1000 + group) else return (:huge_number, size + 4)
-    return (:number(number), size + 4)
+    return (:grouped(number), size + 4)
   }
 
   (token, suffix_size) = with_suffix(leading, rest)

@@ -19,7 +19,7 @@ test "numbers and their suffixes" {
   expect tokens_of(each("1920s", "1920's", "1920’s")) == [:plural(1920)]
   expect tokens_of("1st 2nd 3rd") == [:ordinal(1), :ordinal(2), :ordinal(3)]
   expect tokens_of("12sep") == [:number(12), :month(9)]
-  expect tokens_of("30,000") == [:number(30_000)]
+  expect tokens_of("30,000") == [:grouped(30_000)]
   expect tokens_of("12,1850") == [:number(12), :comma, :number(1850)]
   expect tokens_of("1850-06-12") == [:iso_day(1850, 6, 12)]
   expect tokens_of("1850-06-123").size == 5

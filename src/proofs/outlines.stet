@@ -120,7 +120,7 @@ pub fn first_name(list: [Token]) -> (Name, Era?, Size)? {
       (:day(year, month, day), none, 4)
     (:month(month), :number(day), :comma, :era(era), :number(year)) if day <= 31 =>
       (:day(year, month, day), era, 5)
-    (:month(month), :number(year), next, _, _) if next is not :comma | :number(_) =>
+    (:month(month), :number(year), next, _, _) if next is not :comma | :number(_) | :grouped(_) =>
       (:month(year, month), none, 2)
     (:month(month), :era(era), :number(year), _, _) => (:month(year, month), era, 3)
     (:number(year), next, _, _, _) if next is not :month(_) => (:year(year), none, 1)
