@@ -52,7 +52,10 @@ test "the ends of a range share words" {
   (short, full) = each(
     ("500-450 BC", "500 BC to 450 BC"),
     ("AD 50-70", "AD 50 to AD 70"),
+    ("1066-87 AD", "1066 to 1087"),
+    ("c. 117-38 C.E.", "about AD 117 to about AD 138"),
     ("1850s-60s", "1850s to 1860s"),
+    ("1850s-60s AD", "1850s to 1860s"),
     ("late 17th-early 18th century", "late 17th century to early 18th century"),
     ("c. 17th-18th c.", "about 1600s to about 1700s"),
     ("1920-30s", "1920 to 1930s"),
