@@ -1,4 +1,4 @@
-// Words that are left out of a phrase may get it refused, but mustn't turn it into another date.
+// Leaving something out of a phrase may get it refused, but mustn't turn it into another date.
 import circa { Date }
 
 fn date_of(text: Str) -> Date? {
@@ -66,6 +66,17 @@ test "leaving out the space after a comma never gives another date" {
       for text in [written, "April 1 to {written}", "before {written}, after 20,000 BC"] {
         date = date_of(text.replace(", ", ",")) else continue
         expect date == date_of(text)
+      }
+    }
+  }
+}
+
+test "an AD after a date that doesn't need one changes nothing" {
+  start = each("117", "1066", "c. 1066?", "late 1066", "1060s", "May 1066", "11th century")
+  for number in [0, 5, 12, 13, 38, 66, 70, 87, 99, 100, 138, 1087, 1100] {
+    for end in ["{number}", "{number}s", "early {number}", "c. {number}", "May {number}"] {
+      for text in ["{start}-{end}", "between {start} and {end}", "after {start}, before {end}"] {
+        expect date_of("{text} AD") == date_of(text) and date_of("{text} CE") == date_of(text)
       }
     }
   }
