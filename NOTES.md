@@ -23,7 +23,7 @@ The brief leaves these open. Each has the answer that the package gives today.
 - Where two records have an end on the same day, `combine` keeps the one without a "?", then without "about", then without "before" or "after", and then the one with the finer unit. A rounded year, as in "about 500 BC", counts as its hundred or thousand years.
 - Otherwise it keeps the tighter end even if that's doubted, so "1900 to 1950" with "1920?" gives "1920?".
 - A range that's written backwards is refused, even if the margins of an "about" would overlap.
-- A short second year stays in the first one's century, so "1890-15" is refused as backwards. BC years are never short: "100-50 BC" ends in 50 BC.
+- A short second year stays in the first one's century, so "1890-15" is refused as backwards. It can have "AD" after it, as in "1066-87 AD", but not in front. BC years are never short: "100-50 BC" ends in 50 BC.
 - A range that starts BC has to give its end's era. So do limits if the end's year could be BC too: "after 500 BC and before 400" is refused, but "after 500 BC and before 1850" isn't.
 - A number up to 31 after a month is only a year if it has its own era, so "August 24 to October AD 79" is refused.
 - A number with a comma in it can't come straight after a month, so "September 4,476" is refused.

@@ -46,7 +46,14 @@ pub type Name =
   | omitted               // early to mid 1700s
 
 // A term as it's written.
-pub data Draft { offset: Size, qualifiers: Qualifiers, part: Part, name: Name, era: Era? }
+pub data Draft {
+  offset: Size,
+  qualifiers: Qualifiers,
+  part: Part,
+  name: Name,
+  era: Era?,
+  has_leading_era: Bool,  // "AD 79", and not "79 AD"
+}
 
 pub fn read_phrase(text: [u8]) -> Phrase fails Unreadable {
   claim if outline_of(tokens.token_list(text))?.phrase() is some(said) {
@@ -129,12 +136,13 @@ fn completed(written_first: Draft, written_last: Draft) -> (Draft, Draft) fails 
   first.qualifiers.is_doubted |= last.qualifiers.is_doubted
 
   first.name = completed_start(first, last.name)
+  if first.era == :bc and last.era is none { fail :ambiguous(last.offset) }
+
+  // The "AD" of "1066-87 AD" is for the whole range, but "AD 87" is a year in full.
+  is_ad_shared = first.era is none and last.era == :ad and not last.has_leading_era
+  if last.era is none or is_ad_shared { last.name = completed_end(first.name, last) }
   if first.era is none { first.era = last.era }
-  if last.era is none {
-    if first.era == :bc { fail :ambiguous(last.offset) }
-    last.name = completed_end(first.name, last)
-    last.era = first.era
-  }
+  if last.era is none { last.era = first.era }
 
   (first, last)
 }
@@ -168,7 +176,7 @@ fn completed_end(first: Name, last: Draft) -> Name fails Unreadable {
     (:year(start) | :plural(start), :plural(end)) if 0 < end < 100 =>
       :plural(start - start % 100 + end)
     // The 17 of "August AD 14 to September 17" could be a day or a year.
-    (_, :month(day, _)) if day <= 31 => fail :ambiguous(last.offset)
+    (_, :month(day, _)) if day <= 31 and last.era is none => fail :ambiguous(last.offset)
     else => last.name
   }
 }
@@ -232,9 +240,10 @@ fn read_draft(edit scanner: Scanner) -> Draft fails Unreadable {
   var era: Era? = none
   is_omitted = part is not :whole and scanner.token is :to | :dash | :conjunction
   name: Name = if is_omitted { :omitted } else { read_name(edit scanner, edit era) }
+  has_leading_era = era is not none
   read_era(edit scanner, edit era)
-  is_doubted = scanner.accept(:question_mark)
-  Draft { offset, qualifiers: Qualifiers { is_approximate, is_doubted }, part, name, era }
+  qualifiers = Qualifiers { is_approximate, is_doubted: scanner.accept(:question_mark) }
+  Draft { offset, qualifiers, part, name, era, has_leading_era }
 }
 
 fn read_part(edit scanner: Scanner) -> Part {

@@ -133,6 +133,7 @@ spec fn draft_of(term: Term, era: Era?) -> Draft {
     part: part_of(term.unit),
     name: name_of(term.unit),
     era,
+    has_leading_era: era == :ad and name_of(term.unit) is not :ordinal(_, _),
   }
 }
 
@@ -175,8 +176,12 @@ proof fn range_is_read_back(start: Term, end: Term, list: [Token]) {
   // A start with no era would take a "BC" from the end, but such a range would be backwards.
   unit_stays_in_its_era(start.unit)
   unit_stays_in_its_era(end.unit)
-  prove reader.completion_of(draft_of(start, first_era), draft_of(end, last_era))
-    == (draft_of(start, first_era else last_era), draft_of(end, last_era else first_era))
+  (first, last) = (draft_of(start, first_era), draft_of(end, last_era))
+  prove reader.completion_of(first, last)
+    == (
+      Draft { ..first, era: first_era else last_era },
+      Draft { ..last, era: last_era else first_era },
+    )
   draft_has_its_term(start, first_era else last_era)
   draft_has_its_term(end, last_era else first_era)
 }

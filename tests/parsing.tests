@@ -82,6 +82,7 @@ test "a range that's unclear or unfinished is refused" {
   expect Date.parse("1850 and 1860") fails :unexpected(5)
   expect Date.parse(each("18th", "June to 1850", "17th to 1850")) fails :unexpected(0)
   expect Date.parse(each("1860-1850", "1890-15", "400-500 BC", "c. 1852-1850")) fails :backwards
+  expect Date.parse(each("150 to AD 60", "150 AD to 60 AD", "1890-15 AD")) fails :backwards
 }
 
 test "limits that start BC have to give the era of an end that could be in either" {
@@ -136,7 +137,7 @@ test "a number that could be a day of its month doesn't borrow an era to become 
   expect Date.parse("August 19, AD 14 to September 17") fails :ambiguous(20)
   expect days("August AD 24-October AD 79") == "24/8/1 79/10/31"
   expect days("August 32-October AD 79") == "32/8/1 79/10/31"
-  expect days("June to August AD 24") == "24/6/1 24/8/31"
+  expect days(each("June to August AD 24", "June to August 24 AD")) == "24/6/1 24/8/31"
 }
 
 test "a day and a year with no space after their comma aren't one number" {

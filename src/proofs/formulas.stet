@@ -473,6 +473,7 @@ proof fn iso_day_is_read(text: [u8], year: Year, month: Int, day: Int, number: c
     part: :whole,
     name: :day(year, month, day),
     era: none,
+    has_leading_era: false,
   }
 
   prove reader.term_of(draft) == Term { unit: :day(number), qualifiers: draft.qualifiers }

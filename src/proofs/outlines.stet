@@ -98,7 +98,8 @@ pub fn first_draft(list: [Token]) -> (Draft, Size)? {
 
   is_doubted = token_at(list, at) is :question_mark
   qualifiers = Qualifiers { is_approximate, is_doubted }
-  (Draft { offset: 0, qualifiers, part, name, era }, at + Int(is_doubted))
+  has_leading_era = leading_era is not none
+  (Draft { offset: 0, qualifiers, part, name, era, has_leading_era }, at + Int(is_doubted))
 }
 
 pub fn first_name(list: [Token]) -> (Name, Era?, Size)? {

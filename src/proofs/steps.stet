@@ -261,10 +261,11 @@ fn completed_range(first: Draft, last: Draft, limits: Limits) -> (Draft, Draft)?
   match (first.name, last.name) {
     (:lone_ordinal(label), :ordinal(_, scale)) => start.name = :ordinal(label, scale)
     (:year(shapes.first_label), :year(shapes.second_label)) => {
-      is_full = last.era is not none
+      is_full = last.era == :bc
         or number_for(first_label, high) < 100
         or number_for(second_label, low) >= 100
-      is_short = number_for(first_label, low) >= 100
+      is_short = last.era is none
+        and number_for(first_label, low) >= 100
         and number_for(second_label, low) > 12
         and number_for(second_label, high) < 100
       if not is_full and not is_short { return none }
