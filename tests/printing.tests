@@ -77,3 +77,29 @@ test "a damaged word is refused, or is a date that survives printing" (sample: S
     }
   }
 }
+
+// The proofs start from what the parser read, so this checks that it reads every doubt.
+test "no wording loses an end's about or question mark" {
+  (opening, joint) = each(
+    ("", "-"),
+    ("from ", " to "),
+    ("between ", " and "),
+    ("after ", ", before "),
+    ("not before ", " and not after "),
+  )
+  (first, last) = each(
+    ("1850", "1860"),
+    ("the early 1850s", "the 1870s"),
+    ("17th c.", "19th c."),
+    ("June 5th, 1850", "1850-08-24"),
+    ("500 BCE", "79 CE"),
+  )
+  for (about, doubt) in [("ca. ", ""), ("c. ", ""), ("", "?"), ("around ", " (?)")] {
+    start = Date.parse("{opening}{about}{first}{doubt}{joint}{last}").earliest()
+    end = Date.parse("{opening}{first}{joint}{about}{last}{doubt}").latest()
+    for bound in [start, end] {
+      expect bound?.qualifiers.is_approximate == (about != "")
+      expect bound?.qualifiers.is_doubted == (doubt != "")
+    }
+  }
+}
