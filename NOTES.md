@@ -5,6 +5,9 @@ The brief leaves these open. Each has the answer that the package gives today.
 - **How far does "about" reach?** By a fixed margin for each precision, such as 5 years for a year. The margin is part of the word, so changing one later means parsing the stored dates again.
 - **What does a question mark do to a search?** An end that's doubted never supports a certain match. It doesn't widen the date, since the record doesn't say by how much, so "1920?" isn't a possible match for 1921, and conflicts with it.
 - **Is "1700s" a century or a decade?** A century, and the same one as "18th century": 1700 to 1799, as catalogs index it. From "2000s" on it's a decade.
+- **Is it still a century beside a decade?** Yes, so "1890s-1900s" runs to 1999, and "late 1900s-1910s" is refused as backwards. It could be a decade there, but that would change those phrases' words.
+- **Does "480-70 BC" end in 470 BC?** No, in 70 BC, since "332-30 BC" does end in 30 BC. Catalogs write both. Refusing both would be safer, but would turn away many good records.
+- **Can two vague records make a certain one?** Yes. "About 1920" with "about 1930" leaves only 1925, where their margins meet, and is a certain match for that year. An "about" could be barred from certain matches, as a "?" is.
 - **Which calendar?** None is converted, since records seldom say. Every fourth year has a 29 February, so that a Julian date such as 29 February 1700 can be recorded.
 
 ## Rules that must always hold

@@ -87,8 +87,9 @@ These hold for every input, and are proved of the fast code itself.
 
 **Parsing and printing**
 - Printing any date and parsing the text gives the same word.
-- A date gains no precision in print. Its text reads as the very units, "about"s and "?"s that the record did. In a range, neither end loses an "about" or a "?".
+- A date gains no precision in print. Its text has the very units, "about"s and "?"s that the parser read in the record. That the parser reads them all, in any wording, is only tested.
 - `Date.parse` keeps the units and qualifiers that it read. Its shortcuts give just what the general parser does, for any text.
+- If a date starts BC and its end's year could be BC too, that end is only taken as AD if the text says "AD" or "CE".
 - Every `Date` is valid: each end is open or is that of some phrase, and the two are in order. `from_word` takes back exactly those words, unchanged.
 
 **Days**
@@ -110,10 +111,11 @@ These hold for every input, and are proved of the fast code itself.
 
 Two tables are checked when the package is built, and the proofs start from those checks: the shortcuts' formulas, and the years that `from_word` looks up. An entry that failed would be left out, so its dates would only be slower. The proofs take it that Stet's standard library is right, and that a parallel loop gives a plain loop's result.
 
-The claims are on the public functions, in proofs/laws.stet, and at the ends of src/calendar.stet, src/units.stet and src/bounds.stet. The rest of proofs/ and src/proofs/ is steps toward them.
+The claims are on the public functions, on src/reader.stet's `read_phrase`, in proofs/laws.stet, and at the ends of src/calendar.stet, src/units.stet and src/bounds.stet. The rest of proofs/ and src/proofs/ is steps toward them.
 
 ## What's only tested
 - That a wording which the package doesn't print means what a person would take it for, as "ca.", "BCE", "1700s" and "1850-60" do, and that unclear phrases are refused with the right reason. The proofs take the general parser's word for those.
+- That `Period.parse` gives the days of the date that `Date.parse` does.
 - That the printed wording is the English that's shown here. The proofs only say that it reads back. Every unit of the calendar is tried, with every qualifier (for single days, those of 100 BC to AD 2100).
 - That the margins have the sizes in the table above, and which years count as rounded.
 - That stored words never change. tests/stored_words.tests pins one for each precision, margin, qualifier and open end, and test/every_unit.stet pins a digest of every unit's words.
