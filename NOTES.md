@@ -1,18 +1,13 @@
 # Notes
 
 ## Open questions
-The brief leaves these open. Each has the answer that the package gives today.
-- **How far does "about" reach?** By a fixed margin for each precision, such as 5 years for a year. The margin is part of the word, so changing one later means parsing the stored dates again.
-- **What does a question mark do to a search?** An end that's doubted never supports a certain match. It doesn't widen the date, since the record doesn't say by how much, so "1920?" isn't a possible match for 1921, and conflicts with it.
-- **Is "1700s" a century or a decade?** A century, and the same one as "18th century": 1700 to 1799, as catalogs index it. From "2000s" on it's a decade.
-- **Is it still a century beside a decade?** Yes, so "1890s-1900s" runs to 1999, and "late 1900s-1910s" is refused as backwards. It could be a decade there, but that would change those phrases' words.
-- **Does "480-70 BC" end in 470 BC?** No, in 70 BC, since "332-30 BC" does end in 30 BC. Catalogs write both. Refusing both would be safer, but would turn away many good records.
-- **Can two vague records make a certain one?** Yes. "About 1920" with "about 1930" leaves only 1925, where their margins meet, and is a certain match for that year. An "about" could be barred from certain matches, as a "?" is.
-- **Which calendar?** None is converted, since records seldom say. Every fourth year has a 29 February, so that a Julian date such as 29 February 1700 can be recorded.
+The ticket for catalog wordings leaves these open. Each has the answer that the package gives today.
+- **Is the 7 of "AD 51–7" a short year?** Yes, so that ends in AD 57, as "1851–7" ends in 1857. It could be refused as backwards, as it is after a hyphen.
+- **Does "4th-first half 3rd century BC" start in the 4th century?** No. A bare "4th" counts halves there, so it's refused, and a curator has to write "4th century". It could count centuries where there's no such half.
 
 ## Rules that must always hold
 1. Printing a date and parsing the text gives the same word.
-2. A vague date never gains precision in print: it keeps its unit, its "about" and its question mark.
+2. A vague date never gains precision in print: it keeps its unit, its "about" and its question mark. A half or quarter prints as that half or quarter.
 3. Every certain match is also a possible match.
 4. Dates that cannot overlap are reported as conflicting, and never averaged.
 5. Combining two records keeps exactly the days that both allow, whichever comes first, and makes up no end that neither gave.
@@ -20,14 +15,41 @@ The brief leaves these open. Each has the answer that the package gives today.
 7. Every `Date` is one that some phrase gives, and `from_word` takes no other word.
 8. "About" only ever widens a date.
 9. Sorting, parsing or printing a catalog loses and repeats no record.
-10. A phrase's word never changes, since catalogs store it.
+10. A phrase's word never changes, and nor does a word's meaning, since catalogs store it.
+11. The halves of a century or millennium, and the quarters of a century, cover it exactly, with no day missed or shared.
+12. No wording loses a doubt.
 
 ## Other rules
-- Where two records have an end on the same day, `combine` keeps the one without a "?", then without "about", then without "before" or "after", and then the one with the finer unit. A rounded year, as in "about 500 BC", counts as its hundred or thousand years.
+**Doubts and evidence**
+- "About" reaches by a fixed margin for each precision, such as 5 years for a year. The margin is part of the word.
+- An end with a "?" never supports a certain match. It doesn't widen the date, so "1920?" isn't a possible match for 1921, and conflicts with it.
+- Two vague records can make a certain one. "About 1920" with "about 1930" leaves only 1925, and is a certain match for that year.
+- Where two records have an end on the same day, `combine` keeps the one without a "?", then without "about", then without "before" or "after", and then the one with the shorter unit. So a quarter beats a third, and a third beats a half. A rounded year, as in "about 500 BC", counts as its hundred or thousand years.
 - Otherwise it keeps the tighter end even if that's doubted, so "1900 to 1950" with "1920?" gives "1920?".
+- A leading "probably" or "possibly" puts a "?" on each end that isn't open, and is refused with "undated".
+
+**Units**
+- No calendar is converted. Every fourth year has a 29 February, so that a Julian date such as 29 February 1700 can be recorded.
+- "1700s" is a century, and the same one as "18th century". From "2000s" on it's a decade.
+- It's a century even beside a decade, so "1890s-1900s" runs to 1999, and "late 1900s-1910s" is refused as backwards.
+- BC blocks mirror AD ones, so the 5th century BC is 499 to 400 BC. The first century and millennium of each era are a year short.
+- A century has halves and quarters, a millennium has halves, and nothing else has either. They run in order of time, in BC too, and the one next to the missing year 0 is a year short.
+- "Last quarter" is the fourth, but "last half" is refused.
+
+**Ranges and limits**
 - A range that's written backwards is refused, even if the margins of an "about" would overlap.
-- A short second year stays in the first one's century, so "1890-15" is refused as backwards. It can have "AD" after it, as in "1066-87 AD", but not in front. BC years are never short: "100-50 BC" ends in 50 BC.
+- In a range that ends in a half or quarter, a bare first to fourth at the start counts halves or quarters too. So does the 2 of "2-3rd quarter 18th century". One that's higher, or has its own part or era, as in "late 2nd-first half 3rd century", counts centuries or millennia.
+- A short second year stays in the first one's century, so "1890-15" is refused as backwards. It can have "AD" after it, as in "1066-87 AD", but not in front.
+- It can only be 12 or less after an en or em dash. There a single digit stays in the first year's decade, so "1858–3" is refused as backwards.
+- BC years are never short: "480-70 BC" ends in 70 BC, as "332-30 BC" ends in 30 BC.
+- In "June 12-15, 1850" and "5 June-12 July 1850", both days are in the year given, so "28 December-3 January 1851" is refused as backwards.
+- "X or later", "X or earlier", "by X", "pre-X" and "post-X" can each be one of two limits, as in "post-1800 and by 1850". X can't be a range.
 - A range that starts BC has to give its end's era. So do limits if the end's year could be BC too: "after 500 BC and before 400" is refused, but "after 500 BC and before 1850" isn't.
 - A number up to 31 after a month is only a year if it has its own era, so "August 24 to October AD 79" is refused.
 - A number with a comma in it can't come straight after a month, so "September 4,476" is refused.
-- BC blocks mirror AD ones, so the 5th century BC is 499 to 400 BC. The first century and millennium of each era are a year short.
+
+**Spelling**
+- A spelled ordinal goes wherever one in digits can, as in "June first, 1850".
+- The hyphens of "pre-", "post-", "twenty-first" and "19th-century" can't be longer dashes or spaces. "19th-c." is refused, since "17th-c. 18th century" is a range.
+- One pair of square brackets around the whole phrase is ignored, and so is a full stop just before or after the closing one. A "?" outside them is refused.
+- A refusal's offset counts the bytes of the text as it was given, with any brackets and no-break spaces.
