@@ -276,8 +276,14 @@ fn read_name(edit scanner: Scanner, edit era: Era?) -> Name fails Unreadable {
   }
 
   read_era(edit scanner, edit era)
-  (first, offset) = (scanner.token, scanner.start)
+  (first, offset) = (as_digits(scanner.token), scanner.start)
   scanner.advance()
+
+  // The hyphen in "19th-century" doesn't make a range.
+  if first is :ordinal(_) and scanner.is_at_hyphen() and scanner.peek() is :scale(_) {
+    scanner.advance()
+  }
+
   match (first, scanner.token) {
     (:number(day) | :ordinal(day), :month(month)) => {
       scanner.advance()
@@ -302,12 +308,17 @@ fn read_name(edit scanner: Scanner, edit era: Era?) -> Name fails Unreadable {
   }
 }
 
+// "Fifth" means just what "5th" does.
+fn as_digits(token: Token) -> Token {
+  if token is :ordinal_word(number) { :ordinal(number) } else { token }
+}
+
 // Reads the rest of "June 1850" or "June 12, 1850".
 fn read_after_month(edit scanner: Scanner, month: Month, edit era: Era?) -> Name fails Unreadable {
   // "September 4,476" could be a day in 476 or a month in 4476.
   if scanner.token is :grouped(_) { fail :unexpected(scanner.start) }
 
-  if scanner.token is :number(day) | :ordinal(day)
+  if as_digits(scanner.token) is :number(day) | :ordinal(day)
       and scanner.peek() is :comma | :number(_) | :grouped(_)
       and day <= 31 {
     scanner.advance()

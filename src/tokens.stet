@@ -19,6 +19,7 @@ pub type Token =
   | grouped(Number)                  // 30,000
   | plural(Number)                   // 1920s
   | ordinal(Number)                  // 18th
+  | ordinal_word(Number)             // eighteenth
   | iso_day(Number, Number, Number)  // 1850-06-12
   | huge_number
   | month(Month)
@@ -44,7 +45,7 @@ pub type Token =
 
 const spaces = ascii_set(" \t\r\n")
 const digits = ascii_set("0123456789")
-const longest_word = "millennium".size
+const longest_word = "seventeenth".size
 
 // Holds the next token, which is text[start..end].
 pub type Scanner { text: [u8], pub readonly token: Token, pub readonly start: Size, end: Size }
@@ -117,6 +118,9 @@ pub inline fn Scanner.accept(edit self, token: Token) -> Bool {
   true
 }
 
+// Whether the next token is a hyphen, and not a longer dash.
+pub fn Scanner.is_at_hyphen(self) -> Bool { @text.get(@start) == '-' }
+
 // This and the functions below return a token and its size in bytes.
 fn first_token(text: [u8]) -> (Token, Size) {
   claim result.1 <= text.size
@@ -124,7 +128,11 @@ fn first_token(text: [u8]) -> (Token, Size) {
 
   first = text.first() else return (:end, 0)
   if first.is_digit() { return numeric_token(text) }
-  if first.is_letter() { return word_token(text) }
+  if first.is_letter() {
+    word = word_token(text)
+    return if word.0 is :unknown { hyphenated_token(text) } else { word }
+  }
+
   match first {
     '?' => (:question_mark, 1)
     '-' => (:dash, 1)
@@ -196,6 +204,12 @@ fn word_token(text: [u8]) -> (Token, Size) {
   (meaning(letters[..count]), text.size)
 }
 
+// These start with letters that mean nothing on their own.
+fn hyphenated_token(text: [u8]) -> (Token, Size) {
+  if starts_with_word(text, "twenty-first") { return (:ordinal_word(21), "twenty-first".size) }
+  (:unknown, 0)
+}
+
 fn number_in(text: [u8]) -> Number? { Number.of(try text.parse_digits(10)) }
 
 fn iso_day(text: [u8]) -> Token? {
@@ -254,5 +268,25 @@ table meaning(word: [u8]) -> Token {
   "october" or "oct"                     => :month(10)
   "november" or "nov"                    => :month(11)
   "december" or "dec"                    => :month(12)
+  "first"                                => :ordinal_word(1)
+  "second"                               => :ordinal_word(2)
+  "third"                                => :ordinal_word(3)
+  "fourth"                               => :ordinal_word(4)
+  "fifth"                                => :ordinal_word(5)
+  "sixth"                                => :ordinal_word(6)
+  "seventh"                              => :ordinal_word(7)
+  "eighth"                               => :ordinal_word(8)
+  "ninth"                                => :ordinal_word(9)
+  "tenth"                                => :ordinal_word(10)
+  "eleventh"                             => :ordinal_word(11)
+  "twelfth"                              => :ordinal_word(12)
+  "thirteenth"                           => :ordinal_word(13)
+  "fourteenth"                           => :ordinal_word(14)
+  "fifteenth"                            => :ordinal_word(15)
+  "sixteenth"                            => :ordinal_word(16)
+  "seventeenth"                          => :ordinal_word(17)
+  "eighteenth"                           => :ordinal_word(18)
+  "nineteenth"                           => :ordinal_word(19)
+  "twentieth"                            => :ordinal_word(20)
   else                                   => :unknown
 }

@@ -129,7 +129,8 @@ pub fn first_name(list: [Token]) -> (Name, Era?, Size)? {
     (:plural(year), _, _, _, _) => (:plural(year), none, 1)
     (:era(era), :plural(year), _, _, _) => (:plural(year), era, 2)
     (:ordinal(number), :scale(scale), _, _, _) => (:ordinal(number, scale), none, 2)
-    (:ordinal(number), :to | :dash, _, _, _) => (:lone_ordinal(number), none, 1)
+    (:ordinal(number), :to | :dash, next, _, _) if next is not :scale(_) =>
+      (:lone_ordinal(number), none, 1)
     (:iso_day(year, month, day), _, _, _, _) => (:day(year, month, day), none, 1)
     else => none
   }
