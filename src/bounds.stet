@@ -20,6 +20,18 @@ pub table Precision      | margin: Int | scale: Scale | is_third: Bool {
   third_of_millennium    | 150 * 12    | :millennium  | true
   millennium             | 250 * 12    | :millennium  | false
   nearest_thousand_years | 500 * 12    | :year        | false
+  quarter_of_century     | 10 * 12     | :century     | false
+  half_of_century        | 20 * 12     | :century     | false
+  half_of_millennium     | 200 * 12    | :millennium  | false
+}
+
+// How many units of this precision make up one block of its scale.
+internal fn Precision.parts(self) -> Int {
+  match self {
+    :quarter_of_century => 4
+    :half_of_century | :half_of_millennium => 2
+    else => if @is_third { 3 } else { 1 }
+  }
 }
 
 pub type Side = start | end
@@ -81,8 +93,11 @@ pub fn Term.precision(self) -> Precision {
     :block(:decade, _, :whole) => :decade
     :block(:decade, _, _) => :third_of_decade
     :block(:century, _, :whole) => :century
+    :block(:century, _, part) if part.is_quarter() => :quarter_of_century
+    :block(:century, _, part) if part.is_half() => :half_of_century
     :block(:century, _, _) => :third_of_century
     :block(:millennium, _, :whole) => :millennium
+    :block(:millennium, _, part) if part.is_half() => :half_of_millennium
     :block(:millennium, _, _) => :third_of_millennium
   }
 }
@@ -108,7 +123,13 @@ pub fn unit_containing(day: DayNumber, precision: Precision) -> Unit? {
   if precision is :month { return :month(year, date.month) }
 
   scale = precision.scale
-  part = if precision.is_third { units.third_containing(scale, year, date.month) } else { :whole }
+  part = match precision.parts() {
+    2 => units.half_containing(scale, year)
+    3 => units.third_containing(scale, year, date.month)
+    4 => units.quarter_containing(year)
+    else => :whole
+  }
+
   units.block_of(scale, year, part)
 }
 
@@ -180,6 +201,8 @@ pub spec fn months_in(precision: Precision) -> (Int, Int) {
   match precision {
     :day | :month => (1, 1)
     :third_of_year => (4, 4)
+    :quarter_of_century => (24 * 12, 25 * 12)
+    :half_of_century | :half_of_millennium => (years * 6 - 12, years * 6)
     _ if precision.is_third => (years / 3 * 12, years / 3 * 12 + 12)
     else => (max(years - 1, 1) * 12, years * 12)
   }

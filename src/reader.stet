@@ -3,14 +3,15 @@
 //   phrase = "undated" | term | range | limit [("and" | ",") limit]
 //   range  = ["from"] term ("to" | "-") term | "between" term "and" term
 //   limit  = ["not"] ("before" | "after") term
-//   term   = ["about"] ["the"] ["early" | "mid" | "late"] name [era] ["?"]
+//   term   = ["about"] ["the"] [part] name [era] ["?"]
+//   part   = "early" | "mid" | "late" | ordinal ("half" | "quarter") ["of"] ["the"]
 
 part proofs/outlines
 
 import ./bounds { Qualifiers, Side, Term }
 import ./calendar { Year }
 import ./tokens { CountedScale, Era, Number, Scanner, Token }
-import ./units { Month, Part, Unit }
+import ./units { Month, Part, Scale, Unit }
 
 must not panic
 
@@ -236,9 +237,14 @@ fn read_draft(edit scanner: Scanner) -> Draft fails Unreadable {
   is_approximate = scanner.accept(:about) or scanner.accept(:letter_c)
   _ = scanner.accept(:the)
   part = read_part(edit scanner)
+  is_omitted = part is not :whole and scanner.token is :to | :dash | :conjunction
+  if part.is_half() or part.is_quarter() {
+    _ = scanner.accept(:of)
+    _ = scanner.accept(:the)
+  }
+
   offset = scanner.start
   var era: Era? = none
-  is_omitted = part is not :whole and scanner.token is :to | :dash | :conjunction
   name: Name = if is_omitted { :omitted } else { read_name(edit scanner, edit era) }
   has_leading_era = era is not none
   read_era(edit scanner, edit era)
@@ -247,12 +253,37 @@ fn read_draft(edit scanner: Scanner) -> Draft fails Unreadable {
 }
 
 fn read_part(edit scanner: Scanner) -> Part {
-  :part(part) = scanner.token else return :whole
+  part = part_ahead(scanner) else return :whole
+  if scanner.token is not :part(_) { scanner.advance() }
   scanner.advance()
 
   // The dash in "mid-1700s" is a hyphen, but the one in "early-mid 1700s" makes a range.
-  if scanner.token is :dash and scanner.peek() is not :part(_) { scanner.advance() }
+  if scanner.token is :dash {
+    var after_dash = scanner
+    after_dash.advance()
+    if part_ahead(after_dash) is none { scanner = after_dash }
+  }
+
   part
+}
+
+fn part_ahead(scanner: Scanner) -> Part? {
+  match scanner.token {
+    :part(part) => part
+    :ordinal(number) | :ordinal_word(number) => counted_part(number, scanner.peek())
+    :last if scanner.peek() is :quarter => :fourth_quarter
+    else => none
+  }
+}
+
+table counted_part(number: Number, noun: Token) -> Part? {
+  1 | :half    => :first_half
+  2 | :half    => :second_half
+  1 | :quarter => :first_quarter
+  2 | :quarter => :second_quarter
+  3 | :quarter => :third_quarter
+  4 | :quarter => :fourth_quarter
+  _ | _        => none
 }
 
 // An era may come before a year or after it, but only once.
@@ -351,15 +382,20 @@ fn Draft.unit(self) -> Unit fails Unreadable {
       :day(number)
     }
     :month(year, month) => :month(@year(year), month)
-    :year(year) => units.block_of(:year, @year(year), @part)
+    :year(year) => @block(:year, @year(year))
     :plural(digits) => {
       year = @year(digits)
       scale = units.plural_scale(year) else fail :no_such_date(@offset)
-      units.block_of(scale, year, @part)
+      @block(scale, year)
     }
-    :ordinal(number, scale) => units.block_of(scale, @in_era(number * scale.years - 1), @part)
+    :ordinal(number, scale) => @block(scale, @in_era(number * scale.years - 1))
     :lone_month(_) | :lone_ordinal(_) | :omitted => fail :unexpected(@offset)
   }
+}
+
+fn Draft.block(self, scale: Scale, year: Year) -> Unit fails Unreadable {
+  if not scale.has(@part) { fail :unexpected(@offset) }
+  units.block_of(scale, year, @part)
 }
 
 fn Draft.year(self, digits: Number) -> Year fails Unreadable {

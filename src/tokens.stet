@@ -24,6 +24,10 @@ pub type Token =
   | huge_number
   | month(Month)
   | part(Part)
+  | half
+  | quarter
+  | last
+  | of
   | scale(CountedScale)
   | era(Era)
   | about
@@ -243,6 +247,10 @@ table meaning(word: [u8]) -> Token {
   "early"                                => :part(:early)
   "mid"                                  => :part(:mid)
   "late"                                 => :part(:late)
+  "half"                                 => :half
+  "quarter"                              => :quarter
+  "last"                                 => :last
+  "of"                                   => :of
   "century" or "centuries" or "cent"     => :scale(:century)
   "millennium" or "millennia"            => :scale(:millennium)
   "bc" or "bce"                          => :era(:bc)

@@ -10,8 +10,33 @@ pub table Scale | years: Int {
   millennium    | 1000
 }
 
-// Early, mid and late are thirds, in the order that they happened, even before Christ.
-pub type Part = whole | early | mid | late
+// Parts are in the order that they happened, even before Christ. Early, mid and late are thirds.
+pub type Part =
+  | whole
+  | early
+  | mid
+  | late
+  | first_half
+  | second_half
+  | first_quarter
+  | second_quarter
+  | third_quarter
+  | fourth_quarter
+
+pub fn Part.is_half(self) -> Bool { self is :first_half | :second_half }
+
+pub fn Part.is_quarter(self) -> Bool {
+  self is :first_quarter | :second_quarter | :third_quarter | :fourth_quarter
+}
+
+// Only centuries have quarters, and only they and millennia have halves.
+internal fn Scale.has(self, part: Part) -> Bool {
+  match self {
+    :year | :decade => not part.is_half() and not part.is_quarter()
+    :century => true
+    :millennium => not part.is_quarter()
+  }
+}
 
 pub type Month = Int where 1 <= it <= 12
 
@@ -21,8 +46,10 @@ pub type Unit = day(NamedDay) | month(Year, Month) | block(Scale, Year, Part)
 
 // Whether a phrase can name this unit, and this is the one way to represent it.
 pub fn Unit.is_canonical(self) -> Bool {
-  :block(scale, year, _) = self else return true
-  year == smallest_year(scale, year) and (scale is not :decade or plural_scale(year) == :decade)
+  :block(scale, year, part) = self else return true
+  scale.has(part)
+    and year == smallest_year(scale, year)
+    and (scale is not :decade or plural_scale(year) == :decade)
 }
 
 // Says what a year with an "s" after it means. The 1700s are a century, but the 2000s are a decade.
@@ -33,7 +60,9 @@ pub fn plural_scale(year: Year) -> Scale? {
 
 // Returns a part of the block that has the given year in it.
 pub fn block_of(scale: Scale, year: Year, part: Part) -> Unit {
-  claim if scale is not :decade or plural_scale(year) == :decade { result.is_canonical() }
+  claim if scale is not :decade or plural_scale(year) == :decade {
+    result.is_canonical() == scale.has(part)
+  }
 
   :block(scale, smallest_year(scale, year), part)
 }
@@ -59,11 +88,21 @@ fn months_of(scale: Scale, year: Year, part: Part) -> (Int, Int) {
   mid = start + if scale is :year { 4 } else { (years + 2) / 3 * 12 }
   late = start + if scale is :year { 8 } else { (2 * years + 2) / 3 * 12 }
   end = start + years * 12
+
+  // Quarters are measured from the edge that's away from year 0, so the one beside it is short.
+  quarter = scale.years * 3
+  half = if year < 0 { start + 2 * quarter } else { end - 2 * quarter }
   match part {
     :whole => (start, end)
     :early => (start, mid)
     :mid => (mid, late)
     :late => (late, end)
+    :first_half => (start, half)
+    :second_half => (half, end)
+    :first_quarter => (start, half - quarter)
+    :second_quarter => (half - quarter, half)
+    :third_quarter => (half, half + quarter)
+    :fourth_quarter => (half + quarter, end)
   }
 }
 
@@ -72,6 +111,23 @@ pub fn third_containing(scale: Scale, year: Year, month: Month) -> Part {
   number = calendar.month_number(year, month)
   (mid, late) = months_of(scale, year, :mid)
   if number < mid { :early } else if number < late { :mid } else { :late }
+}
+
+pub fn half_containing(scale: Scale, year: Year) -> Part {
+  is_first = calendar.month_number(year, 1) < months_of(scale, year, :first_half).1
+  if is_first { :first_half } else { :second_half }
+}
+
+pub fn quarter_containing(year: Year) -> Part {
+  number = calendar.month_number(year, 1)
+  (second, third) = months_of(:century, year, :second_quarter)
+  if number < second { return :first_quarter }
+  if number < third { return :second_quarter }
+  if number < months_of(:century, year, :third_quarter).1 {
+    :third_quarter
+  } else {
+    :fourth_quarter
+  }
 }
 
 // Returns the unit's first and last days.
@@ -116,6 +172,10 @@ pub spec fn named_months(scale: Scale, year: Int, part: Part) -> ((Int, Int), (I
 
   // Mid and late have 3, 33 or 333 years each, and early has the rest.
   third = scale.years / 3
+
+  // A second half starts with a year such as 1850 or 1500, or 449 BC or 1499 BC.
+  digits = year.abs() / scale.years * scale.years + scale.years / 2
+  middle = if year > 0 { digits } else { -(digits - 1) }
   match (scale, part) {
     (_, :whole) => ((first, 1), (last, 12))
     (:year, :early) => ((year, 1), (year, 4))
@@ -124,6 +184,12 @@ pub spec fn named_months(scale: Scale, year: Int, part: Part) -> ((Int, Int), (I
     (_, :early) => ((first, 1), (last - 2 * third, 12))
     (_, :mid) => ((last - 2 * third + 1, 1), (last - third, 12))
     (_, :late) => ((last - third + 1, 1), (last, 12))
+    (_, :first_half) => ((first, 1), (middle - 1, 12))
+    (_, :second_half) => ((middle, 1), (last, 12))
+    (_, :first_quarter) => ((first, 1), (middle - 26, 12))
+    (_, :second_quarter) => ((middle - 25, 1), (middle - 1, 12))
+    (_, :third_quarter) => ((middle, 1), (middle + 24, 12))
+    (_, :fourth_quarter) => ((middle + 25, 1), (last, 12))
   }
 }
 
@@ -132,13 +198,13 @@ pub proof fn unit_covers_its_days(unit: Unit) {
   spec last = calendar.calendar_day(unit.days().1)
   claim if unit is :day(day) { unit.days() == (day, day) }
   claim if unit is :month(year, month) { first.starts(year, month) and last.ends(year, month) }
-  claim if unit is :block(scale, year, part) {
+  claim if unit is :block(scale, year, part) and scale.has(part) {
     (from, to) = named_months(scale, year, part)
     first.starts(from.0, from.1) and last.ends(to.0, to.1)
   }
 
   if unit is :month(year, month) { calendar.month_has_its_days(year, month) }
-  if unit is :block(scale, year, part) {
+  if unit is :block(scale, year, part) and scale.has(part) {
     (from, to) = named_months(scale, year, part)
     block_has_its_months(scale, year, part)
     calendar.month_has_its_days(from.0, from.1)
@@ -146,7 +212,33 @@ pub proof fn unit_covers_its_days(unit: Unit) {
   }
 }
 
+// Whether the second unit starts on the day after the first one ends.
+spec fn are_adjacent(first: Unit, second: Unit) -> Bool { first.days().1 + 1 == second.days().0 }
+
+// A block's halves miss no day of it and share none, and the same goes for a century's quarters.
+pub proof fn halves_and_quarters_cover_their_block(scale: Scale, year: Year) {
+  spec whole = block_of(scale, year, :whole).days()
+  claim if scale is :century | :millennium {
+    (first, second) = (block_of(scale, year, :first_half), block_of(scale, year, :second_half))
+    first.days().0 == whole.0 and are_adjacent(first, second) and second.days().1 == whole.1
+  }
+
+  claim if scale is :century {
+    (first, second) =
+      (block_of(scale, year, :first_quarter), block_of(scale, year, :second_quarter))
+    (third, fourth) =
+      (block_of(scale, year, :third_quarter), block_of(scale, year, :fourth_quarter))
+    first.days().0 == whole.0
+      and are_adjacent(first, second)
+      and are_adjacent(second, third)
+      and are_adjacent(third, fourth)
+      and fourth.days().1 == whole.1
+  }
+}
+
 proof fn block_has_its_months(scale: Scale, year: Year, part: Part) {
+  require scale.has(part)
+
   spec from = named_months(scale, year, part).0
   spec to = named_months(scale, year, part).1
   claim Year.of(from.0) is some(first)
@@ -206,7 +298,7 @@ pub proof fn inner_day_is_in_named_months(unit: Unit, day: NamedDay) {
 
   spec date = calendar.calendar_day(day)
   claim if unit is :month(year, month) { date.year == year and date.month == month }
-  claim if unit is :block(scale, year, part) {
+  claim if unit is :block(scale, year, part) and scale.has(part) {
     (from, to) = named_months(scale, year, part)
     is_no_later(from, (date.year, date.month)) and is_no_later((date.year, date.month), to)
   }

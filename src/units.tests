@@ -23,7 +23,8 @@ test "early comes first in both eras" {
 }
 
 test "the thirds of a block fill it exactly" (scale: Scale, year: Year) {
-  [whole, early, mid, late] = Part.all.map(part => block_of(scale, year, part).days()) else {
+  parts = [Part.whole, :early, :mid, :late]
+  [whole, early, mid, late] = parts.map(part => block_of(scale, year, part).days()) else {
     panic("there are four parts")
   }
 
@@ -34,4 +35,29 @@ test "a month is inside the third that's found for it" (scale: Scale, year: Year
   (first, last) = Unit.month(year, month).days()
   third = block_of(scale, year, third_containing(scale, year, month)).days()
   expect third.0 <= first and last <= third.1
+}
+
+test "halves and quarters run in order of time, and the one beside year 0 is short" {
+  halves = [Part.first_half, :second_half]
+  expect halves.map(part => years_of(:century, 1800, part)) == [(1800, 1849), (1850, 1899)]
+  expect halves.map(part => years_of(:century, 1, part)) == [(1, 49), (50, 99)]
+  expect halves.map(part => years_of(:century, -1, part)) == [(-99, -50), (-49, -1)]
+  expect halves.map(part => years_of(:millennium, 1, part)) == [(1, 499), (500, 999)]
+  expect halves.map(part => years_of(:millennium, -1000, part)) == [(-1999, -1500), (-1499, -1000)]
+
+  quarters = [Part.first_quarter, :second_quarter, :third_quarter, :fourth_quarter]
+  expect quarters.map(part => years_of(:century, 1, part))
+    == [(1, 24), (25, 49), (50, 74), (75, 99)]
+  expect quarters.map(part => years_of(:century, -1, part))
+    == [(-99, -75), (-74, -50), (-49, -25), (-24, -1)]
+}
+
+test "a year is inside the half and the quarter that are found for it" (year: Year) {
+  (scale, part) = each(
+    (Scale.century, quarter_containing(year)),
+    (Scale.century, half_containing(:century, year)),
+    (Scale.millennium, half_containing(:millennium, year)),
+  )
+  (first, last) = years_of(scale, year, part)
+  expect first <= year <= last
 }

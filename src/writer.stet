@@ -161,14 +161,17 @@ fn write_other_unit(edit out: Text, day: Int, precision: Precision, needs_ad: Bo
       out.add("s")
     }
     // A century is never printed as "1700s", which a reader could take for a decade.
-    :century | :third_of_century => {
+    :century | :third_of_century | :half_of_century | :quarter_of_century => {
       if precision is :third_of_century { write_third_of_block(edit out, year, 100) }
+      if precision is :half_of_century { write_half(edit out, year, 100) }
+      if precision is :quarter_of_century { write_quarter(edit out, year) }
       write_ordinal(edit out, year.abs() / 100 + 1)
       out.add(" century")
       if needs_ad { out.add(" AD") }
     }
-    :millennium | :third_of_millennium => {
+    :millennium | :third_of_millennium | :half_of_millennium => {
       if precision is :third_of_millennium { write_third_of_block(edit out, year, 1000) }
+      if precision is :half_of_millennium { write_half(edit out, year, 1000) }
       write_ordinal(edit out, year.abs() / 1000 + 1)
       out.add(" millennium")
       if needs_ad { out.add(" AD") }
@@ -197,6 +200,32 @@ inline fn write_third(edit out: Text, passed: Int, length: Int) {
   } else {
     out.add("late ")
   }
+}
+
+fn write_half(edit out: Text, year: Int, length: Int) {
+  require -(1 << 32) < year < 1 << 32, length > 0
+
+  is_first = place_in_block(year, length) < length / 2
+  if is_first { out.add("first half of the ") } else { out.add("second half of the ") }
+}
+
+fn write_quarter(edit out: Text, year: Int) {
+  require -(1 << 32) < year < 1 << 32
+
+  match place_in_block(year, 100) / 25 {
+    0 => out.add("first quarter of the ")
+    1 => out.add("second quarter of the ")
+    2 => out.add("third quarter of the ")
+    else => out.add("fourth quarter of the ")
+  }
+}
+
+// How many of its block's years come before this one, as if each era had a year 0.
+fn place_in_block(year: Int, length: Int) -> Int {
+  require -(1 << 32) < year < 1 << 32, length > 0
+
+  digits = year.abs() % length
+  if year < 0 { length - 1 - digits } else { digits }
 }
 
 inline fn write_year(edit out: Text, digits: Int, needs_ad: Bool) {
@@ -279,6 +308,6 @@ fn typical_days(precision: Precision) -> Int {
   match precision {
     :day => 1
     :month => 30
-    else => 365 * precision.scale.years / if precision.is_third { 3 } else { 1 }
+    else => 365 * precision.scale.years / precision.parts()
   }
 }

@@ -73,7 +73,8 @@ fn write_unit(edit out: Text, unit: Unit, follows_bc: Bool) {
       write_year(edit out, year, "", follows_bc)
     }
     :block(scale, year, part) => {
-      if part is not :whole { out.add("{part.name} ") }
+      if part is not :whole { out.add("{part.name.replace("_", " ")} ") }
+      if part.name.contains("_") { out.add("of the ") }
       match scale {
         :year => write_year(edit out, year, "", follows_bc)
         :decade => write_year(edit out, year, "s", follows_bc)

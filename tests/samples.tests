@@ -28,15 +28,21 @@ const names = [
   "2000s",
   "early 1900s",
   "late 19th century",
+  "first quarter of the 20th century",
+  "second quarter of the 20th century",
+  "first half of the 20th century",
   "20th century",
   "2nd millennium AD",
   "late 2nd millennium AD",
+  "second half of the 2nd millennium AD",
+  "first half of the 1st century AD",
   "1st century AD",
   "AD 1",
   "1 BC",
   "15 March 44 BC",
   "40s BC",
   "100 BC",
+  "fourth quarter of the 1st century BC",
   "1st century BC",
   "1000 BC",
 ]

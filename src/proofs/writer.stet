@@ -49,6 +49,12 @@ spec fn part_text(part: Part) -> [u8] {
     :early => "early "
     :mid => "mid "
     :late => "late "
+    :first_half => "first half of the "
+    :second_half => "second half of the "
+    :first_quarter => "first quarter of the "
+    :second_quarter => "second quarter of the "
+    :third_quarter => "third quarter of the "
+    :fourth_quarter => "fourth quarter of the "
   }
 }
 

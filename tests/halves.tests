@@ -1,0 +1,100 @@
+// Halves and quarters, as a catalog sees them.
+import circa { Date, Period, Precision }
+
+// Checks that the phrase runs from 1 January of one year to 31 December of another.
+fn check(phrase: Str, first: Int, last: Int, printed: Str) {
+  date = Date.parse(phrase)
+  expect date.period() == Period.years(first, last)
+  expect date.text() == printed
+  expect Date.parse(printed) == date and Date.from_word(date.word) == date
+}
+
+test "a half or quarter covers its years, and prints as itself" {
+  check(
+    each(
+      "2nd half 19th century",
+      "second half of the 1800s",
+      "the second half of 19th c.",
+      "second half the nineteenth-century",
+      "2nd half-19th century",
+    ),
+    1850,
+    1899,
+    "second half of the 19th century",
+  )
+  check(
+    "First quarter of the fifth century B.C.",
+    -499,
+    -475,
+    "first quarter of the 5th century BC",
+  )
+  check("last quarter 1st century BC", -24, -1, "fourth quarter of the 1st century BC")
+  check("first half 1st century", 1, 49, "first half of the 1st century AD")
+  check("3rd quarter 1700s?", 1750, 1774, "third quarter of the 18th century?")
+}
+
+test "about adds each one's own margin" {
+  check("about second quarter 19th century", 1815, 1859, "about second quarter of the 19th century")
+  check("ca. 2nd half 19th century", 1830, 1919, "about second half of the 19th century")
+  check(
+    "c. first half 2nd millennium BC",
+    -2199,
+    -1300,
+    "about first half of the 2nd millennium BC",
+  )
+}
+
+test "each is a precision of its own" {
+  (phrase, precision) = each(
+    ("last quarter 19th century", Precision.quarter_of_century),
+    ("first half 19th century", Precision.half_of_century),
+    ("second half 1st millennium BC", Precision.half_of_millennium),
+  )
+  date = Date.parse(phrase)
+  expect date.earliest()?.precision == precision and date.latest()?.precision == precision
+}
+
+test "a half is searched by its days" {
+  date = Date.parse(each("2nd half 19th century", "second half of the 1800s"))
+  expect date.is_certainly_in(Period.parse("1850-1899"))
+  expect not date.is_possibly_in(Period.parse("1849"))
+  expect Date.parse("1899").is_certainly_in(Period.parse("last quarter 19th century"))
+}
+
+test "a half or quarter goes wherever a third can" {
+  part = each("first half", "2nd quarter")
+  form = each(
+    "before # 19th century",
+    "after about the # 5th century BC?, not after # AD 200s",
+    "from # 17th century to 1850",
+    "between 1600 and the # 1800s",
+    "# 17th-# 18th century",
+    "#-late 18th century",
+    "# to late 18th century",
+    "early-# 18th century",
+    "late 2nd-# 3rd century",
+  )
+  printed = if part == "first half" { "first half of the" } else { "second quarter of the" }
+  expected = Date.parse(form.replace("#", "mid")).text().replace("mid", printed)
+  expect Date.parse(form.replace("#", part)).text() == expected
+}
+
+test "nothing else has halves or quarters" {
+  (phrase, offset) = each(
+    ("third half of the 19th century", 0),
+    ("last half of the 19th century", 0),
+    ("fifth quarter of the 19th century", 0),
+    ("half of the 19th century", 0),
+    ("first half of the 1850s", 18),
+    ("first half of the 2000s", 18),
+    ("first half of 1850", 14),
+    ("first half of June 1850", 14),
+    ("first quarter of the 2nd millennium", 21),
+    ("first quarter to late 1850s", 14),
+    ("early first half 19th century", 6),
+    ("first half early 19th century", 11),
+    ("first half of to late 19th century", 14),
+    ("early of the 19th century", 6),
+  )
+  expect Date.parse(phrase) fails :unexpected(at) and at == offset
+}
