@@ -169,8 +169,8 @@ pub fn Date.combine(self, other: Date) -> Date fails Conflict {
   if other.end().day < @start().day { fail Conflict { earlier: other, later: self } }
   start = words.tighter(@start(), other.start(), :start)
   end = words.tighter(@end(), other.end(), :end)
-  proof firmer_end_has_the_smaller_tag(@start(), other.start())
-  proof firmer_end_has_the_smaller_tag(@end(), other.end())
+  proof firmer_end_is_less_vague(@start(), other.start())
+  proof firmer_end_is_less_vague(@end(), other.end())
   prove @allows(start.day) and other.allows(start.day)
   Date { word: words.pack(start, end) }
 }
@@ -196,6 +196,9 @@ spec fn coarseness(precision: Precision) -> Int {
     :month => 30
     :nearest_hundred_years => 100 * 365
     :nearest_thousand_years => 1000 * 365
+    :quarter_of_century => 25 * 365
+    :half_of_century => 50 * 365
+    :half_of_millennium => 500 * 365
     else => precision.scale.years * if precision.is_third { 122 } else { 365 }
   }
 }

@@ -67,8 +67,8 @@ proof fn text_is_read_back(date: Date, text: [u8]) {
   words.word_is_recovered(date.word)
 }
 
-proof fn firmer_end_has_the_smaller_tag(a: End, b: End) {
-  claim if is_firmer(a, b) { a.day == b.day and a.tag < b.tag }
-  claim if is_firmer(b, a) { a.day == b.day and b.tag < a.tag }
+proof fn firmer_end_is_less_vague(a: End, b: End) {
+  claim if is_firmer(a, b) { a.day == b.day and a.vagueness() < b.vagueness() }
+  claim if is_firmer(b, a) { a.day == b.day and b.vagueness() < a.vagueness() }
   claim not is_firmer(a, a) and not is_firmer(b, b)
 }

@@ -6,23 +6,24 @@ import ./units { Scale, Unit }
 must not panic
 
 // The margin is how far "about" moves an end: in days for a day, and otherwise in months.
+// The rank orders the precisions from the shortest unit to the longest.
 // Stored words depend on the order of the rows and on the margins.
-pub table Precision      | margin: Int | scale: Scale | is_third: Bool {
-  day                    | 7           | :year        | false
-  month                  | 2           | :year        | false
-  third_of_year          | 4           | :year        | true
-  year                   | 5 * 12      | :year        | false
-  third_of_decade        | 5 * 12      | :decade      | true
-  decade                 | 10 * 12     | :decade      | false
-  third_of_century       | 15 * 12     | :century     | true
-  century                | 25 * 12     | :century     | false
-  nearest_hundred_years  | 50 * 12     | :year        | false
-  third_of_millennium    | 150 * 12    | :millennium  | true
-  millennium             | 250 * 12    | :millennium  | false
-  nearest_thousand_years | 500 * 12    | :year        | false
-  quarter_of_century     | 10 * 12     | :century     | false
-  half_of_century        | 20 * 12     | :century     | false
-  half_of_millennium     | 200 * 12    | :millennium  | false
+pub table Precision      | margin: Int | scale: Scale | is_third: Bool | rank: Int {
+  day                    | 7           | :year        | false          | 0
+  month                  | 2           | :year        | false          | 1
+  third_of_year          | 4           | :year        | true           | 2
+  year                   | 5 * 12      | :year        | false          | 3
+  third_of_decade        | 5 * 12      | :decade      | true           | 4
+  decade                 | 10 * 12     | :decade      | false          | 5
+  third_of_century       | 15 * 12     | :century     | true           | 7
+  century                | 25 * 12     | :century     | false          | 9
+  nearest_hundred_years  | 50 * 12     | :year        | false          | 10
+  third_of_millennium    | 150 * 12    | :millennium  | true           | 11
+  millennium             | 250 * 12    | :millennium  | false          | 13
+  nearest_thousand_years | 500 * 12    | :year        | false          | 14
+  quarter_of_century     | 10 * 12     | :century     | false          | 6
+  half_of_century        | 20 * 12     | :century     | false          | 8
+  half_of_millennium     | 200 * 12    | :millennium  | false          | 12
 }
 
 // How many units of this precision make up one block of its scale.

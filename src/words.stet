@@ -91,14 +91,21 @@ pub fn End.term(self, side: Side) -> Term? { (try @bound()).term(side) }
 // Whether some phrase gives this end. Most patterns of bits don't.
 pub fn End.is_valid(self, side: Side) -> Bool { self == End.open(side) or @term(side) is not none }
 
-// Returns the end that rules out more days. Between two on the same day, the smaller tag is the
+// Returns the end that rules out more days. Between two on the same day, the less vague is the
 // better evidence: it has no "?", or else no "about", or no "before" or "after", or a finer unit.
 pub fn tighter(a: End, b: End, side: Side) -> End {
   if a.day == b.day {
-    return if a.tag <= b.tag { a } else { b }
+    return if a.vagueness() <= b.vagueness() { a } else { b }
   }
 
   if (a.day > b.day) == (side is :start) { a } else { b }
+}
+
+// The tag, with its precision's rank in place of its number.
+pub fn End.vagueness(self) -> Int {
+  number = @tag & precision_mask
+  precision = Precision.all.get(number) else return @tag
+  @tag - number + precision.rank
 }
 
 // These two are a search's inner loop. What depends only on first and last is hoisted out of it,

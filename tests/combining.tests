@@ -25,14 +25,31 @@ test "where two ends fall on the same day, the firmer one is kept" {
     ("1920", "1920s"),
     ("about 460s BC", "about 500 BC"),
     ("after 1914 and before 1926", "about 1920"),
+    ("1800s", "first half 19th century to last quarter 19th century?"),
   )
   expect Date.parse(weak).combine(Date.parse(firm)) == Date.parse(firm)
+}
+
+test "among halves, thirds and quarters, the shorter unit wins a tie" {
+  (firm, weak) = each(
+    ("1850s", "third quarter 19th century"),
+    ("first quarter 19th century", "early 19th century"),
+    ("first quarter 19th century", "first half 19th century"),
+    ("early 19th century", "first half 19th century"),
+    ("second half 19th century", "19th century"),
+    ("20th century", "second half 2nd millennium"),
+    ("late 2nd millennium", "second half 2nd millennium"),
+    ("first half 2nd millennium", "2nd millennium"),
+  )
+  (a, b) = (Date.parse(firm), Date.parse(weak))
+  expect a.combine(b) == a and b.combine(a) == a
 }
 
 test "records that can't overlap conflict, even by a day" {
   (first, second) = each(
     ("before 1850", "1850"),
     ("early 1700s", "mid 1700s"),
+    ("first half 19th century", "1850"),
     ("about 1920", "about 1931"),
     ("1920?", "1921"),
     ("1 BC", "AD 1"),
