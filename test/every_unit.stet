@@ -7,10 +7,15 @@ import parallel
 // The sum of a hash of each word. tests/stored_words.tests helps to find which ones have changed.
 const stored_digest: u64 = 0xee1_dbe9_94bf_6052
 
+// The same for the halves and quarters. It was worked out apart from the package.
+const halves_and_quarters_digest: u64 = 0x1c5e_e292_7414_2d0c
+
 const months =
   "January February March April May June July August September October November December"
 
 const parts = ["", "early ", "mid ", "late "]
+const halves = ["first half", "second half"]
+const quarters = ["first quarter", "second quarter", "third quarter", "fourth quarter"]
 const limits = ["", "before ", "after ", "not before ", "not after "]
 
 data Mismatch { written: Text, printed: Text }
@@ -94,10 +99,34 @@ fn check_year(year: Int) -> u64 {
   digest
 }
 
+fn check_halves_and_quarters(first_year: Int, last_year: Int) {
+  var digest = u64(0)
+  for year in first_year..=last_year {
+    if year.abs() % 100 != 1 { continue }
+    century = counted_name(year, 100, "century")
+    for part in halves {
+      check_with_qualifiers("{part} of the {century}", edit digest)
+    }
+
+    for part in quarters {
+      check_with_qualifiers("{part} of the {century}", edit digest)
+    }
+
+    if year.abs() % 1000 != 1 { continue }
+    millennium = counted_name(year, 1000, "millennium")
+    for part in halves {
+      check_with_qualifiers("{part} of the {millennium}", edit digest)
+    }
+  }
+
+  if digest != halves_and_quarters_digest { fail ChangedWords { digest } }
+}
+
 fn main() {
   (first_year, last_year) = (-79_999, 9999)
   shares = parallel.filled_by(last_year - first_year + 1, index => check_year(first_year + index))
   var digest = u64(0)
   for share in shares { digest +%= share }
   if digest != stored_digest { fail ChangedWords { digest } }
+  check_halves_and_quarters(first_year, last_year)
 }

@@ -20,6 +20,9 @@ test "each precision keeps its word" {
   check_word("mid 2nd millennium", 7_309_123_887_107_884_169)
   check_word("2nd millennium", 7_242_056_978_341_184_778)
   check_word("3000 BC", 6_439_064_914_969_395_587)
+  check_word("second quarter of the 19th century", 7_407_715_996_354_053_644)
+  check_word("second half of the 19th century", 7_412_735_816_989_869_709)
+  check_word("first half of the 2nd millennium BC", 6_640_063_895_840_442_126)
 }
 
 test "each margin keeps its word" {
@@ -35,6 +38,9 @@ test "each margin keeps its word" {
   check_word("about mid 2nd millennium", 7_279_003_866_474_239_145)
   check_word("about 2nd millennium", 7_191_857_676_959_520_042)
   check_word("about 3000 BC", 6_338_665_762_450_232_747)
+  check_word("about second quarter of the 19th century", 7_405_707_738_425_759_276)
+  check_word("about second half of the 19th century", 7_408_719_850_889_107_117)
+  check_word("about first half of the 2nd millennium BC", 6_599_904_234_832_779_054)
 }
 
 test "each qualifier keeps its word on each side, and so does an open end" {
