@@ -136,7 +136,14 @@ fn completed(written_first: Draft, written_last: Draft) -> (Draft, Draft) fails 
   last.qualifiers.is_approximate |= first.qualifiers.is_approximate
   first.qualifiers.is_doubted |= last.qualifiers.is_doubted
 
-  first.name = completed_start(first, last.name)
+  // The "2nd" of "2nd-3rd quarter 18th century" is a quarter too.
+  if last.part.is_half_or_quarter() and first.bare_number() is some(number) and 1 <= number <= 4 {
+    noun = if last.part.is_half() { Token.half } else { Token.quarter }
+    first.part = counted_part(number, noun) else fail :unexpected(first.offset)
+    first.name = :omitted
+  }
+
+  first.name = completed_start(first, last)
   if first.era == :bc and last.era is none { fail :ambiguous(last.offset) }
 
   // The "AD" of "1066-87 AD" is for the whole range, but "AD 87" is a year in full.
@@ -148,12 +155,20 @@ fn completed(written_first: Draft, written_last: Draft) -> (Draft, Draft) fails 
   (first, last)
 }
 
+// Returns the draft's number, if it has no part, unit or era.
+fn Draft.bare_number(self) -> Number? {
+  :lone_ordinal(number) | :year(number) = @name else return none
+  if @part is :whole and @era is none { number } else { none }
+}
+
 // A small number with no era, as in "5-12 June 1850" or "4-5th century", isn't a year after all.
-fn completed_start(first: Draft, last: Name) -> Name fails Unreadable {
-  match (first.name, last) {
-    (:omitted, _) => last
+fn completed_start(first: Draft, last: Draft) -> Name fails Unreadable {
+  match (first.name, last.name) {
+    (:omitted, _) => last.name
     (:lone_month(month), :month(year, _)) => :month(year, month)
     (:lone_ordinal(number), :ordinal(_, scale)) => :ordinal(number, scale)
+    (:lone_ordinal(number), :plural(_)) if last.part.is_half_or_quarter() =>
+      :ordinal(number, :century)
     (:lone_ordinal(day) | :year(day), :day(year, month, _)) if day <= 31 and first.era is none =>
       :day(year, month, day)
     (:month(day, month), :day(year, _, _)) if day <= 31 and first.era is none =>
@@ -238,7 +253,7 @@ fn read_draft(edit scanner: Scanner) -> Draft fails Unreadable {
   _ = scanner.accept(:the)
   part = read_part(edit scanner)
   is_omitted = part is not :whole and scanner.token is :to | :dash | :conjunction
-  if part.is_half() or part.is_quarter() {
+  if part.is_half_or_quarter() {
     _ = scanner.accept(:of)
     _ = scanner.accept(:the)
   }

@@ -29,10 +29,12 @@ pub fn Part.is_quarter(self) -> Bool {
   self is :first_quarter | :second_quarter | :third_quarter | :fourth_quarter
 }
 
+pub fn Part.is_half_or_quarter(self) -> Bool { @is_half() or @is_quarter() }
+
 // Only centuries have quarters, and only they and millennia have halves.
 internal fn Scale.has(self, part: Part) -> Bool {
   match self {
-    :year | :decade => not part.is_half() and not part.is_quarter()
+    :year | :decade => not part.is_half_or_quarter()
     :century => true
     :millennium => not part.is_quarter()
   }

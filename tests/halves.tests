@@ -98,3 +98,43 @@ test "nothing else has halves or quarters" {
   )
   expect Date.parse(phrase) fails :unexpected(at) and at == offset
 }
+
+test "a bare first to fourth counts what the end of its range does" {
+  check(
+    each(
+      "2nd-3rd quarter 18th century",
+      "2-3rd quarter of the 1700s",
+      "between the second and third quarter of the 18th century",
+    ),
+    1725,
+    1774,
+    "second quarter of the 18th century to third quarter of the 18th century",
+  )
+  (short, full) = each(
+    ("c. 3rd?-last quarter 5th century BC", "c. 3rd quarter 400s BC? to 4th quarter 400s BC"),
+    ("4th-last quarter 18th century", "fourth quarter 18th century"),
+    ("1st-2nd half 2nd millennium", "1st half 2nd millennium to 2nd half 2nd millennium"),
+  )
+  expect Date.parse(short) == Date.parse(full)
+  expect Date.parse(
+    each("3rd-2nd half 1st century BC", "4th-first half 5th century")
+  ) fails :unexpected(0)
+  expect Date.parse("3rd-first quarter 4th century") fails :backwards
+}
+
+test "any other ordinal there counts centuries or millennia" {
+  check(
+    each("17th-first half 18th century", "17th-first half of the 1700s"),
+    1600,
+    1749,
+    "17th century to first half of the 18th century",
+  )
+  (short, full) = each(
+    ("5th-first quarter 6th century", "5th century to first quarter 6th century"),
+    ("5th-first half 3rd millennium BC", "5th millennium BC to first half 3rd millennium BC"),
+    ("2nd BC-2nd half 1st century AD", "2nd century BC to second half 1st century AD"),
+    ("2nd half 2nd-1st half 3rd century", "2nd half 2nd century to 1st half 3rd century"),
+    ("2nd-late 3rd century", "2nd century to late 3rd century"),
+  )
+  expect Date.parse(short) == Date.parse(full)
+}
