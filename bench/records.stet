@@ -8,7 +8,7 @@ const months = [
 ]
 
 const thirds = ["early ", "mid ", "mid-", "late "]
-const refused = ["Ming dynasty", "the 20s", "1901-05", "1850 or later", "1860-1850", "", "Edo"]
+const refused = ["Ming dynasty", "the 20s", "1901-05", "1850 or so", "1860-1850", "", "Edo"]
 
 pub data Search { period: Period, certainty: Certainty }
 

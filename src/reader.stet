@@ -2,7 +2,7 @@
 //
 //   phrase = "undated" | term | range | limit [("and" | ",") limit]
 //   range  = ["from"] term ("to" | "-") term | "between" term "and" term
-//   limit  = ["not"] ("before" | "after") term
+//   limit  = ["not"] ("before" | "after") term | "by" term | term "or" ("later" | "earlier")
 //   term   = ["about"] ["the"] [part] name [era] ["?"]
 //   part   = "early" | "mid" | "late" | ordinal ("half" | "quarter") ["of"] ["the"]
 
@@ -67,7 +67,7 @@ pub fn read_phrase(text: [u8]) -> Phrase fails Unreadable {
   var scanner = Scanner.new(text)
   phrase = if scanner.accept(:undated) {
     Phrase { start: none, end: none }
-  } else if scanner.token is :negation | :before | :after {
+  } else if starts_limit(scanner.token) {
     read_limits(edit scanner)
   } else {
     read_term_or_range(edit scanner)
@@ -92,6 +92,7 @@ fn read_term_or_range(edit scanner: Scanner) -> Phrase fails Unreadable {
     succeeds and result == said and scanner.token is :end
   }
 
+  beginning = scanner
   has_between = scanner.accept(:between)
   needs_end = has_between or scanner.accept(:from)
   first = read_draft(edit scanner)
@@ -104,6 +105,13 @@ fn read_term_or_range(edit scanner: Scanner) -> Phrase fails Unreadable {
   }
 
   if needs_end { fail :unexpected(scanner.start) }
+
+  // Only the last words of "1850 or later" show that it's a limit.
+  if trailing_side(scanner) is not none {
+    scanner = beginning
+    return read_limits(edit scanner)
+  }
+
   proof term_ignores_offset(first)
   term = first.term()
   Phrase { start: term, end: term }
@@ -232,6 +240,8 @@ fn read_limit(edit scanner: Scanner) -> (Side, Draft) fails Unreadable {
       and scanner.upcoming() == (old scanner).upcoming()[size..]
   }
 
+  if not starts_limit(scanner.token) { return read_trailing_limit(edit scanner) }
+  if scanner.accept(:by) { return (:end, read_draft(edit scanner)) }
   is_negated = scanner.accept(:negation)
   is_after = scanner.accept(:after)
   if not is_after and not scanner.accept(:before) { fail :unexpected(scanner.start) }
@@ -239,6 +249,27 @@ fn read_limit(edit scanner: Scanner) -> (Side, Draft) fails Unreadable {
   var draft = read_draft(edit scanner)
   draft.qualifiers.is_exclusive = not is_negated
   (if is_after == is_negated { :end } else { :start }, draft)
+}
+
+fn starts_limit(token: Token) -> Bool { token is :negation | :before | :after | :by }
+
+// Reads "1850 or later" or "1850 or earlier". Anything else is no limit, from its first word on.
+fn read_trailing_limit(edit scanner: Scanner) -> (Side, Draft) fails Unreadable {
+  offset = scanner.start
+  draft = read_draft(edit scanner) catch _ { fail :unexpected(offset) }
+  side = trailing_side(scanner) else fail :unexpected(offset)
+  scanner.advance()
+  scanner.advance()
+  (side, draft)
+}
+
+fn trailing_side(scanner: Scanner) -> Side? {
+  if scanner.token is not :alternative { return none }
+  match scanner.peek() {
+    :later => :start
+    :earlier => :end
+    else => none
+  }
 }
 
 fn read_draft(edit scanner: Scanner) -> Draft fails Unreadable {

@@ -35,7 +35,11 @@ pub type Token =
   | question_mark
   | before
   | after
+  | by
+  | later
+  | earlier
   | negation
+  | alternative
   | conjunction
   | between
   | from
@@ -211,6 +215,8 @@ fn word_token(text: [u8]) -> (Token, Size) {
 // These start with letters that mean nothing on their own.
 fn hyphenated_token(text: [u8]) -> (Token, Size) {
   if starts_with_word(text, "twenty-first") { return (:ordinal_word(21), "twenty-first".size) }
+  if starts_no_case(text, "pre-") { return (:before, "pre-".size) }
+  if starts_no_case(text, "post-") { return (:after, "post-".size) }
   (:unknown, 0)
 }
 
@@ -236,9 +242,11 @@ fn thousands_group(text: [u8]) -> Number? {
 inline fn starts_with_word(text: [u8], word: Str) -> Bool {
   claim if result { word.size <= text.size }
 
-  text.size >= word.size
-    and text[..word.size].equals_no_case_ascii(word)
-    and not (text.get(word.size) is some(next) and next.is_letter())
+  starts_no_case(text, word) and not (text.get(word.size) is some(next) and next.is_letter())
+}
+
+inline fn starts_no_case(text: [u8], prefix: Str) -> Bool {
+  text.size >= prefix.size and text[..prefix.size].equals_no_case_ascii(prefix)
 }
 
 table meaning(word: [u8]) -> Token {
@@ -257,6 +265,10 @@ table meaning(word: [u8]) -> Token {
   "ad" or "ce"                           => :era(:ad)
   "before"                               => :before
   "after"                                => :after
+  "by"                                   => :by
+  "later"                                => :later
+  "earlier"                              => :earlier
+  "or"                                   => :alternative
   "not"                                  => :negation
   "and"                                  => :conjunction
   "between"                              => :between

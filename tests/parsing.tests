@@ -117,7 +117,7 @@ test "about reaches past the first and last years" {
 test "words that aren't understood are never skipped" {
   expect Date.parse("") fails :unexpected(0)
   expect Date.parse("Ming dynasty") fails :unexpected(0)
-  expect Date.parse("1850 or later") fails :unexpected(5)
+  expect Date.parse("1850 or so") fails :unexpected(5)
   expect Date.parse("not 1850") fails :unexpected(4)
   expect Date.parse("about") fails :unexpected(5)
   expect Date.parse("-500") fails :unexpected(0)

@@ -36,3 +36,60 @@ test "other ordinals and hyphens are refused" {
   expect Date.parse("19-century") fails :unexpected(3)
   expect Date.parse(each("19th-c.", "19th–century")) fails :unexpected(7)
 }
+
+fn date_of(text: Str) -> Date? {
+  Date.parse(text) catch _ { return none }
+}
+
+const limit_forms = [
+  ("# or later", "not before #"),
+  ("# or earlier", "not after #"),
+  ("by #", "not after #"),
+  ("pre-#", "before #"),
+  ("Post-#", "after #"),
+]
+
+test "each wording of a limit takes whatever can follow before" {
+  term = each(
+    "c. 1850",
+    "the 1850s",
+    "18th century",
+    "1850 (?)",
+    "about the mid-5th century B.C.",
+    "2nd half 19th c.",
+    "June 12, 1850",
+    "1850-06-12",
+    "AD 79",
+  )
+  for (written, plain) in limit_forms {
+    expect Date.parse(written.replace("#", term)) == Date.parse(plain.replace("#", term))
+  }
+}
+
+test "and refuses what can't" {
+  term =
+    each("1850-60", "1850 to 1860", "from 1850", "undated", "before 1850", "by 1850", "20s", "")
+  for (written, _) in limit_forms { expect date_of(written.replace("#", term)) is none }
+}
+
+test "two limits can have any wordings" {
+  (first, last) = each(("1800", "c. 1850?"), ("500 BC", "400 BC"), ("500 BC", "400"))
+  joint = each(" and ", ", ")
+  for (a, plain_a) in limit_forms {
+    for (b, plain_b) in limit_forms {
+      expect date_of(a.replace("#", first) + joint + b.replace("#", last))
+        == date_of(plain_a.replace("#", first) + joint + plain_b.replace("#", last))
+    }
+  }
+
+  expect Date.parse("post-1800 and by 1850").text() == "after 1800 and not after 1850"
+}
+
+test "a limit that's unfinished is refused where it goes wrong" {
+  expect Date.parse(each("1850 or", "1850 or 1860", "1850 later")) fails :unexpected(5)
+  expect Date.parse("1850-60 or later") fails :unexpected(8)
+  expect Date.parse("1850 or later?") fails :unexpected(13)
+  expect Date.parse(each("pre 1850", "post1850")) fails :unexpected(0)
+  expect Date.parse("not by 1850") fails :unexpected(4)
+  expect Date.parse(each("after 1800 and 1850", "after 1800 and about")) fails :unexpected(15)
+}
