@@ -1,6 +1,6 @@
 // Reads a phrase as the terms at its two ends.
 //
-//   phrase = "undated" | term | range | limit [("and" | ",") limit]
+//   phrase = "undated" | ["probably"] (term | range | limit [("and" | ",") limit])
 //   range  = ["from"] term ("to" | "-") term | "between" term "and" term
 //   limit  = ["not"] ("before" | "after") term | "by" term | term "or" ("later" | "earlier")
 //   term   = ["about"] ["the"] [part] name [era] ["?"]
@@ -67,10 +67,8 @@ pub fn read_phrase(text: [u8]) -> Phrase fails Unreadable {
   var scanner = Scanner.new(text)
   phrase = if scanner.accept(:undated) {
     Phrase { start: none, end: none }
-  } else if starts_limit(scanner.token) {
-    read_limits(edit scanner)
   } else {
-    read_term_or_range(edit scanner)
+    read_ends(edit scanner)
   }
 
   if scanner.token is not :end { fail :unexpected(scanner.start) }
@@ -85,6 +83,26 @@ fn Phrase.needs_ad(self) -> Bool {
 }
 
 spec fn has_ad_ahead(scanner: Scanner) -> Bool { scanner.upcoming().has(:era(:ad)) }
+
+fn read_ends(edit scanner: Scanner) -> Phrase fails Unreadable {
+  is_doubted = scanner.accept(:probably)
+  phrase = if starts_limit(scanner.token) {
+    read_limits(edit scanner)
+  } else {
+    read_term_or_range(edit scanner)
+  }
+
+  if is_doubted {
+    Phrase { start: doubted(phrase.start), end: doubted(phrase.end) }
+  } else {
+    phrase
+  }
+}
+
+fn doubted(end: Term?) -> Term? {
+  term = try end
+  Term { ..term, qualifiers: Qualifiers { ..term.qualifiers, is_doubted: true } }
+}
 
 fn read_term_or_range(edit scanner: Scanner) -> Phrase fails Unreadable {
   claim if succeeds and result.needs_ad() { has_ad_ahead(old scanner) }

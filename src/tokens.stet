@@ -33,6 +33,7 @@ pub type Token =
   | about
   | letter_c  // "c." is circa before a date, and century after an ordinal.
   | question_mark
+  | probably
   | before
   | after
   | by
@@ -252,6 +253,7 @@ inline fn starts_no_case(text: [u8], prefix: Str) -> Bool {
 table meaning(word: [u8]) -> Token {
   "about" or "circa" or "ca" or "around" => :about
   "c"                                    => :letter_c
+  "probably" or "possibly"               => :probably
   "early"                                => :part(:early)
   "mid"                                  => :part(:mid)
   "late"                                 => :part(:late)

@@ -93,3 +93,23 @@ test "a limit that's unfinished is refused where it goes wrong" {
   expect Date.parse("not by 1850") fails :unexpected(4)
   expect Date.parse(each("after 1800 and 1850", "after 1800 and about")) fails :unexpected(15)
 }
+
+test "probably or possibly doubts each end that isn't open" {
+  (written, plain) = each(
+    ("pre-1850", "before 1850?"),
+    ("1850-60", "1850? to 1860?"),
+    ("after 1800 and before 1850", "after 1800? and before 1850?"),
+    ("c. 500 BC or later", "not before about 500 BC?"),
+    ("between 1850? and c. 1860", "1850? to about 1860?"),
+    ("1850?", "1850?"),
+  )
+  expect Date.parse("{each("probably", "Possibly")} {written}") == Date.parse(plain)
+}
+
+test "it's refused anywhere but in front of a date" {
+  text = each("probably undated", "possibly n.d.", "probably probably 1850", "probably ")
+  expect Date.parse(text) fails :unexpected(9)
+  expect Date.parse(
+    each("1850 probably", "1850-probably 1860", "post-probably 1850")
+  ) fails :unexpected(5)
+}
