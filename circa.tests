@@ -117,6 +117,6 @@ test "parse_lines takes the same lines as Str.lines" {
 
 // Small pieces make for several rounds.
 test "it gives the same answers wherever its pieces end" (lines: List<Sample?>, size: u8) {
-  text = lines.first_items(8).map(line => "{line?.phrase() else "1765–7"}\n").join("").repeat(12)
+  text = lines.first_items(8).map(line => "{line?.phrase() else "1765–3"}\n").join("").repeat(12)
   expect parse_in_pieces(text, size % 50) == plain_parse_lines(text)
 }

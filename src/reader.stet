@@ -56,6 +56,9 @@ pub data Draft {
   has_leading_era: Bool,  // "AD 79", and not "79 AD"
 }
 
+// What's between the ends of a range. After an en or em dash, it matters how many digits follow.
+type Joint = long_dash(digits: Size) | other
+
 pub fn read_phrase(text: [u8]) -> Phrase fails Unreadable {
   claim if outline_of(tokens.token_list(text))?.phrase() is some(said) {
     succeeds and result == said
@@ -114,12 +117,19 @@ fn read_term_or_range(edit scanner: Scanner) -> Phrase fails Unreadable {
   has_between = scanner.accept(:between)
   needs_end = has_between or scanner.accept(:from)
   first = read_draft(edit scanner)
+  has_long_dash = scanner.token is :dash and not scanner.is_at_hyphen()
   if scanner.accept(:to)
       or scanner.accept(:dash)
       or (has_between and scanner.accept(:conjunction)) {
     last = read_draft(edit scanner)
-    proof range_ignores_offsets(first, last)
-    return range_of(first, last)
+    joint: Joint = if has_long_dash {
+      :long_dash(digits: scanner.digits_at(last.offset))
+    } else {
+      :other
+    }
+
+    proof range_ignores_offsets(first, last, joint)
+    return range_of(first, last, joint)
   }
 
   if needs_end { fail :unexpected(scanner.start) }
@@ -135,15 +145,16 @@ fn read_term_or_range(edit scanner: Scanner) -> Phrase fails Unreadable {
   Phrase { start: term, end: term }
 }
 
-fn range_of(written_first: Draft, written_last: Draft) -> Phrase fails Unreadable {
-  (first, last) = completed(written_first, written_last)
+fn range_of(written_first: Draft, written_last: Draft, joint: Joint) -> Phrase fails Unreadable {
+  (first, last) = completed(written_first, written_last, joint)
   (start, end) = (first.term(), last.term())
   if not units.are_in_order(start.unit, end.unit) { fail :backwards }
   Phrase { start, end }
 }
 
 // The ends of a range share the words that only one of them has, as in "about 500 to 450 BC".
-fn completed(written_first: Draft, written_last: Draft) -> (Draft, Draft) fails Unreadable {
+fn completed(written_first: Draft, written_last: Draft, joint: Joint) -> (Draft, Draft)
+    fails Unreadable {
   // Neither end loses an "about" or a "?", and a leading "about" or a trailing "?" is on both.
   spec opening = written_first.qualifiers
   spec closing = written_last.qualifiers
@@ -174,7 +185,7 @@ fn completed(written_first: Draft, written_last: Draft) -> (Draft, Draft) fails 
 
   // The "AD" of "1066-87 AD" is for the whole range, but "AD 87" is a year in full.
   is_ad_shared = first.era is none and last.era == :ad and not last.has_leading_era
-  if last.era is none or is_ad_shared { last.name = completed_end(first.name, last) }
+  if last.era is none or is_ad_shared { last.name = completed_end(first.name, last, joint) }
   if first.era is none { first.era = last.era }
   if last.era is none { last.era = first.era }
 
@@ -207,12 +218,14 @@ fn completed_start(first: Draft, last: Draft) -> Name fails Unreadable {
   }
 }
 
-// Fills in the century of "1850-60" or "1850s-60s".
-fn completed_end(first: Name, last: Draft) -> Name fails Unreadable {
+// Fills in the century of "1850-60" or "1850s-60s", and the decade of "1851–7".
+fn completed_end(first: Name, last: Draft, joint: Joint) -> Name fails Unreadable {
   match (first, last.name) {
+    (:year(start), :year(end)) if start >= 10 and end < 10 and joint is :long_dash(1) =>
+      :year(start - start % 10 + end)
     (:year(start), :year(end)) if start >= 100 and end < 100 => {
-      // "1901-05" could be a range or a month.
-      if end <= 12 { fail :ambiguous(last.offset) }
+      // "1901-05" could be a range or a month, but no month is written after a long dash.
+      if end <= 12 and joint is :other { fail :ambiguous(last.offset) }
       :year(start - start % 100 + end)
     }
     (:year(start) | :plural(start), :plural(end)) if 0 < end < 100 =>

@@ -130,6 +130,11 @@ pub inline fn Scanner.accept(edit self, token: Token) -> Bool {
 // Whether the next token is a hyphen, and not a longer dash.
 pub fn Scanner.is_at_hyphen(self) -> Bool { @text.get(@start) == '-' }
 
+// Counts the digits that start at this byte of the text, with any leading zeros.
+pub fn Scanner.digits_at(self, offset: Size) -> Size {
+  if offset < @text.size { @text[offset..].skip(0, digits) } else { 0 }
+}
+
 // This and the functions below return a token and its size in bytes.
 fn first_token(text: [u8]) -> (Token, Size) {
   claim result.1 <= text.size

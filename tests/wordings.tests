@@ -113,3 +113,41 @@ test "it's refused anywhere but in front of a date" {
     each("1850 probably", "1850-probably 1860", "post-probably 1850")
   ) fails :unexpected(5)
 }
+
+test "after a long dash, a short year can be 12 or less" {
+  (written, plain) = each(
+    ("ca. 1905–10", "about 1905 to about 1910"),
+    ("1901–05", "1901 to 1905"),
+    ("1851–7", "1851 to 1857"),
+    ("1851 — 7?", "1851? to 1857?"),
+    ("1901—12 AD", "1901 to 1912"),
+    ("1851–c. 7", "1851 to about 1857"),
+    ("1900–00", "1900"),
+    ("AD 51–7", "AD 51 to AD 57"),
+    ("AD 5–7", "AD 5 to AD 7"),
+    ("105–7 BC", "105 BC to 7 BC"),
+    ("105 BC–7 AD", "105 BC to AD 7"),
+  )
+  expect Date.parse(written) == Date.parse(plain)
+}
+
+test "it never reaches into the next decade or century" {
+  text = each("1858–3", "1911–05", "1851–07", "1899–00", "1851–AD 7", "AD 51–07")
+  expect Date.parse(text) fails :backwards
+}
+
+test "after a hyphen or a word it stays refused" {
+  expect Date.parse(each("1905-10", "1851-7")) fails :ambiguous(5)
+  expect Date.parse(each("1905 to 10", "1851 to 7")) fails :ambiguous(8)
+  expect Date.parse("between 1905 and 10") fails :ambiguous(17)
+  expect Date.parse("AD 51-7") fails :backwards
+}
+
+test "a short year replaces as many digits as it has" {
+  for start in 1795..1915 {
+    for end in List.filled_by(10, n => "{n}") + List.filled_by(100, n => n.zero_pad(2)) {
+      full = "{start}".first_bytes(4 - end.size) + end
+      expect date_of("{start}–{end}") == date_of("{start} to {full}")
+    }
+  }
+}

@@ -27,7 +27,7 @@ pub fn term_of(draft: Draft) -> Term? {
 }
 
 pub fn completion_of(first: Draft, last: Draft) -> (Draft, Draft)? {
-  completed(first, last) catch _ { return none }
+  completed(first, last, :other) catch _ { return none }
 }
 
 pub fn outline_of(list: [Token]) -> Outline? {
@@ -143,9 +143,11 @@ proof fn term_ignores_offset(draft: Draft) {
   claim term_of(Draft { ..draft, offset: 0 }) == term_of(draft)
 }
 
-proof fn range_ignores_offsets(first: Draft, last: Draft) {
+proof fn range_ignores_offsets(first: Draft, last: Draft, joint: Joint) {
   spec bare = (Draft { ..first, offset: 0 }, Draft { ..last, offset: 0 })
-  claim if Outline.range(bare.0, bare.1).phrase() is some(said) { range_of(first, last) == said }
+  claim if Outline.range(bare.0, bare.1).phrase() is some(said) {
+    range_of(first, last, joint) == said
+  }
 
   prove if completion_of(bare.0, bare.1) is some((start, end)) {
     completion_of(first, last) is some(drafts)
