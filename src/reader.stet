@@ -42,9 +42,10 @@ pub type Name =
   | plural(Number)
   | ordinal(Number, CountedScale)
   // The rest can only start a range, whose end completes them.
-  | lone_month(Month)     // June to August 1850
-  | lone_ordinal(Number)  // 17th to 18th century
-  | omitted               // early to mid 1700s
+  | lone_month(Month)                                // June to August 1850
+  | lone_day(Month, day: Number, year_offset: Size)  // 5 June to 12 July 1850
+  | lone_ordinal(Number)                             // 17th to 18th century
+  | omitted                                          // early to mid 1700s
 
 // A term as it's written.
 pub data Draft {
@@ -121,7 +122,7 @@ fn read_term_or_range(edit scanner: Scanner) -> Phrase fails Unreadable {
   if scanner.accept(:to)
       or scanner.accept(:dash)
       or (has_between and scanner.accept(:conjunction)) {
-    last = read_draft(edit scanner)
+    last = read_draft(edit scanner, first.month_and_day()?.0)
     joint: Joint = if has_long_dash {
       :long_dash(digits: scanner.digits_at(last.offset))
     } else {
@@ -198,6 +199,12 @@ fn Draft.bare_number(self) -> Number? {
   if @part is :whole and @era is none { number } else { none }
 }
 
+// Returns them if the draft could be a day with no year, as "June 12" and "12 June" could.
+fn Draft.month_and_day(self) -> (Month, Number)? {
+  :month(day, month) | :lone_day(month, day, _) = @name else return none
+  if day <= 31 and @era is none { (month, day) } else { none }
+}
+
 // A small number with no era, as in "5-12 June 1850" or "4-5th century", isn't a year after all.
 fn completed_start(first: Draft, last: Draft) -> Name fails Unreadable {
   match (first.name, last.name) {
@@ -208,8 +215,7 @@ fn completed_start(first: Draft, last: Draft) -> Name fails Unreadable {
       :ordinal(number, :century)
     (:lone_ordinal(day) | :year(day), :day(year, month, _)) if day <= 31 and first.era is none =>
       :day(year, month, day)
-    (:month(day, month), :day(year, _, _)) if day <= 31 and first.era is none =>
-      :day(year, month, day)
+    (_, :day(year, _, _)) if first.month_and_day() is some((month, day)) => :day(year, month, day)
     // The 24 of "August 24 to October AD 79" could be a day or a year.
     (:month(day, _), _) if day <= 31 and first.era is none => fail :ambiguous(first.offset)
     (:year(number), :ordinal(_, scale)) if number < 100 and first.era is none =>
@@ -303,9 +309,11 @@ fn trailing_side(scanner: Scanner) -> Side? {
   }
 }
 
-fn read_draft(edit scanner: Scanner) -> Draft fails Unreadable {
+// The end of "June 12-15, 1850" shares its start's month.
+fn read_draft(edit scanner: Scanner, shared_month: Month? = none) -> Draft fails Unreadable {
   claim if succeeds and (result.era == :ad or has_ad_ahead(scanner)) { has_ad_ahead(old scanner) }
-  claim if first_draft((old scanner).upcoming()) is some((written, size)) {
+  claim if first_draft((old scanner).upcoming()) is some((written, size))
+      and (shared_month is none or size == (old scanner).upcoming().size) {
     succeeds
       and Draft { ..result, offset: 0 } == written
       and scanner.upcoming() == (old scanner).upcoming()[size..]
@@ -322,7 +330,14 @@ fn read_draft(edit scanner: Scanner) -> Draft fails Unreadable {
 
   offset = scanner.start
   var era: Era? = none
-  name: Name = if is_omitted { :omitted } else { read_name(edit scanner, edit era) }
+  name: Name = if is_omitted {
+    :omitted
+  } else if shared_month is some(month) and day_before_year(scanner) is not none {
+    read_after_month(edit scanner, month, edit era)
+  } else {
+    read_name(edit scanner, edit era)
+  }
+
   has_leading_era = era is not none
   read_era(edit scanner, edit era)
   qualifiers = Qualifiers { is_approximate, is_doubted: scanner.accept(:question_mark) }
@@ -395,6 +410,7 @@ fn read_name(edit scanner: Scanner, edit era: Era?) -> Name fails Unreadable {
   match (first, scanner.token) {
     (:number(day) | :ordinal(day), :month(month)) => {
       scanner.advance()
+      if can_follow_start(scanner.token) { return :lone_day(month, day, scanner.start) }
       :day(read_year(edit scanner, edit era), month, day)
     }
     (:ordinal(number), :scale(scale)) => {
@@ -426,15 +442,28 @@ fn read_after_month(edit scanner: Scanner, month: Month, edit era: Era?) -> Name
   // "September 4,476" could be a day in 476 or a month in 4476.
   if scanner.token is :grouped(_) { fail :unexpected(scanner.start) }
 
-  if as_digits(scanner.token) is :number(day) | :ordinal(day)
-      and scanner.peek() is :comma | :number(_) | :grouped(_)
-      and day <= 31 {
+  if day_before_year(scanner) is some(day) {
     scanner.advance()
     return :day(read_year(edit scanner, edit era), month, day)
   }
 
+  offset = scanner.start
+  if as_digits(scanner.token) is :ordinal(day) and can_follow_start(scanner.peek()) {
+    scanner.advance()
+    return :lone_day(month, day, offset)
+  }
+
   :month(read_year(edit scanner, edit era), month)
 }
+
+// Returns the 12, if the scanner is at "12, 1850" or "12th 1850".
+fn day_before_year(scanner: Scanner) -> Number? {
+  :number(day) | :ordinal(day) = as_digits(scanner.token) else return none
+  if day <= 31 and scanner.peek() is :comma | :number(_) | :grouped(_) { day } else { none }
+}
+
+// Whether this can come after the name that starts a range.
+fn can_follow_start(token: Token) -> Bool { token is :to | :dash | :conjunction | :question_mark }
 
 fn read_year(edit scanner: Scanner, edit era: Era?) -> Number fails Unreadable {
   _ = scanner.accept(:comma)
@@ -466,6 +495,7 @@ fn Draft.unit(self) -> Unit fails Unreadable {
       @block(scale, year)
     }
     :ordinal(number, scale) => @block(scale, @in_era(number * scale.years - 1))
+    :lone_day(_, _, year_offset) => fail :unexpected(year_offset)
     :lone_month(_) | :lone_ordinal(_) | :omitted => fail :unexpected(@offset)
   }
 }

@@ -43,6 +43,7 @@ fn wordings_of(day: Int, month: Str, year: Str) -> List<Text> {
     "{month} {year}",
     "{day} {month}",
     "{month} {day}",
+    "{month} {day}th",
     "{month}",
   ]
 }
@@ -51,7 +52,7 @@ test "a range within one year is never read as reaching another" {
   (number, written) = each((14, "AD 14"), (79, "79 CE"), (1850, "1850 AD"), (-4, "4 BC"))
   for day in [1, 5, 14, 31] {
     for start in wordings_of(day, "May", written) {
-      for end in wordings_of(day, "August", written) {
+      for end in wordings_of(day, "August", written) + ["{day}, {written}"] {
         date = date_of("{start} to {end}") else continue
         expect date.earliest()?.day.year == number and date.latest()?.day.year == number
       }

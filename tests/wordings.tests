@@ -151,3 +151,36 @@ test "a short year replaces as many digits as it has" {
     }
   }
 }
+
+test "the days of a range can share their month or their year" {
+  (written, plain) = each(
+    ("June 12-15, 1850", "12 June 1850 to 15 June 1850"),
+    ("June 12th–15th 1850", "12 June 1850 to 15 June 1850"),
+    ("between June twelfth and fifteenth, 1850", "12 June 1850 to 15 June 1850"),
+    ("c. March 12 to 15, 44 BC?", "about 12 March 44 BC? to about 15 March 44 BC?"),
+    ("August 24-25, AD 79", "24 August AD 79 to 25 August AD 79"),
+    ("5 June-12 July 1850", "5 June 1850 to 12 July 1850"),
+    ("from 5th June to July 12, 1850", "5 June 1850 to 12 July 1850"),
+    ("June 5th-July 12th, 1850", "5 June 1850 to 12 July 1850"),
+    ("5 June?-12 July 44 BC", "5 June 44 BC? to 12 July 44 BC"),
+    ("29 February-1 March 1852", "29 February 1852 to 1 March 1852"),
+  )
+  expect Date.parse(written) == Date.parse(plain)
+}
+
+test "both days have to be in the year that's given" {
+  expect Date.parse(each("28 December-3 January 1851", "June 15-12, 1850")) fails :backwards
+  expect Date.parse("29 February-1 March 1851") fails :no_such_date(0)
+  expect Date.parse("June 12-31, 1850") fails :no_such_date(8)
+  expect Date.parse(each("June 12-15", "June 12-15, 50", "June 12-15,850 AD")) fails :ambiguous(0)
+}
+
+test "a day with no year is refused anywhere else" {
+  expect Date.parse(each("5 June", "5 June?", "5 June-1850", "5 June-July 1850")) fails :unexpected(
+    6
+  )
+  expect Date.parse("June 5th-1850") fails :unexpected(5)
+  expect Date.parse("BC 5 June-12 July AD 50") fails :unexpected(9)
+  expect Date.parse("after 5 June and before 12 July 1850") fails :unexpected(13)
+  expect date_of(each("15, 1850", "June AD 12-15, 1850", "June 1850-15, 1850")) is none
+}
