@@ -1,6 +1,7 @@
 // Reads a phrase as the terms at its two ends.
 //
-//   phrase = "undated" | ["probably"] (term | range | limit [("and" | ",") limit])
+//   text   = phrase ["."] | "[" phrase ["."] "]" ["."]
+//   phrase = "undated" | "no date" | ["probably"] (term | range | limit [("and" | ",") limit])
 //   range  = ["from"] term ("to" | "-") term | "between" term "and" term
 //   limit  = ["not"] ("before" | "after") term | "by" term | term "or" ("later" | "earlier")
 //   term   = ["about"] ["the"] [part] name [era] ["?"]
@@ -69,14 +70,37 @@ pub fn read_phrase(text: [u8]) -> Phrase fails Unreadable {
   claim if succeeds and result.needs_ad() { tokens.token_list(text).has(:era(:ad)) }
 
   var scanner = Scanner.new(text)
-  phrase = if scanner.accept(:undated) {
+  offset = scanner.start
+  is_bracketed = scanner.accept(:opening_bracket)
+  phrase = if accept_undated(edit scanner) {
     Phrase { start: none, end: none }
   } else {
     read_ends(edit scanner)
   }
 
+  skip_final_stop(edit scanner)
+  if is_bracketed {
+    if scanner.token is :end { fail :unexpected(offset) }
+    if not scanner.accept(:closing_bracket) { fail :unexpected(scanner.start) }
+    skip_final_stop(edit scanner)
+  }
+
   if scanner.token is not :end { fail :unexpected(scanner.start) }
   phrase
+}
+
+fn accept_undated(edit scanner: Scanner) -> Bool {
+  if scanner.token is :no and scanner.peek() is :date {
+    scanner.advance()
+    return scanner.accept(:date)
+  }
+
+  scanner.accept(:undated)
+}
+
+// A full stop after a word is part of that word, so this is for one after a number or a mark.
+fn skip_final_stop(edit scanner: Scanner) {
+  if scanner.token is :full_stop and scanner.peek() is :end | :closing_bracket { scanner.advance() }
 }
 
 // Whether it ends in an AD year that would also follow its start if it were BC.

@@ -48,11 +48,17 @@ pub type Token =
   | the
   | dash
   | comma
+  | full_stop
+  | opening_bracket
+  | closing_bracket
+  | no
+  | date
   | undated
   | unknown
   | end
 
 const spaces = ascii_set(" \t\r\n")
+const no_break_space = "\u{a0}"
 const digits = ascii_set("0123456789")
 const longest_word = "seventeenth".size
 
@@ -69,7 +75,7 @@ pub spec fn token_list(text: [u8]) -> [Token] {
   claim result.size <= min(text.size, Size.max_items())
 
   if text.size > Size.max_items() { return [] }
-  rest = text[text.skip(0, spaces)..]
+  rest = text[leading_space(text)..]
   (token, size) = first_token(rest)
   if token is :end {
     []
@@ -107,7 +113,7 @@ pub fn Scanner.advance(edit self) {
   claim @upcoming() == token_list((old @text)[old @end..])
   claim if old @token is not :end | :unknown { @upcoming() == (old self).upcoming()[1..] }
 
-  @start = @text.skip(@end, spaces)
+  @start = @end + leading_space(@text[@end..])
   (token, size) = first_token(@text[@start..])
   @token = token
   @end = @start + size
@@ -117,7 +123,8 @@ pub fn Scanner.advance(edit self) {
 pub fn Scanner.peek(self) -> Token {
   claim if @token is not :end | :unknown { result == (@upcoming().get(1) else :end) }
 
-  first_token(@text[@text.skip(@end, spaces)..]).0
+  rest = @text[@end..]
+  first_token(rest[leading_space(rest)..]).0
 }
 
 // Moves past the next token if it's this one.
@@ -133,6 +140,20 @@ pub fn Scanner.is_at_hyphen(self) -> Bool { @text.get(@start) == '-' }
 // Counts the digits that start at this byte of the text, with any leading zeros.
 pub fn Scanner.digits_at(self, offset: Size) -> Size {
   if offset < @text.size { @text[offset..].skip(0, digits) } else { 0 }
+}
+
+// Counts the bytes of the spaces that the text starts with.
+fn leading_space(text: [u8]) -> Size {
+  claim result <= text.size
+
+  var size = text.skip(0, spaces)
+  while text[size..].starts_with(no_break_space) {
+    decreases text.size - size
+
+    size = text.skip(size + no_break_space.size, spaces)
+  }
+
+  size
 }
 
 // This and the functions below return a token and its size in bytes.
@@ -151,6 +172,9 @@ fn first_token(text: [u8]) -> (Token, Size) {
     '?' => (:question_mark, 1)
     '-' => (:dash, 1)
     ',' => (:comma, 1)
+    '.' => (:full_stop, 1)
+    '[' => (:opening_bracket, 1)
+    ']' => (:closing_bracket, 1)
     _ if text.starts_with("(?)") => (:question_mark, 3)
     _ if text.starts_with("–") or text.starts_with("—") => (:dash, "–".size)
     else => (:unknown, 0)
@@ -283,6 +307,8 @@ table meaning(word: [u8]) -> Token {
   "to"                                   => :to
   "the"                                  => :the
   "undated" or "unknown" or "nd"         => :undated
+  "no"                                   => :no
+  "date"                                 => :date
   "january" or "jan"                     => :month(1)
   "february" or "feb"                    => :month(2)
   "march" or "mar"                       => :month(3)

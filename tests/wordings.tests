@@ -1,5 +1,5 @@
 // Each wording that catalogs use gives the same word as the phrase that it stands for.
-import circa { Date }
+import circa { Date, Period, Refusal }
 
 const ordinals = [
   "first", "second", "third", "fourth", "fifth", "sixth", "seventh", "eighth", "ninth", "tenth",
@@ -183,4 +183,51 @@ test "a day with no year is refused anywhere else" {
   expect Date.parse("BC 5 June-12 July AD 50") fails :unexpected(9)
   expect Date.parse("after 5 June and before 12 July 1850") fails :unexpected(13)
   expect date_of(each("15, 1850", "June AD 12-15, 1850", "June 1850-15, 1850")) is none
+}
+
+test "brackets, a full stop and no-break spaces change nothing" {
+  (written, plain) = each(
+    ("No date", "undated"),
+    ("ca. 1850?", "about 1850?"),
+    ("1850", "1850"),
+    ("1850s", "1850s"),
+    ("1851–7", "1851 to 1857"),
+    ("1850-06-12", "12 June 1850"),
+    ("June 12-15, 1850", "12 June 1850 to 15 June 1850"),
+    ("probably 2nd half 5th c. B.C.", "second half of the 5th century BC?"),
+    ("1850 or later", "not before 1850"),
+  )
+  for form in ["#", "#.", "[#]", "[#].", "[#.]", "  [ # ] . "] {
+    text = form.replace("#", written)
+    expect Date.parse(text) == Date.parse(plain)
+    expect Date.parse(text.replace(" ", "\u{a0}")) == Date.parse(plain)
+    expect Date.parse(text.replace(" ", " \u{a0}\t\u{a0}")) == Date.parse(plain)
+  }
+}
+
+test "any other bracket or full stop is refused" {
+  expect Date.parse(
+    each("[1850", "[1850.", ".1850", ".", "no", "no idea", "date")
+  ) fails :unexpected(0)
+  expect Date.parse(each("[]", "[[1850]]")) fails :unexpected(1)
+  expect Date.parse(
+    each("1850]", "1850..", "1850.5", "1850. BC", "1850.?", "ca. [1850]")
+  ) fails :unexpected(4)
+  expect Date.parse(each("[1850]?", "[1850]-[1860]", "[1850]]")) fails :unexpected(6)
+  expect Date.parse("probably no date") fails :unexpected(9)
+}
+
+test "an offset counts the bytes of the text as it was given" {
+  expect Date.parse("[Ming]") fails :unexpected(1)
+  expect Date.parse("\u{a0}[about\u{a0}Ming].") fails :unexpected(10)
+  expect Date.parse("[possibly 1905-10]") fails :ambiguous(15)
+  expect Date.parse("[pre-twenty-first\u{a0}Ming]") fails :unexpected(5)
+}
+
+test "periods and whole catalogs take the same wordings" {
+  phrases = ["[No date].", "2nd half 19th century", "probably pre-1850", "1851–7", "by\u{a0}1850."]
+  dates = phrases.map(phrase => Date.parse(phrase))
+  expect phrases.map(phrase => Period.parse(phrase)) == dates.map(date => date.period())
+  expect circa.parse_lines(phrases.join("\r\n") + "\n[Ming]")
+    == (dates, [Refusal { line: 5, problem: :unexpected(1) }])
 }
