@@ -11,6 +11,18 @@ pub proof fn combining_ignores_order(a: Date, b: Date, c: Date) {
   claim combined(a, a) == a
   claim combined(a, b) == combined(b, a)
   claim combined(combined(a, b), c) == combined(a, combined(b, c))
+
+  ties_are_settled(a, b)
+  ties_are_settled(b, c)
+  ties_are_settled(a, c)
+}
+
+proof fn ties_are_settled(a: Date, b: Date) {
+  claim if a.start().vagueness() == b.start().vagueness() { a.start().tag == b.start().tag }
+  claim if a.end().vagueness() == b.end().vagueness() { a.end().tag == b.end().tag }
+
+  words.vagueness_tells_the_tag(a.start(), b.start())
+  words.vagueness_tells_the_tag(a.end(), b.end())
 }
 
 pub proof fn words_sort_by_earliest_then_latest(a: Date, b: Date) {

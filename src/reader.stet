@@ -294,6 +294,7 @@ fn read_limits(edit scanner: Scanner) -> Phrase fails Unreadable {
 }
 
 fn read_limit(edit scanner: Scanner) -> (Side, Draft) fails Unreadable {
+  claim if succeeds and (result.1.era == :ad or has_ad_ahead(scanner)) { has_ad_ahead(old scanner) }
   claim if first_limit((old scanner).upcoming()) is some((side, written, size)) {
     succeeds
       and result.0 == side
@@ -345,13 +346,7 @@ fn read_draft(edit scanner: Scanner, shared_month: Month? = none) -> Draft fails
 
   is_approximate = scanner.accept(:about) or scanner.accept(:letter_c)
   _ = scanner.accept(:the)
-  part = read_part(edit scanner)
-  is_omitted = part is not :whole and scanner.token is :to | :dash | :conjunction
-  if part.is_half_or_quarter() {
-    _ = scanner.accept(:of)
-    _ = scanner.accept(:the)
-  }
-
+  (part, is_omitted) = read_part(edit scanner)
   offset = scanner.start
   var era: Era? = none
   name: Name = if is_omitted {
@@ -368,8 +363,16 @@ fn read_draft(edit scanner: Scanner, shared_month: Month? = none) -> Draft fails
   Draft { offset, qualifiers, part, name, era, has_leading_era }
 }
 
-fn read_part(edit scanner: Scanner) -> Part {
-  part = part_ahead(scanner) else return :whole
+// Also says whether the name after the part is left out, as in "early to mid 1700s".
+fn read_part(edit scanner: Scanner) -> (Part, Bool) {
+  spec expected = first_part((old scanner).upcoming())
+  spec rest = (old scanner).upcoming()[expected.1..]
+  claim if has_ad_ahead(scanner) { has_ad_ahead(old scanner) }
+  claim if first_name(rest) is not none {
+    result == (expected.0, false) and scanner.upcoming() == rest
+  }
+
+  part = part_ahead(scanner) else return (:whole, false)
   if scanner.token is not :part(_) { scanner.advance() }
   scanner.advance()
 
@@ -380,7 +383,13 @@ fn read_part(edit scanner: Scanner) -> Part {
     if part_ahead(after_dash) is none { scanner = after_dash }
   }
 
-  part
+  is_omitted = scanner.token is :to | :dash | :conjunction
+  if part.is_half_or_quarter() {
+    _ = scanner.accept(:of)
+    _ = scanner.accept(:the)
+  }
+
+  (part, is_omitted)
 }
 
 fn part_ahead(scanner: Scanner) -> Part? {

@@ -75,7 +75,7 @@ pub spec fn token_list(text: [u8]) -> [Token] {
   claim result.size <= min(text.size, Size.max_items())
 
   if text.size > Size.max_items() { return [] }
-  rest = text[leading_space(text)..]
+  rest = text[space_size(text)..]
   (token, size) = first_token(rest)
   if token is :end {
     []
@@ -143,17 +143,32 @@ pub fn Scanner.digits_at(self, offset: Size) -> Size {
 }
 
 // Counts the bytes of the spaces that the text starts with.
-fn leading_space(text: [u8]) -> Size {
-  claim result <= text.size
+inline fn leading_space(text: [u8]) -> Size {
+  claim result <= text.size and result == space_size(text)
 
-  var size = text.skip(0, spaces)
-  while text[size..].starts_with(no_break_space) {
+  var size: Size = 0
+  while size < text.size {
+    invariant size <= text.size and space_size(text) == size + space_size(text[size..])
     decreases text.size - size
 
-    size = text.skip(size + no_break_space.size, spaces)
+    if spaces.has(text[size]) {
+      size += 1
+    } else if text[size..].starts_with(no_break_space) {
+      size += no_break_space.size
+    } else {
+      break
+    }
   }
 
   size
+}
+
+spec fn space_size(text: [u8]) -> Int {
+  decreases text.size
+  claim 0 <= result <= text.size
+
+  if text.size > 0 and text[0] is ' ' | '\t' | '\r' | '\n' { return 1 + space_size(text[1..]) }
+  if text.size > 1 and text[0] == 0xc2 and text[1] == 0xa0 { 2 + space_size(text[2..]) } else { 0 }
 }
 
 // This and the functions below return a token and its size in bytes.

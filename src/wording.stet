@@ -52,32 +52,50 @@ pub spec fn limit_words(side: Side, is_exclusive: Bool) -> [Token] {
 pub spec fn of_term(term: Term, follows_bc: Bool) -> [Token] {
   opaque
 
-  claim 0 < result.size <= 7
+  claim 0 < result.size <= 11
     and result[0] is not :question_mark | :negation | :before | :after | :undated
   claim every token in result { token.is_printed() }
 
   only_if(term.qualifiers.is_approximate, :about)
-    + of_name(name_of(term.unit), part_of(term.unit), era_of(term.unit, follows_bc) == :ad)
+    + of_part(part_of(term.unit))
+    + of_name(name_of(term.unit), era_of(term.unit, follows_bc) == :ad)
     + only_if(year_of(term.unit) < 0, :era(:bc))
     + only_if(term.qualifiers.is_doubted, :question_mark)
 }
 
-pub spec fn of_name(name: Name, part: Part, needs_ad: Bool) -> [Token] {
+pub spec fn of_part(part: Part) -> [Token] {
+  opaque
+
+  claim result.size <= 4 and (result.size == 0 or result[0] is :part(_) | :ordinal_word(_))
+  claim every token in result { token.is_printed() } by { cases part }
+
+  match part {
+    :whole => []
+    :early | :mid | :late => [:part(part)]
+    :first_half => [:ordinal_word(1), :half, :of, :the]
+    :second_half => [:ordinal_word(2), :half, :of, :the]
+    :first_quarter => [:ordinal_word(1), :quarter, :of, :the]
+    :second_quarter => [:ordinal_word(2), :quarter, :of, :the]
+    :third_quarter => [:ordinal_word(3), :quarter, :of, :the]
+    :fourth_quarter => [:ordinal_word(4), :quarter, :of, :the]
+  }
+}
+
+pub spec fn of_name(name: Name, needs_ad: Bool) -> [Token] {
   opaque
 
   claim 0 < result.size <= 4
-    and result[0] is not :question_mark | :negation | :before | :after | :undated
+    and result[0] is :number(_) | :plural(_) | :ordinal(_) | :month(_) | :era(_)
   claim every token in result { token.is_printed() } by { cases name }
 
-  third = only_if(part is not :whole, :part(part))
   ad = only_if(needs_ad, :era(:ad))
-  prove every token in third + ad { token.is_printed() }
+  prove every token in ad { token.is_printed() }
   match name {
     :day(year, month, day) => [Token.number(day), :month(month.clamp(1, 12))] + ad + [:number(year)]
     :month(year, month) => [Token.month(month)] + ad + [:number(year)]
-    :year(year) => third + ad + [:number(year)]
-    :plural(year) => third + ad + [:plural(year)]
-    :ordinal(number, scale) => third + [:ordinal(number), :scale(scale)] + ad
+    :year(year) => ad + [:number(year)]
+    :plural(year) => ad + [:plural(year)]
+    :ordinal(number, scale) => [Token.ordinal(number), :scale(scale)] + ad
     else => [:number(0)]  // No unit has such a name.
   }
 }
@@ -223,11 +241,12 @@ proof fn term_is_read_back(term: Term, follows_bc: Bool, list: [Token]) {
       and draft == draft_of(inclusive, era_of(term.unit, follows_bc))
       and size == of_term(term, follows_bc).size by {
     unfold of_term(term, follows_bc)
-    unfold of_name(name_of(term.unit), part_of(term.unit), era_of(term.unit, follows_bc) == :ad)
+    unfold of_part(part_of(term.unit))
+    unfold of_name(name_of(term.unit), era_of(term.unit, follows_bc) == :ad)
     unfold name_of(term.unit)
     cases name_of(term.unit),
       term.qualifiers.is_approximate,
-      part_of(term.unit) is :whole,
+      of_part(part_of(term.unit)).size,
       era_of(term.unit, follows_bc) == :ad
   }
 }

@@ -131,7 +131,8 @@ inline fn write_term(edit out: Text, day: Int, meaning: Meaning, follows_bc: Boo
 fn write_other_unit(edit out: Text, day: Int, precision: Precision, needs_ad: Bool) {
   require -(1 << 32) < day < 1 << 32
   claim if is_named(day) {
-    out == old out + name_text(name_at(day, precision), part_at(day, precision), needs_ad)
+    out
+      == old out + part_text(part_at(day, precision)) + name_text(name_at(day, precision), needs_ad)
   }
 
   year = calendar.year_containing(day)
@@ -203,7 +204,8 @@ inline fn write_third(edit out: Text, passed: Int, length: Int) {
 }
 
 fn write_half(edit out: Text, year: Int, length: Int) {
-  require -(1 << 32) < year < 1 << 32, length > 0
+  require -(1 << 32) < year < 1 << 32, length is 100 | 1000
+  claim out == old out + part_text(half_of_block(year, length))
 
   is_first = place_in_block(year, length) < length / 2
   if is_first { out.add("first half of the ") } else { out.add("second half of the ") }
@@ -211,6 +213,7 @@ fn write_half(edit out: Text, year: Int, length: Int) {
 
 fn write_quarter(edit out: Text, year: Int) {
   require -(1 << 32) < year < 1 << 32
+  claim out == old out + part_text(quarter_of_century(year))
 
   match place_in_block(year, 100) / 25 {
     0 => out.add("first quarter of the ")

@@ -142,6 +142,14 @@ proof fn space_adds_no_token(template: Template, labeled: [Token], at: Size) {
   require at < template.text.size, template.text[at] == ' ', template.starts_with(labeled, at)
 
   claim template.starts_with(labeled, at + 1)
+
+  prove every text: List<u8> {
+    if tokens.are_alike(text, template.text) {
+      tokens.token_list(text[at..]) == tokens.token_list(text[at + 1..])
+    }
+  } by {
+    tokens.space_is_skipped(text[at..])
+  }
 }
 
 proof fn token_comes_next(
@@ -263,8 +271,8 @@ proof fn draft_is_filled(list: [Token], labeled: [Token], pairs: Pairs) {
   }
 
   lead = Int(reader.token_at(labeled, 0) is :about | :letter_c)
-  has_hyphen = reader.token_at(labeled, lead + 1) is :dash
-  start = if reader.token_at(labeled, lead) is :part(_) { lead + 1 + Int(has_hyphen) } else { lead }
+  prove reader.first_part(list[lead..]) == reader.first_part(labeled[lead..])
+  start = lead + reader.first_part(labeled[lead..]).1
   name_is_filled(list[start..], labeled[start..], pairs)
 }
 

@@ -82,12 +82,9 @@ pub fn first_draft(list: [Token]) -> (Draft, Size)? {
   claim if result is some((_, size)) { size <= list.size }
 
   is_approximate = token_at(list, 0) is :about | :letter_c
-  var at = Int(is_approximate), part = Part.whole
-  if token_at(list, at) is :part(third) {
-    part = third
-    at += if token_at(list, at + 1) is :dash { 2 } else { 1 }
-  }
-
+  var at = Int(is_approximate)
+  (part, part_size) = first_part(list[at..])
+  at += part_size
   (name, leading_era, name_size) = try first_name(list[at..])
   at += name_size
   var era = leading_era
@@ -102,10 +99,23 @@ pub fn first_draft(list: [Token]) -> (Draft, Size)? {
   (Draft { offset: 0, qualifiers, part, name, era, has_leading_era }, at + Int(is_doubted))
 }
 
+pub fn first_part(list: [Token]) -> (Part, Size) {
+  claim result.1 <= list.size
+
+  match (token_at(list, 0), token_at(list, 1), token_at(list, 2), token_at(list, 3)) {
+    (:part(third), :dash, _, _) if not third.is_half_or_quarter() => (third, 2)
+    (:part(third), _, _, _) if not third.is_half_or_quarter() => (third, 1)
+    (:ordinal_word(number), noun, :of, :the) if counted_part(number, noun) is some(part) =>
+      (part, 4)
+    else => (:whole, 0)
+  }
+}
+
 pub fn first_name(list: [Token]) -> (Name, Era?, Size)? {
   claim if result is some((_, _, size)) {
     0 < size <= list.size
       and list[0] is :number(_) | :plural(_) | :ordinal(_) | :iso_day(_, _, _) | :month(_) | :era(_)
+      and not (list[0] is :ordinal(_) and token_at(list, 1) is :half | :quarter)
   }
 
   match (
@@ -158,5 +168,25 @@ proof fn range_ignores_offsets(first: Draft, last: Draft, joint: Joint) {
   if completion_of(first, last) is some((start, end)) {
     term_ignores_offset(start)
     term_ignores_offset(end)
+    long_dash_changes_no_range(first, last, joint)
+  }
+}
+
+// A range that's read after a hyphen is the same after any other joint.
+proof fn long_dash_changes_no_range(first: Draft, last: Draft, joint: Joint) {
+  claim if Outline.range(first, last).phrase() is not none {
+    completion_of(first, last) is some(drafts) and completed(first, last, joint) == drafts
+  }
+
+  if completion_of(first, last) is some((start, end)) { shorter_year_is_backwards(start, end) }
+}
+
+proof fn shorter_year_is_backwards(start: Draft, end: Draft) {
+  claim if (start.name, end.name) is (:year(from), :year(to))
+      and to < from
+      and start.era != :bc
+      and term_of(start) is some(first)
+      and term_of(end) is some(last) {
+    not units.are_in_order(first.unit, last.unit)
   }
 }

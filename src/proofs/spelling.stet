@@ -8,6 +8,14 @@ pub table standard_word(token: Token) -> Str {
   :part(:early)       => "early"
   :part(:mid)         => "mid"
   :part(:late)        => "late"
+  :ordinal_word(1)    => "first"
+  :ordinal_word(2)    => "second"
+  :ordinal_word(3)    => "third"
+  :ordinal_word(4)    => "fourth"
+  :half               => "half"
+  :quarter            => "quarter"
+  :of                 => "of"
+  :the                => "the"
   :scale(:century)    => "century"
   :scale(:millennium) => "millennium"
   :era(:bc)           => "BC"
@@ -57,7 +65,9 @@ pub spec fn Token.is_printed(self) -> Bool {
   match self {
     :number(_) | :plural(_) | :ordinal(_) | :month(_) | :scale(_) | :era(_) => true
     :about | :question_mark | :before | :after | :negation | :conjunction | :to | :undated => true
-    :part(part) => part is not :whole
+    :half | :quarter | :of | :the => true
+    :part(part) => part is :early | :mid | :late
+    :ordinal_word(number) => 1 <= number <= 4
     else => false
   }
 }
@@ -120,6 +130,8 @@ pub proof fn space_is_skipped(text: [u8]) {
   require 0 < text.size <= Size.max_items(), text[0] == ' '
 
   claim token_list(text) == token_list(text[1..])
+
+  prove text[space_size(text)..] == text[1..][space_size(text[1..])..]
 }
 
 pub proof fn first_token_starts_the_list(text: [u8]) {
@@ -196,7 +208,7 @@ proof fn same_word_is_same_token(a: [u8], b: [u8], size: Int) {
 
   require size == a.size or not is_in_word(a[size]), size == b.size or not is_in_word(b[size])
 
-  claim first_token(a) == first_token(b)
+  claim word_token(a) == word_token(b)
 
   prove every end in 0..size + 1 { letters_before(a, end) == letters_before(b, end) }
 }
@@ -207,6 +219,14 @@ const checked_words: CheckedWords = CheckedWords.of([
   :part(:early),
   :part(:mid),
   :part(:late),
+  :ordinal_word(1),
+  :ordinal_word(2),
+  :ordinal_word(3),
+  :ordinal_word(4),
+  :half,
+  :quarter,
+  :of,
+  :the,
   :scale(:century),
   :scale(:millennium),
   :era(:bc),
@@ -240,5 +260,5 @@ fn CheckedWords.of(list: [Token]) -> CheckedWords {
 
 fn is_word_right(token: Token) -> Bool {
   word = standard_word(token).bytes
-  (every at in 0..word.size { word[at].is_letter() }) and first_token(word) == (token, word.size)
+  (every at in 0..word.size { word[at].is_letter() }) and word_token(word) == (token, word.size)
 }

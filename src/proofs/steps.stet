@@ -252,6 +252,7 @@ fn ends_in(outline: Outline, limits: Limits) -> (Draft?, Draft?)? {
 
 fn completed_range(first: Draft, last: Draft, limits: Limits) -> (Draft, Draft)? {
   if first.era == :bc and last.era is none { return none }
+  if last.part.is_half_or_quarter() { return none }
   if first.qualifiers.is_exclusive or last.qualifiers.is_exclusive { return none }
   var start = Draft { ..first, era: first.era else last.era }
   var end = Draft { ..last, era: last.era else first.era }

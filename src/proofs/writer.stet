@@ -20,20 +20,20 @@ spec fn term_text(day: NamedDay, meaning: Meaning, follows_bc: Bool) -> [u8] {
   year = calendar.calendar_day(day).year
   needs_ad = year > 0 and (year < 1000 or follows_bc)
   text_if(meaning.qualifiers.is_approximate, "about ")
-    + name_text(name_at(day, meaning.precision), part_at(day, meaning.precision), needs_ad)
+    + part_text(part_at(day, meaning.precision))
+    + name_text(name_at(day, meaning.precision), needs_ad)
     + text_if(year < 0, " BC")
     + text_if(meaning.qualifiers.is_doubted, "?")
 }
 
-spec fn name_text(name: Name, part: Part, needs_ad: Bool) -> [u8] {
+spec fn name_text(name: Name, needs_ad: Bool) -> [u8] {
   ad = text_if(needs_ad, "AD ")
   match name {
     :day(year, month, day) => decimal(day) + " " + month_text(month) + ad + decimal(year)
     :month(year, month) => month_text(month) + ad + decimal(year)
-    :year(year) => part_text(part) + ad + decimal(year)
-    :plural(year) => part_text(part) + ad + decimal(year) + "s"
-    :ordinal(number, scale) => part_text(part)
-      + decimal(number)
+    :year(year) => ad + decimal(year)
+    :plural(year) => ad + decimal(year) + "s"
+    :ordinal(number, scale) => decimal(number)
       + tokens.ordinal_suffix(number)
       + (if scale is :century { " century".bytes } else { " millennium".bytes })
       + text_if(needs_ad, " AD")
@@ -85,18 +85,27 @@ proof fn pairs_spell_the_number(number: Int) {
   }
 }
 
-proof fn name_is_spelled(name: Name, part: Part, needs_ad: Bool) {
-  spec list = wording.of_name(name, part, needs_ad)
-  claim spelled(list) == name_text(name, part, needs_ad) by {
+proof fn part_is_spelled(part: Part) {
+  spec list = wording.of_part(part)
+  claim part_text(part) == if list.size == 0 { "".bytes } else { spelled(list) + " " } by {
+    unfold wording.of_part(part)
+    tokens.short_list_is_spelled(list)
+    cases part
+  }
+}
+
+proof fn name_is_spelled(name: Name, needs_ad: Bool) {
+  spec list = wording.of_name(name, needs_ad)
+  claim spelled(list) == name_text(name, needs_ad) by {
     prove every month in 1..13 {
       month_text(month) == tokens.Token.month(month).spelling() + " "
     } by {
       cases month
     }
 
-    unfold wording.of_name(name, part, needs_ad)
+    unfold wording.of_name(name, needs_ad)
     tokens.short_list_is_spelled(list)
-    cases name, part, needs_ad
+    cases name, needs_ad
   }
 }
 
@@ -122,8 +131,23 @@ spec fn part_at(day: NamedDay, precision: Precision) -> Part {
     :third_of_decade => third_of_block(date.year, 10)
     :third_of_century => third_of_block(date.year, 100)
     :third_of_millennium => third_of_block(date.year, 1000)
+    :half_of_century => half_of_block(date.year, 100)
+    :half_of_millennium => half_of_block(date.year, 1000)
+    :quarter_of_century => quarter_of_century(date.year)
     else => :whole
   }
+}
+
+spec fn half_of_block(year: Int, length: Int) -> Part {
+  has_low_digits = year.abs() % max(length, 1) < length / 2
+  if has_low_digits == (year >= 0) { :first_half } else { :second_half }
+}
+
+spec fn quarter_of_century(year: Int) -> Part {
+  passed = if year < 0 { 99 - year.abs() % 100 } else { year % 100 }
+  if passed < 25 { return :first_quarter }
+  if passed < 50 { return :second_quarter }
+  if passed < 75 { :third_quarter } else { :fourth_quarter }
 }
 
 spec fn third_of_block(year: Int, length: Int) -> Part {
@@ -162,6 +186,7 @@ proof fn inner_month_names_the_block(
   spec months = units.named_months(scale, first, part)
 
   require year != 0,
+    scale.has(part),
     units.is_no_later(months.0, (year, month)),
     units.is_no_later((year, month), months.1)
 
@@ -170,8 +195,12 @@ proof fn inner_month_names_the_block(
     and (year < 1000) == (first < 1000)
 
   claim part is :whole
-    or part
-      == if scale is :year { third_after(month - 1, 12) } else { third_of_block(year, scale.years) }
+    or part == match part {
+      _ if part.is_half() => half_of_block(year, scale.years)
+      _ if part.is_quarter() => quarter_of_century(year)
+      _ if scale is :year => third_after(month - 1, 12)
+      else => third_of_block(year, scale.years)
+    }
 }
 
 proof fn term_is_spelled(term: Term, day: NamedDay, meaning: Meaning, follows_bc: Bool) {
@@ -183,9 +212,11 @@ proof fn term_is_spelled(term: Term, day: NamedDay, meaning: Meaning, follows_bc
   inner_day_names_the_unit(term, day)
   (name, part) = (wording.name_of(term.unit), wording.part_of(term.unit))
   needs_ad = wording.era_of(term.unit, follows_bc) == :ad
-  name_is_spelled(name, part, needs_ad)
+  part_is_spelled(part)
+  name_is_spelled(name, needs_ad)
+  tokens.spellings_join(wording.of_part(part), wording.of_name(name, needs_ad))
   qualifiers_are_spelled(
-    wording.of_name(name, part, needs_ad),
+    wording.of_part(part) + wording.of_name(name, needs_ad),
     term.qualifiers,
     wording.year_of(term.unit) < 0,
   )
