@@ -69,6 +69,9 @@ pub fn read_phrase(text: [u8]) -> Phrase fails Unreadable {
   // However it's worded, an end that could be BC is only taken as AD if the text says "AD" or "CE".
   claim if succeeds and result.needs_ad() { tokens.token_list(text).has(:era(:ad)) }
 
+  // However it's worded, no doubt is lost.
+  claim if succeeds { result.keeps(doubts_in(tokens.token_list(text))) }
+
   var scanner = Scanner.new(text)
   offset = scanner.start
   is_bracketed = scanner.accept(:opening_bracket)
@@ -112,7 +115,56 @@ fn Phrase.needs_ad(self) -> Bool {
 
 spec fn has_ad_ahead(scanner: Scanner) -> Bool { scanner.upcoming().has(:era(:ad)) }
 
+// A "c." isn't counted as an "about" here, since it can also mean "century".
+spec data Doubts { has_about: Bool, has_question_mark: Bool, has_probably: Bool }
+
+spec fn doubts_in(list: [Token]) -> Doubts {
+  Doubts {
+    has_about: list.has(:about),
+    has_question_mark: list.has(:question_mark),
+    has_probably: list.has(:probably),
+  }
+}
+
+// Whether each "about" or "?" is on some end, and a "probably" is on every end that isn't open.
+spec fn Phrase.keeps(self, doubts: Doubts) -> Bool {
+  (start, end) = (@start?.qualifiers else Qualifiers {}, @end?.qualifiers else Qualifiers {})
+  (not doubts.has_about or start.is_approximate or end.is_approximate)
+    and (not (doubts.has_question_mark or doubts.has_probably)
+      or start.is_doubted
+      or end.is_doubted)
+    and (not doubts.has_probably
+      or ((@start is none or start.is_doubted) and (@end is none or end.is_doubted)))
+}
+
+// The kinds of doubt that were ahead of the scanner, and no longer are.
+spec fn doubts_passed(before: Scanner, after: Scanner) -> Doubts {
+  (had, has) = (doubts_in(before.upcoming()), doubts_in(after.upcoming()))
+  Doubts {
+    has_about: had.has_about and not has.has_about,
+    has_question_mark: had.has_question_mark and not has.has_question_mark,
+    has_probably: had.has_probably and not has.has_probably,
+  }
+}
+
+spec fn Draft.keeps(self, doubts: Doubts) -> Bool {
+  (not doubts.has_about or @qualifiers.is_approximate)
+    and (not doubts.has_question_mark or @qualifiers.is_doubted)
+    and not doubts.has_probably
+}
+
+spec fn passes_no_doubt(before: Scanner, after: Scanner) -> Bool {
+  doubts_in(before.upcoming()) == doubts_in(after.upcoming())
+}
+
 fn read_ends(edit scanner: Scanner) -> Phrase fails Unreadable {
+  claim if succeeds { result.keeps(doubts_passed(old scanner, scanner)) }
+  claim if succeeds and result.needs_ad() { has_ad_ahead(old scanner) }
+  claim if (old scanner).token is not :undated
+      and outline_of((old scanner).upcoming())?.phrase() is some(said) {
+    succeeds and result == said and scanner.token is :end
+  }
+
   is_doubted = scanner.accept(:probably)
   phrase = if starts_limit(scanner.token) {
     read_limits(edit scanner)
@@ -134,6 +186,8 @@ fn doubted(end: Term?) -> Term? {
 
 fn read_term_or_range(edit scanner: Scanner) -> Phrase fails Unreadable {
   claim if succeeds and result.needs_ad() { has_ad_ahead(old scanner) }
+  claim if succeeds { result.keeps(doubts_passed(old scanner, scanner)) }
+  claim if succeeds { result.start is not none or result.end is not none }
   claim if term_or_range_outline((old scanner).upcoming())?.phrase() is some(said) {
     succeeds and result == said and scanner.token is :end
   }
@@ -268,6 +322,8 @@ fn completed_end(first: Name, last: Draft, joint: Joint) -> Name fails Unreadabl
 
 fn read_limits(edit scanner: Scanner) -> Phrase fails Unreadable {
   claim if succeeds and result.needs_ad() { has_ad_ahead(old scanner) }
+  claim if succeeds { result.keeps(doubts_passed(old scanner, scanner)) }
+  claim if succeeds { result.start is not none or result.end is not none }
   claim if limits_outline((old scanner).upcoming())?.phrase() is some(said) {
     succeeds and result == said and scanner.token is :end
   }
@@ -295,6 +351,7 @@ fn read_limits(edit scanner: Scanner) -> Phrase fails Unreadable {
 
 fn read_limit(edit scanner: Scanner) -> (Side, Draft) fails Unreadable {
   claim if succeeds and (result.1.era == :ad or has_ad_ahead(scanner)) { has_ad_ahead(old scanner) }
+  claim if succeeds { result.1.keeps(doubts_passed(old scanner, scanner)) }
   claim if first_limit((old scanner).upcoming()) is some((side, written, size)) {
     succeeds
       and result.0 == side
@@ -337,6 +394,7 @@ fn trailing_side(scanner: Scanner) -> Side? {
 // The end of "June 12-15, 1850" shares its start's month.
 fn read_draft(edit scanner: Scanner, shared_month: Month? = none) -> Draft fails Unreadable {
   claim if succeeds and (result.era == :ad or has_ad_ahead(scanner)) { has_ad_ahead(old scanner) }
+  claim if succeeds { result.keeps(doubts_passed(old scanner, scanner)) }
   claim if first_draft((old scanner).upcoming()) is some((written, size))
       and (shared_month is none or size == (old scanner).upcoming().size) {
     succeeds
@@ -368,6 +426,7 @@ fn read_part(edit scanner: Scanner) -> (Part, Bool) {
   spec expected = first_part((old scanner).upcoming())
   spec rest = (old scanner).upcoming()[expected.1..]
   claim if has_ad_ahead(scanner) { has_ad_ahead(old scanner) }
+  claim passes_no_doubt(old scanner, scanner)
   claim if first_name(rest) is not none {
     result == (expected.0, false) and scanner.upcoming() == rest
   }
@@ -424,6 +483,7 @@ fn read_name(edit scanner: Scanner, edit era: Era?) -> Name fails Unreadable {
     old era == :ad or has_ad_ahead(old scanner)
   }
 
+  claim if succeeds { passes_no_doubt(old scanner, scanner) }
   claim if old era is none and first_name((old scanner).upcoming()) is some((name, its_era, size)) {
     succeeds
       and result == name
@@ -472,6 +532,8 @@ fn as_digits(token: Token) -> Token {
 
 // Reads the rest of "June 1850" or "June 12, 1850".
 fn read_after_month(edit scanner: Scanner, month: Month, edit era: Era?) -> Name fails Unreadable {
+  claim if succeeds { passes_no_doubt(old scanner, scanner) }
+
   // "September 4,476" could be a day in 476 or a month in 4476.
   if scanner.token is :grouped(_) { fail :unexpected(scanner.start) }
 

@@ -78,7 +78,7 @@ test "a damaged word is refused, or is a date that survives printing" (sample: S
   }
 }
 
-// The proofs start from what the parser read, so this checks that it reads every doubt.
+// The proofs only say that a doubt is on some end, and don't cover "c.". This checks which end.
 test "no wording loses an end's about or question mark" {
   (opening, joint) = each(
     ("", "-"),
@@ -86,6 +86,8 @@ test "no wording loses an end's about or question mark" {
     ("between ", " and "),
     ("after ", ", before "),
     ("not before ", " and not after "),
+    ("post-", " and pre-"),
+    ("", " or later, by "),
   )
   (first, last) = each(
     ("1850", "1860"),
@@ -93,7 +95,25 @@ test "no wording loses an end's about or question mark" {
     ("17th c.", "19th c."),
     ("June 5th, 1850", "1850-08-24"),
     ("500 BCE", "79 CE"),
+    ("last quarter of the fifteenth-century", "2nd half 17th c."),
   )
+  check_doubts(opening, first, joint, last)
+}
+
+test "nor does a range whose ends share words" {
+  (first, last) = each(
+    ("1851", "7"),
+    ("1901", "05"),
+    ("June 12", "15, 1850"),
+    ("5 June", "12 July 1850"),
+    ("June 5th", "July 12th, 1850"),
+    ("2nd", "3rd quarter 18th century"),
+    ("17th", "first half 18th century"),
+  )
+  check_doubts("", first, "–", last)
+}
+
+fn check_doubts(opening: Str, first: Str, joint: Str, last: Str) {
   for (about, doubt) in [("ca. ", ""), ("c. ", ""), ("", "?"), ("around ", " (?)")] {
     start = Date.parse("{opening}{about}{first}{doubt}{joint}{last}").earliest()
     end = Date.parse("{opening}{first}{joint}{about}{last}{doubt}").latest()
