@@ -217,10 +217,12 @@ fn numeric_token(text: [u8]) -> (Token, Size) {
 inline fn with_suffix(number: Number, rest: [u8]) -> (Token, Size) {
   claim result.1 <= rest.size
 
+  // Most numbers have no suffix, so this saves trying each one.
+  if rest.is_empty() or rest[0] is ' ' | '-' | ',' { return (:number(number), 0) }
   if starts_with_word(rest, "s") { return (:plural(number), 1) }
   if starts_with_word(rest, "'s") { return (:plural(number), 2) }
   if starts_with_word(rest, "’s") { return (:plural(number), "’s".size) }
-  for suffix in ["st", "nd", "rd", "th"] {
+  for suffix in ["th", "st", "nd", "rd"] {
     if starts_with_word(rest, suffix) { return (:ordinal(number), suffix.size) }
   }
 
@@ -260,8 +262,8 @@ fn word_token(text: [u8]) -> (Token, Size) {
 // These start with letters that mean nothing on their own.
 fn hyphenated_token(text: [u8]) -> (Token, Size) {
   if starts_with_word(text, "twenty-first") { return (:ordinal_word(21), "twenty-first".size) }
-  if starts_no_case(text, "pre-") { return (:before, "pre-".size) }
-  if starts_no_case(text, "post-") { return (:after, "post-".size) }
+  if text.starts_with_no_case_ascii("pre-") { return (:before, "pre-".size) }
+  if text.starts_with_no_case_ascii("post-") { return (:after, "post-".size) }
   (:unknown, 0)
 }
 
@@ -287,11 +289,9 @@ fn thousands_group(text: [u8]) -> Number? {
 inline fn starts_with_word(text: [u8], word: Str) -> Bool {
   claim if result { word.size <= text.size }
 
-  starts_no_case(text, word) and not (text.get(word.size) is some(next) and next.is_letter())
-}
-
-inline fn starts_no_case(text: [u8], prefix: Str) -> Bool {
-  text.size >= prefix.size and text[..prefix.size].equals_no_case_ascii(prefix)
+  text.size >= word.size
+    and text[..word.size].equals_no_case_ascii(word)
+    and not (text.get(word.size) is some(next) and next.is_letter())
 }
 
 table meaning(word: [u8]) -> Token {
