@@ -44,13 +44,20 @@ demo/main.stet is a longer example, which `stet run demo/main.stet` builds and r
 |-|-|
 | Units | `12 June 1850`, `June 12, 1850`, `1850-06-12`, `Jun. 1850`, `1850`, `1850s`, `1800s`, `19th century`, `2nd millennium` |
 | Thirds | `early 1920`, `mid-1920s`, `late 18th c.` |
+| Halves and quarters | `second half of the 19th century`, `1st half 2nd millennium BC`, `last quarter of the 1700s` |
+| Spelled ordinals | `fifth century BC`, `mid-nineteenth-century`, and so on up to `twenty-first century` |
 | Eras | `44 BC`, `30,000 BCE`, `AD 79`, `79 CE` |
-| Doubts | `about 1920`, `c. 1920`, `ca. 1920`, `circa 1920`, `around 1920`, `1920?`, `1920 (?)` |
-| Ranges | `1850 to 1860`, `1850-60`, `between 1850 and 1860`, `500-450 BC`, `late 17th-early 18th century` |
-| Limits | `before 1850`, `after 1850`, `not before 1850`, `not after 1850`, `after 1800 and before 1850` |
-| No date | `undated`, `unknown`, `n.d.` |
+| Doubts | `about 1920`, `c. 1920`, `ca. 1920`, `circa 1920`, `around 1920`, `1920?`, `1920 (?)`, `probably 1920`, `possibly 1920` |
+| Ranges | `1850 to 1860`, `1850-60`, `between 1850 and 1860`, `500-450 BC`, `late 17th-early 18th century`, `2nd-3rd quarter 18th century`, `June 12-15, 1850`, `5 June-12 July 1850` |
+| Ranges that need an en or em dash | `1905–10`, `1901–05`, `1851–7` |
+| Limits | `before 1850`, `after 1850`, `not before 1850`, `not after 1850`, `after 1800 and before 1850`, `pre-1850`, `post-1850`, `by 1850`, `1850 or later`, `1850 or earlier` |
+| No date | `undated`, `unknown`, `n.d.`, `no date` |
 
-The calendar runs from 79,999 BC to AD 9999, which is about all that the word has room for. A phrase with an unknown word is refused, and so is one that would need a guess, such as "the 20s" or "1901-05". In a range, a leading "about" and a trailing "?" apply to both ends. The 1700s are 1700 to 1799, and print as "18th century" so that nobody takes them for a decade.
+The calendar runs from 79,999 BC to AD 9999, which is about all that the word has room for. A phrase with an unknown word is refused, and so is one that would need a guess, such as "the 20s" or "1901-05". In a range, a leading "about" and a trailing "?" apply to both ends. The 1700s are 1700 to 1799, and print as "18th century" so that nobody takes them for a decade. Square brackets around the whole phrase and a full stop at its end are ignored, and a no-break space is a space.
+
+**Two kinds of range may not mean what their writer did,** and are read with no warning:
+- "480-70 BC" ends in 70 BC, since BC years are never short. Write "480-470 BC".
+- "1890s-1900s" runs to 1999, since the 1900s are a century. Write "1890-1909".
 
 | Unit | Early, mid and late | "About" adds to each side | Or to each side of a third |
 |-|-|-|-|
@@ -60,6 +67,14 @@ The calendar runs from 79,999 BC to AD 9999, which is about all that the word ha
 | Decade | 0-3, 4-6, 7-9 | 10 years | 5 years |
 | Century | 00-33, 34-66, 67-99 | 25 years | 15 years |
 | Millennium | 000-333, 334-666, 667-999 | 250 years | 150 years |
+
+| Part | Years | "About" adds to each side |
+|-|-|-|
+| Quarter of a century | 00-24, 25-49, 50-74, 75-99 | 10 years |
+| Half of a century | 00-49, 50-99 | 20 years |
+| Half of a millennium | 000-499, 500-999 | 200 years |
+
+Parts run in order of time, so the first quarter of the 5th century BC is 499 to 475 BC. There's no year 0, so the first half of the 1st century is AD 1 to 49.
 
 Round years BC are taken as rounded: "about 500 BC" adds 50 years, and "about 3000 BC" adds 500.
 
@@ -79,7 +94,7 @@ bench/main.stet times a catalog of ten million records in no order. For a whole 
 That's 0.8 s in all, or 2.3 s on one core. It peaks at about 205 MB, of which the dates are 80 MB and the longest list of matches is nearly as much.
 
 - A search makes two or three comparisons of each word, in vector registers, and is limited by the speed of memory. src/words.stet has the layout.
-- The common wordings in src/patterns.stet are parsed by looking up their shape. Any other takes about six times as long.
+- The common wordings in src/patterns.stet are parsed by looking up their shape. Any other, such as a half or a quarter, takes about six times as long.
 - `from_word` checks dates from about 5200 BC to AD 3000 by table, and takes 20 times as long outside those years.
 
 ## What's proved
@@ -87,13 +102,15 @@ These hold for every input, and are proved of the fast code itself.
 
 **Parsing and printing**
 - Printing any date and parsing the text gives the same word.
-- A date gains no precision in print. Its text has the very units, "about"s and "?"s that the parser read in the record. That the parser reads them all, in any wording, is only tested.
+- A date gains no precision in print. Its text has the very units, "about"s and "?"s that the parser read in the record, so a half or quarter prints as that half or quarter.
+- In any wording, an "about", "ca.", "circa", "around" or "?" is kept on at least one end, and "probably" or "possibly" puts a "?" on every end that isn't open. Which end keeps it is only tested, and so is "c.".
 - `Date.parse` keeps the units and qualifiers that it read. Its shortcuts give just what the general parser does, for any text.
 - If a date starts BC and its end's year could be BC too, that end is only taken as AD if the text says "AD" or "CE".
 - Every `Date` is valid: each end is open or is that of some phrase, and the two are in order. `from_word` takes back exactly those words, unchanged.
 
 **Days**
-- Days are numbered with none skipped or repeated, and each unit and third covers the days in the table above.
+- Days are numbered with none skipped or repeated, and each unit, third, half and quarter covers the days in the tables above.
+- The halves of a century or millennium, and the quarters of a century, cover it exactly, with no day missed or shared.
 - Without "about", an end is on its unit's edge, or on the next day out for "before" and "after". "About" only ever moves it outward, by its precision's margin.
 - `earliest` and `latest` give that day, with the end's own precision and qualifiers, and give none just for an open end.
 - `Period.years` runs from 1 January of its first year to 31 December of its last. It refuses only years that are out of order or not in the calendar.
@@ -114,10 +131,10 @@ Two tables are checked when the package is built, and the proofs start from thos
 The claims are on the public functions, on src/reader.stet's `read_phrase`, in proofs/laws.stet, and at the ends of src/calendar.stet, src/units.stet and src/bounds.stet. The rest of proofs/ and src/proofs/ is steps toward them.
 
 ## What's only tested
-- That a wording which the package doesn't print means what a person would take it for, as "ca.", "BCE", "1700s" and "1850-60" do, and that unclear phrases are refused with the right reason. The proofs take the general parser's word for those.
+- That a wording which the package doesn't print means what a person would take it for, as "ca.", "BCE", "1700s", "1851–7" and "by 1850" do, and that unclear phrases are refused with the right reason and offset. The proofs take the general parser's word for those.
 - That `Period.parse` gives the days of the date that `Date.parse` does.
 - That the printed wording is the English that's shown here. The proofs only say that it reads back. Every unit of the calendar is tried, with every qualifier (for single days, those of 100 BC to AD 2100).
-- That the margins have the sizes in the table above, and which years count as rounded.
+- That the margins have the sizes in the tables above, and which years count as rounded.
 - That stored words never change. tests/stored_words.tests pins one for each precision, margin, qualifier and open end, and test/every_unit.stet pins a digest of every unit's words.
 - That no entry fails the build's checks, so that common phrases and words do take the fast paths.
 - That the calls other than `Date.parse` end. Most of the catalog calls are tried on millions of dates.
