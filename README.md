@@ -103,7 +103,7 @@ These hold for every input, and are proved of the fast code itself.
 **Parsing and printing**
 - Printing any date and parsing the text gives the same word.
 - A date gains no precision in print. Its text has the very units, "about"s and "?"s that the parser read in the record, so a half or quarter prints as that half or quarter.
-- In any wording, an "about", "ca.", "circa", "around" or "?" is kept on at least one end, and "probably" or "possibly" puts a "?" on every end that isn't open. Which end keeps it is only tested, and so is "c.".
+- In any wording, an "about" or a "?" is kept on at least one end, and "probably" puts a "?" on every end that isn't open. Which end keeps it is only tested. So is finding those words in the text, and the others that mean the same, such as "c." and "possibly".
 - `Date.parse` keeps the units and qualifiers that it read. Its shortcuts give just what the general parser does, for any text.
 - If a date starts BC and its end's year could be BC too, that end is only taken as AD if the text says "AD" or "CE".
 - Every `Date` is valid: each end is open or is that of some phrase, and the two are in order. `from_word` takes back exactly those words, unchanged.

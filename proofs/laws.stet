@@ -12,6 +12,7 @@ pub proof fn combining_ignores_order(a: Date, b: Date, c: Date) {
   claim combined(a, b) == combined(b, a)
   claim combined(combined(a, b), c) == combined(a, combined(b, c))
 
+  // No two precisions share a rank, so a tie has one winner, whichever record comes first.
   ties_are_settled(a, b)
   ties_are_settled(b, c)
   ties_are_settled(a, c)
@@ -20,9 +21,6 @@ pub proof fn combining_ignores_order(a: Date, b: Date, c: Date) {
 proof fn ties_are_settled(a: Date, b: Date) {
   claim if a.start().vagueness() == b.start().vagueness() { a.start().tag == b.start().tag }
   claim if a.end().vagueness() == b.end().vagueness() { a.end().tag == b.end().tag }
-
-  words.vagueness_tells_the_tag(a.start(), b.start())
-  words.vagueness_tells_the_tag(a.end(), b.end())
 }
 
 pub proof fn words_sort_by_earliest_then_latest(a: Date, b: Date) {

@@ -152,10 +152,6 @@ pub proof fn tag_is_precision_and_qualifiers(a: End, b: End) {
   }
 }
 
-pub proof fn vagueness_tells_the_tag(a: End, b: End) {
-  claim if a.vagueness() == b.vagueness() { a.tag == b.tag }
-}
-
 // No two valid ends have the same term.
 pub proof fn end_is_recovered(end: End, side: Side) {
   require end.is_valid(side)

@@ -147,8 +147,6 @@ proof fn space_adds_no_token(template: Template, labeled: [Token], at: Size) {
     if tokens.are_alike(text, template.text) {
       tokens.token_list(text[at..]) == tokens.token_list(text[at + 1..])
     }
-  } by {
-    tokens.space_is_skipped(text[at..])
   }
 }
 

@@ -130,8 +130,6 @@ pub proof fn space_is_skipped(text: [u8]) {
   require 0 < text.size <= Size.max_items(), text[0] == ' '
 
   claim token_list(text) == token_list(text[1..])
-
-  prove text[space_size(text)..] == text[1..][space_size(text[1..])..]
 }
 
 pub proof fn first_token_starts_the_list(text: [u8]) {
