@@ -1,9 +1,10 @@
 # Notes
 
 ## Open questions
-The ticket for catalog wordings leaves these open. Each has the answer that the package gives today.
-- **Is the 7 of "AD 51–7" a short year?** Yes, so that ends in AD 57, as "1851–7" ends in 1857. It could be refused as backwards, as it is after a hyphen.
-- **Does "4th-first half 3rd century BC" start in the 4th century?** No. A bare "4th" counts halves there, so it's refused, and a curator has to write "4th century". It could count centuries where there's no such half.
+The ticket for years with hyphens leaves these open. Each has the answer that the package gives today.
+- **How should 1800 to 1809 print?** As "180-", since "1800s" is the whole century and "1800 to 1809" would gain precision. The same goes for "100-" to "190-". A wording such as "first decade of the 19th century" could be added instead, with no change to the stored words.
+- **Does "500 BC to 185-" need an "AD"?** No, since a year with hyphens is always AD. It could be refused, as "500 BC to 1850s" is.
+- **Does "185-186-" start in AD 185?** Yes, as "185-1860s" does, though its writer may have meant "185- to 186-". It could be refused.
 
 ## Rules that must always hold
 1. Printing a date and parsing the text gives the same word.
@@ -18,6 +19,7 @@ The ticket for catalog wordings leaves these open. Each has the answer that the 
 10. A phrase's word never changes, and nor does a word's meaning, since catalogs store it.
 11. The halves of a century or millennium, and the quarters of a century, cover it exactly, with no day missed or shared.
 12. No wording loses a doubt.
+13. By itself, a year with hyphens allows exactly the years that it could stand for.
 
 ## Other rules
 **Doubts and evidence**
@@ -32,21 +34,29 @@ The ticket for catalog wordings leaves these open. Each has the answer that the 
 - No calendar is converted. Every fourth year has a 29 February, so that a Julian date such as 29 February 1700 can be recorded.
 - "1700s" is a century, and the same one as "18th century". From "2000s" on it's a decade.
 - It's a century even beside a decade, so "1890s-1900s" runs to 1999, and "late 1900s-1910s" is refused as backwards.
+- "180-" is the decade 1800 to 1809, and "20--" is the century 2000 to 2099, whatever "1800s" and "2000s" mean.
 - BC blocks mirror AD ones, so the 5th century BC is 499 to 400 BC. The first century and millennium of each era are a year short.
 - A century has halves and quarters, a millennium has halves, and nothing else has either. They run in order of time, in BC too, and the one next to the missing year 0 is a year short.
 - "Last quarter" is the fourth, but "last half" is refused.
 
 **Ranges and limits**
 - A range that's written backwards is refused, even if the margins of an "about" would overlap.
-- In a range that ends in a half or quarter, a bare first to fourth at the start counts halves or quarters too. So does the 2 of "2-3rd quarter 18th century". One that's higher, or has its own part or era, as in "late 2nd-first half 3rd century", counts centuries or millennia.
+- In a range that ends in a half or quarter, a bare first to fourth at the start counts halves or quarters too. So does the 2 of "2-3rd quarter 18th century". One that's higher, or has its own part or era, as in "late 2nd-first half 3rd century", counts centuries or millennia. So "4th-first half 3rd century BC" is refused, since there's no fourth half.
 - A short second year stays in the first one's century, so "1890-15" is refused as backwards. It can have "AD" after it, as in "1066-87 AD", but not in front.
-- It can only be 12 or less after an en or em dash. There a single digit stays in the first year's decade, so "1858–3" is refused as backwards.
+- It can only be 12 or less after an en or em dash. There a single digit stays in the first year's decade, so "1858–3" is refused as backwards, and "AD 51–7" ends in AD 57.
 - BC years are never short: "480-70 BC" ends in 70 BC, as "332-30 BC" ends in 30 BC.
 - In "June 12-15, 1850" and "5 June-12 July 1850", both days are in the year given, so "28 December-3 January 1851" is refused as backwards.
 - "X or later", "X or earlier", "by X", "pre-X" and "post-X" can each be one of two limits, as in "post-1800 and by 1850". X can't be a range.
-- A range that starts BC has to give its end's era. So do limits if the end's year could be BC too: "after 500 BC and before 400" is refused, but "after 500 BC and before 1850" isn't.
+- A range that starts BC has to give its end's era. So do limits if the end's year could be BC too: "after 500 BC and before 400" is refused, but "after 500 BC and before 1850" isn't. A year with hyphens needs no era in either.
 - A number up to 31 after a month is only a year if it has its own era, so "August 24 to October AD 79" is refused.
 - A number with a comma in it can't come straight after a month, so "September 4,476" is refused.
+
+**Years with hyphens**
+- Three digits and one hyphen are a decade, and two digits and two hyphens are a century. The first digit can't be 0, and the hyphens can't be longer dashes or come after a space.
+- They're always AD. One can have "AD" or "CE" before or after it, but not "BC", and "185- to 100 BC" is refused as backwards.
+- A hyphen that has another date after it makes a range, so "185- 190" and "185- AD 190" are AD 185 to 190.
+- At the start of a range, one needs "to" or "and" after it. No dash will do, even after a space or a "?".
+- One lends the start of its range no era and no "century", so "17-18--" and "17th to 18--" are refused, as they are with "1800s".
 
 **Spelling**
 - A spelled ordinal goes wherever one in digits can, as in "June first, 1850".
