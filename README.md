@@ -59,6 +59,8 @@ The calendar runs from 79,999 BC to AD 9999, which is about all that the word ha
 - "480-70 BC" ends in 70 BC, since BC years are never short. Write "480-470 BC".
 - "1890s-1900s" runs to 1999, since the 1900s are a century. Write "1890-1909".
 
+In a range that ends in a half or quarter, a bare first to fourth at the start counts halves or quarters too, so "4th-first half 3rd century BC" is refused. If you mean a century, write "century" after the first ordinal: "4th century-first half 3rd century BC".
+
 | Unit | Early, mid and late | "About" adds to each side | Or to each side of a third |
 |-|-|-|-|
 | Day | | 7 days | |

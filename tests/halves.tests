@@ -122,6 +122,12 @@ test "a bare first to fourth counts what the end of its range does" {
   expect Date.parse("3rd-first quarter 4th century") fails :backwards
 }
 
+test "a start that's a century needs that word before a half" {
+  expect Date.parse("4th-first half 3rd century BC") fails :unexpected(0)
+  expect Date.parse("4th century-first half 3rd century BC").text()
+    == "4th century BC to first half of the 3rd century BC"
+}
+
 test "any other ordinal there counts centuries or millennia" {
   check(
     each("17th-first half 18th century", "17th-first half of the 1700s"),
