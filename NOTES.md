@@ -56,7 +56,7 @@ The ticket for years with hyphens leaves these open. Each has the answer that th
 - They're always AD. One can have "AD" or "CE" before or after it, but not "BC", and "185- to 100 BC" is refused as backwards.
 - A hyphen that has another date after it makes a range, so "185- 190" and "185- AD 190" are AD 185 to 190.
 - At the start of a range, one needs "to" or "and" after it. No dash will do, even after a space or a "?".
-- One lends the start of its range no era and no "century", so "17-18--" and "17th to 18--" are refused, as they are with "1800s".
+- "17th to 18--" starts in the 17th century, but "17-18--" is refused, since that 17 could also mean "17--".
 
 **Spelling**
 - A spelled ordinal goes wherever one in digits can, as in "June first, 1850".

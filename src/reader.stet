@@ -11,7 +11,7 @@ part proofs/outlines
 
 import ./bounds { Qualifiers, Side, Term }
 import ./calendar { Year }
-import ./tokens { CountedScale, Era, Number, Scanner, Token }
+import ./tokens { CountedScale, Era, HyphenScale, Number, Scanner, Token }
 import ./units { Month, Part, Scale, Unit }
 
 must not panic
@@ -41,6 +41,7 @@ pub type Name =
   | month(Number, Month)
   | year(Number)
   | plural(Number)
+  | hyphen_year(Number, HyphenScale)
   | ordinal(Number, CountedScale)
   // The rest can only start a range, whose end completes them.
   | lone_month(Month)                                // June to August 1850
@@ -66,8 +67,8 @@ pub fn read_phrase(text: [u8]) -> Phrase fails Unreadable {
     succeeds and result == said
   }
 
-  // However it's worded, an end that could be BC is only taken as AD if the text says "AD" or "CE".
-  claim if succeeds and result.needs_ad() { tokens.token_list(text).has(:era(:ad)) }
+  // However it's worded, an end that could be BC is only taken as AD if the text says so.
+  claim if succeeds and result.needs_ad() { says_ad(tokens.token_list(text)) }
 
   // However it's worded, no doubt is lost.
   claim if succeeds { result.keeps(doubts_in(tokens.token_list(text))) }
@@ -113,7 +114,12 @@ fn Phrase.needs_ad(self) -> Bool {
     and 0 < end.unit.year() <= -calendar.year_containing(start.unit.days().0)
 }
 
-spec fn has_ad_ahead(scanner: Scanner) -> Bool { scanner.upcoming().has(:era(:ad)) }
+// Whether there's an "AD", a "CE" or a year with hyphens.
+spec fn says_ad(list: [Token]) -> Bool {
+  any token in list { token is :era(:ad) | :hyphen_year(_, _) }
+}
+
+spec fn has_ad_ahead(scanner: Scanner) -> Bool { says_ad(scanner.upcoming()) }
 
 // A "c." isn't counted as an "about" here, since it can also mean "century".
 spec data Doubts { has_about: Bool, has_question_mark: Bool, has_probably: Bool }
@@ -196,6 +202,10 @@ fn read_term_or_range(edit scanner: Scanner) -> Phrase fails Unreadable {
   has_between = scanner.accept(:between)
   needs_end = has_between or scanner.accept(:from)
   first = read_draft(edit scanner)
+
+  // In "185--186-", a dash is too easily taken for a digit.
+  if first.name is :hyphen_year(_, _) and scanner.token is :dash { fail :unexpected(scanner.start) }
+
   has_long_dash = scanner.token is :dash and not scanner.is_at_hyphen()
   if scanner.accept(:to)
       or scanner.accept(:dash)
@@ -260,16 +270,19 @@ fn completed(written_first: Draft, written_last: Draft, joint: Joint) -> (Draft,
   }
 
   first.name = completed_start(first, last)
-  if first.era == :bc and last.era is none { fail :ambiguous(last.offset) }
+  if first.era == :bc and last.lacks_era() { fail :ambiguous(last.offset) }
 
   // The "AD" of "1066-87 AD" is for the whole range, but "AD 87" is a year in full.
   is_ad_shared = first.era is none and last.era == :ad and not last.has_leading_era
   if last.era is none or is_ad_shared { last.name = completed_end(first.name, last, joint) }
-  if first.era is none { first.era = last.era }
-  if last.era is none { last.era = first.era }
+  if first.lacks_era() { first.era = last.era }
+  if last.lacks_era() { last.era = first.era }
 
   (first, last)
 }
+
+// Whether the draft could be in either era. A year with hyphens is always AD.
+fn Draft.lacks_era(self) -> Bool { @era is none and @name is not :hyphen_year(_, _) }
 
 // Returns the draft's number, if it has no part, unit or era.
 fn Draft.bare_number(self) -> Number? {
@@ -289,6 +302,7 @@ fn completed_start(first: Draft, last: Draft) -> Name fails Unreadable {
     (:omitted, _) => last.name
     (:lone_month(month), :month(year, _)) => :month(year, month)
     (:lone_ordinal(number), :ordinal(_, scale)) => :ordinal(number, scale)
+    (:lone_ordinal(number), :hyphen_year(_, :century)) => :ordinal(number, :century)
     (:lone_ordinal(number), :plural(_)) if last.part.is_half_or_quarter() =>
       :ordinal(number, :century)
     (:lone_ordinal(day) | :year(day), :day(year, month, _)) if day <= 31 and first.era is none =>
@@ -312,7 +326,7 @@ fn completed_end(first: Name, last: Draft, joint: Joint) -> Name fails Unreadabl
       if end <= 12 and joint is :other { fail :ambiguous(last.offset) }
       :year(start - start % 100 + end)
     }
-    (:year(start) | :plural(start), :plural(end)) if 0 < end < 100 =>
+    (:year(start) | :plural(start) | :hyphen_year(start, _), :plural(end)) if 0 < end < 100 =>
       :plural(start - start % 100 + end)
     // The 17 of "August AD 14 to September 17" could be a day or a year.
     (_, :month(day, _)) if day <= 31 and last.era is none => fail :ambiguous(last.offset)
@@ -345,7 +359,7 @@ fn read_limits(edit scanner: Scanner) -> Phrase fails Unreadable {
   phrase = Phrase { start: start.term(), end: end.term() }
 
   // "After 500 BC and before 400" could end in either era.
-  if end.era is none and phrase.needs_ad() { fail :ambiguous(end.offset) }
+  if end.lacks_era() and phrase.needs_ad() { fail :ambiguous(end.offset) }
   phrase
 }
 
@@ -519,6 +533,7 @@ fn read_name(edit scanner: Scanner, edit era: Era?) -> Name fails Unreadable {
     (:month(month), _) => read_after_month(edit scanner, month, edit era)
     (:number(year) | :grouped(year), _) => :year(year)
     (:plural(year), _) => :plural(year)
+    (:hyphen_year(year, scale), _) => :hyphen_year(year, scale)
     (:iso_day(year, month, day), _) => :day(year, month, day)
     (:huge_number, _) => fail :no_such_date(offset)
     else => fail :unexpected(offset)
@@ -587,6 +602,14 @@ fn Draft.unit(self) -> Unit fails Unreadable {
     :plural(digits) => {
       year = @year(digits)
       scale = units.plural_scale(year) else fail :no_such_date(@offset)
+      @block(scale, year)
+    }
+    :hyphen_year(digits, scale) => {
+      if @era == :bc { fail :unexpected(@offset) }
+      year = @year(digits)
+
+      // No unit is 1800 to 1809 yet.
+      if scale is :decade and units.plural_scale(year) != :decade { fail :no_such_date(@offset) }
       @block(scale, year)
     }
     :ordinal(number, scale) => @block(scale, @in_era(number * scale.years - 1))

@@ -14,13 +14,17 @@ pub type Number = Int where 0 <= it <= 99_999
 // What can follow an ordinal, as in "18th century".
 pub type CountedScale = Scale where it is :century | :millennium
 
+// What a year with hyphens can stand for, as "185-" and "18--" do.
+pub type HyphenScale = Scale where it is :decade | :century
+
 pub type Token =
   | number(Number)
-  | grouped(Number)                  // 30,000
-  | plural(Number)                   // 1920s
-  | ordinal(Number)                  // 18th
-  | ordinal_word(Number)             // eighteenth
-  | iso_day(Number, Number, Number)  // 1850-06-12
+  | grouped(Number)                   // 30,000
+  | plural(Number)                    // 1920s
+  | hyphen_year(Number, HyphenScale)  // 185-, as 1850
+  | ordinal(Number)                   // 18th
+  | ordinal_word(Number)              // eighteenth
+  | iso_day(Number, Number, Number)   // 1850-06-12
   | huge_number
   | month(Month)
   | part(Part)
@@ -209,8 +213,30 @@ fn numeric_token(text: [u8]) -> (Token, Size) {
     return (:grouped(number), size + 4)
   }
 
+  if hyphen_year(leading, size, rest) is some(year) { return (year, 4) }
   (token, suffix_size) = with_suffix(leading, rest)
   (token, size + suffix_size)
+}
+
+// Reads the hyphens of "185-" or "18--".
+inline fn hyphen_year(number: Number, digit_count: Size, rest: [u8]) -> Token? {
+  token: Token = match (digit_count, number) {
+    (3, 100..=999) if rest.starts_with("-") => :hyphen_year(number * 10, :decade)
+    (2, 10..=99) if rest.starts_with("--") => :hyphen_year(number * 100, :century)
+    else => return none
+  }
+
+  if can_follow_hyphen_year(rest[4 - digit_count..]) { token } else { none }
+}
+
+// Another date can't, so the hyphen of "185- 190" or "185-AD 190" makes a range.
+fn can_follow_hyphen_year(text: [u8]) -> Bool {
+  var at = leading_space(text)
+  (word, size) = word_token(text[at..])
+  if word is :era(_) { at += size + leading_space(text[at + size..]) }
+  next = text.get(at) else return true
+  if not next.is_letter() { return not next.is_digit() }
+  word_token(text[at..]).0 is :to | :conjunction | :alternative
 }
 
 // The size is that of the suffix. Any other letters are the next token, as in "500BC".

@@ -65,7 +65,7 @@ fn filled_name(name: Name, pairs: Pairs) -> Name {
     :plural(year) => :plural(number_for(year, pairs))
     :ordinal(number, scale) => :ordinal(number_for(number, pairs), scale)
     :lone_ordinal(number) => :lone_ordinal(number_for(number, pairs))
-    :lone_month(_) | :lone_day(_, _, _) | :omitted => name
+    :hyphen_year(_, _) | :lone_month(_) | :lone_day(_, _, _) | :omitted => name
   }
 }
 

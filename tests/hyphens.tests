@@ -1,0 +1,155 @@
+// Library catalogs write a hyphen for each digit of a year that nobody knows.
+import circa { Date, Period, Refusal }
+
+fn date_of(text: Str) -> Date? {
+  Date.parse(text) catch _ { return none }
+}
+
+fn check_years(text: Str, first: Int, last: Int) {
+  expect Date.parse(text).period() == Period.years(first, last)
+}
+
+test "one hyphen makes a decade, and two make a century" {
+  check_years("[185-]", 1850, 1859)
+  check_years("[18--].", 1800, 1899)
+  check_years("[ca. 185-]", 1840, 1869)
+  expect Date.parse("[185-]").text() == "1850s"
+  expect Date.parse("[18--].").text() == "19th century"
+  expect Date.parse("[ca. 185-]").text() == "about 1850s"
+}
+
+test "each has the word of the phrase that it stands for" {
+  (written, plain) = each(
+    ("[185-]", "1850s"),
+    ("201-", "2010s"),
+    ("200-", "2000s"),
+    ("[18--].", "19th century"),
+    ("20--", "21st century"),
+    ("[185-?]", "1850s?"),
+    ("probably 185-", "1850s?"),
+    ("[18--?]", "19th century?"),
+    ("before 185-", "before 1850s"),
+    ("18-- or later", "not before 19th century"),
+    ("late 185-", "late 1850s"),
+    ("[between 185- and 187-]", "1850s to 1870s"),
+    ("185- to 1872", "1850s to 1872"),
+    ("17th to 18--", "17th century to 19th century"),
+  )
+  expect Date.parse(written) == Date.parse(plain)
+}
+
+// The # is where the year goes. Some of these take only a century, and the last few take neither.
+const forms = [
+  "#",
+  " [ # ] . ",
+  "#.",
+  "c.#",
+  "about the #",
+  "# (?)",
+  "possibly #",
+  "AD #",
+  "# C.E.?",
+  "early #",
+  "mid-#",
+  "early-mid #",
+  "second half of the #",
+  "2nd-3rd quarter #",
+  "17th-first half #",
+  "not after #",
+  "pre-#",
+  "by #",
+  "# or earlier",
+  "#\u{a0}AD or later",
+  "before #, after 1700",
+  "after # and before 1950",
+  "# or later, by 1950",
+  "from # to 1950",
+  "#? to c. 1950",
+  "# AD to 1950",
+  "# TO 60s",
+  "between # and June 1950",
+  "1700-#",
+  "1700–#",
+  "185-#",
+  "AD 79 to #",
+  "500 BC to # AD",
+  "June #",
+  "12 June #",
+  "# and 1950",
+  "# to",
+]
+
+test "each goes just where a decade or a century can" {
+  (written, plain) = each(("185-", "1850s"), ("18--", "1800s"))
+  for form in forms {
+    expect date_of(form.replace("#", written)) == date_of(form.replace("#", plain))
+  }
+}
+
+test "they're searched and combined as any decade or century is" {
+  (decade, doubted, century) = (Date.parse("185-"), Date.parse("185-?"), Period.parse("18--"))
+  expect decade.is_certainly_in(century)
+  expect doubted.is_possibly_in(century) and not doubted.is_certainly_in(century)
+  expect not decade.is_possibly_in(Period.parse("1860"))
+  expect Date.parse("18--").combine(decade) == Date.parse("1850s")
+  expect decade.combine(Date.parse("1860")) fails circa.Conflict { .. }
+}
+
+test "a whole catalog can have them" {
+  dates = ["1850s", "19th century?", "1850s"].map(text => Date.parse(text))
+  expect circa.parse_lines("185-\r\n[18--?]\n18-\n185-")
+    == (dates, [Refusal { line: 2, problem: :unexpected(3) }])
+}
+
+test "a hyphen before another date still makes a range" {
+  (end, printed) = each(
+    ("190", "AD 185 to AD 190"),
+    ("1950", "AD 185 to 1950"),
+    ("90", "AD 185 to AD 190"),
+    ("AD 190", "AD 185 to AD 190"),
+    ("A.D.190", "AD 185 to AD 190"),
+    ("c. 190", "AD 185 to about AD 190"),
+    ("the 190s", "AD 185 to AD 190s"),
+    ("June 190", "AD 185 to June AD 190"),
+    ("AD third century", "AD 185 to 3rd century AD"),
+    ("late 190", "AD 185 to late AD 190"),
+    ("100 BC", "185 BC to 100 BC"),
+    ("BC 100", "185 BC to 100 BC"),
+  )
+  for space in ["", " ", "\u{a0}\t"] { expect Date.parse("185-{space}{end}").text() == printed }
+}
+
+test "other shapes are refused" {
+  expect Date.parse("1---") fails :unexpected(2)
+  expect Date.parse(each("85-", "18-", "08--", "18-–", "18--5")) fails :unexpected(3)
+  expect Date.parse(each("085-", "185--", "18---", "18- -", "18 --", "185-s")) fails :unexpected(4)
+  expect Date.parse(each("1850-", "0185-", "185 -", "18––")) fails :unexpected(5)
+  expect Date.parse(each("185–", "185—")) fails :unexpected(6)
+}
+
+test "they're always AD" {
+  year = each("185-", "18--")
+  for text in ["{year} BC", "{year}B.C.E.?", "BC {year}", "{year} BC to AD 100"] {
+    expect Date.parse(text) fails :unexpected(0)
+  }
+
+  expect Date.parse("2000-{year} BC") fails :unexpected(5)
+  expect Date.parse("{year} to 100 BC") fails :backwards
+  expect Date.parse("3000 BC to {year}") == Date.parse("3000 BC to AD {year}")
+  expect Date.parse("after 3000 BC, before {year}") == Date.parse("after 3000 BC, before AD {year}")
+}
+
+test "a short number before one is still unclear" {
+  expect Date.parse(each("17-18--", "17 to 18--", "84-185-")) fails :ambiguous(0)
+}
+
+test "no dash can follow one that starts a range" {
+  start = each("185-", "18--", "185-?", "185- ", "18-- AD")
+  for joint in ["-", "–", "— "] {
+    for end in ["186-", "19--", "1950"] {
+      expect Date.parse("{start}{joint}{end}") fails :unexpected(start.size)
+    }
+  }
+}
+
+expect Date.parse("187- to 185-") fails :backwards
