@@ -606,11 +606,7 @@ fn Draft.unit(self) -> Unit fails Unreadable {
     }
     :hyphen_year(digits, scale) => {
       if @era == :bc { fail :unexpected(@offset) }
-      year = @year(digits)
-
-      // No unit is 1800 to 1809 yet.
-      if scale is :decade and units.plural_scale(year) != :decade { fail :no_such_date(@offset) }
-      @block(scale, year)
+      @block(scale, @year(digits))
     }
     :ordinal(number, scale) => @block(scale, @in_era(number * scale.years - 1))
     :lone_day(_, _, year_offset) => fail :unexpected(year_offset)

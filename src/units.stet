@@ -51,8 +51,12 @@ pub fn Unit.is_canonical(self) -> Bool {
   :block(scale, year, part) = self else return true
   scale.has(part)
     and year == smallest_year(scale, year)
-    and (scale is not :decade or plural_scale(year) == :decade)
+    and (scale is not :decade or plural_scale(year) == :decade or needs_hyphen(year))
 }
+
+// Whether the decade that starts in this year can only be written as "180-" is, since "1800s" is a
+// century.
+pub fn needs_hyphen(year: Int) -> Bool { 1000 <= year < 2000 and year % 100 == 0 }
 
 // Says what a year with an "s" after it means. The 1700s are a century, but the 2000s are a decade.
 pub fn plural_scale(year: Year) -> Scale? {
@@ -62,7 +66,7 @@ pub fn plural_scale(year: Year) -> Scale? {
 
 // Returns a part of the block that has the given year in it.
 pub fn block_of(scale: Scale, year: Year, part: Part) -> Unit {
-  claim if scale is not :decade or plural_scale(year) == :decade {
+  claim if scale is not :decade or plural_scale(year) == :decade or needs_hyphen(year) {
     result.is_canonical() == scale.has(part)
   }
 

@@ -158,8 +158,13 @@ fn write_other_unit(edit out: Text, day: Int, precision: Precision, needs_ad: Bo
       write_year(edit out, year.abs(), needs_ad)
     :decade | :third_of_decade => {
       if precision is :third_of_decade { write_third_of_block(edit out, year, 10) }
-      write_year(edit out, year.abs() / 10 * 10, needs_ad)
-      out.add("s")
+      if units.needs_hyphen(year / 10 * 10) {
+        write_year(edit out, year / 10, needs_ad)
+        out.add("-")
+      } else {
+        write_year(edit out, year.abs() / 10 * 10, needs_ad)
+        out.add("s")
+      }
     }
     // A century is never printed as "1700s", which a reader could take for a decade.
     :century | :third_of_century | :half_of_century | :quarter_of_century => {

@@ -10,6 +10,9 @@ const stored_digest: u64 = 0xee1_dbe9_94bf_6052
 // The same for the halves and quarters. It was worked out apart from the package.
 const halves_and_quarters_digest: u64 = 0x1c5e_e292_7414_2d0c
 
+// And for "100-" to "190-", which was too.
+const first_decades_digest: u64 = 0x31d0_946b_0ea0_51bf
+
 const months =
   "January February March April May June July August September October November December"
 
@@ -122,6 +125,12 @@ fn check_halves_and_quarters(first_year: Int, last_year: Int) {
   if digest != halves_and_quarters_digest { fail ChangedWords { digest } }
 }
 
+fn check_first_decades() {
+  var digest = u64(0)
+  for hundreds in 10..20 { check_block("{hundreds}0-", edit digest) }
+  if digest != first_decades_digest { fail ChangedWords { digest } }
+}
+
 fn main() {
   (first_year, last_year) = (-79_999, 9999)
   shares = parallel.filled_by(last_year - first_year + 1, index => check_year(first_year + index))
@@ -129,4 +138,5 @@ fn main() {
   for share in shares { digest +%= share }
   if digest != stored_digest { fail ChangedWords { digest } }
   check_halves_and_quarters(first_year, last_year)
+  check_first_decades()
 }

@@ -18,6 +18,36 @@ test "one hyphen makes a decade, and two make a century" {
   expect Date.parse("[ca. 185-]").text() == "about 1850s"
 }
 
+test "by itself, each allows exactly the years that it could stand for" {
+  for digits in 100..=999 { check_years("{digits}-", digits * 10, digits * 10 + 9) }
+  for digits in 10..=99 { check_years("{digits}--", digits * 100, digits * 100 + 99) }
+}
+
+test "a century's first decade is a decade like any other" {
+  check_years("[ca. 190-?]", 1890, 1919)
+  check_years("late 180-", 1807, 1809)
+  check_years("about early 100-", 995, 1008)
+  check_years("189- to 190-", 1890, 1909)
+  expect Date.parse("180-").latest()?.precision == :decade
+  expect Date.parse("first half 180-") fails :unexpected(11)
+  expect Date.parse("1800s").combine(Date.parse("180-")) == Date.parse("180-")
+}
+
+test "it prints with its hyphen, since 1800s is the century" {
+  (written, printed) = each(
+    ("[180-]", "180-"),
+    ("[ca. 190-?]", "about 190-?"),
+    ("mid-100-", "mid 100-"),
+    ("between 180- and 190-", "180- to 190-"),
+    ("180- to 10s", "180- to 1810s"),
+    ("500 BC-180-", "500 BC to AD 180-"),
+    ("before 190-, after 180-", "after 180- and before 190-"),
+  )
+  date = Date.parse(written)
+  expect date.text() == printed
+  expect Date.parse(printed) == date and Date.from_word(date.word) == date
+}
+
 test "each has the word of the phrase that it stands for" {
   (written, plain) = each(
     ("[185-]", "1850s"),

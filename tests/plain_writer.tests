@@ -77,6 +77,10 @@ fn write_unit(edit out: Text, unit: Unit, follows_bc: Bool) {
       if part.name.contains("_") { out.add("of the ") }
       match scale {
         :year => write_year(edit out, year, "", follows_bc)
+        :decade if year % 100 == 0 and year < 2000 => {
+          if follows_bc { out.add("AD ") }
+          out.add("{year / 10}-")
+        }
         :decade => write_year(edit out, year, "s", follows_bc)
         // A century is never printed as "1700s", which a reader could take for a decade.
         :century | :millennium => {

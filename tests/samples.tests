@@ -23,6 +23,8 @@ const names = [
   "early 1920s",
   "mid 1920s",
   "late 1920s",
+  "190-",
+  "late 190-",
   "1910s",
   "1920s",
   "2000s",

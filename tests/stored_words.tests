@@ -25,6 +25,11 @@ test "each precision keeps its word" {
   check_word("first half of the 2nd millennium BC", 6_640_063_895_840_442_126)
 }
 
+test "so does a century's first decade" {
+  check_word("180-", 7_402_695_626_022_257_285)
+  check_word("about late 190-?", 7_423_177_329_252_823_652)
+}
+
 test "each margin keeps its word" {
   check_word("about 12 June 1850", 7_412_821_028_844_605_472)
   check_word("about February 1700", 7_382_598_751_833_477_281)
