@@ -11,7 +11,7 @@ part proofs/outlines
 
 import ./bounds { Qualifiers, Side, Term }
 import ./calendar { Year }
-import ./tokens { CountedScale, Era, HyphenScale, Number, Scanner, Token }
+import ./tokens { CountedScale, Era, HyphenScale, HyphenYear, Number, Scanner, Token }
 import ./units { Month, Part, Scale, Unit }
 
 must not panic
@@ -41,7 +41,7 @@ pub type Name =
   | month(Number, Month)
   | year(Number)
   | plural(Number)
-  | hyphen_year(Number, HyphenScale)
+  | hyphen_year(HyphenYear, HyphenScale)
   | ordinal(Number, CountedScale)
   // The rest can only start a range, whose end completes them.
   | lone_month(Month)                                // June to August 1850
@@ -118,6 +118,8 @@ fn Phrase.needs_ad(self) -> Bool {
 spec fn says_ad(list: [Token]) -> Bool {
   any token in list { token is :era(:ad) | :hyphen_year(_, _) }
 }
+
+spec fn Draft.says_ad(self) -> Bool { @era == :ad or @name is :hyphen_year(_, _) }
 
 spec fn has_ad_ahead(scanner: Scanner) -> Bool { says_ad(scanner.upcoming()) }
 
@@ -326,8 +328,9 @@ fn completed_end(first: Name, last: Draft, joint: Joint) -> Name fails Unreadabl
       if end <= 12 and joint is :other { fail :ambiguous(last.offset) }
       :year(start - start % 100 + end)
     }
-    (:year(start) | :plural(start) | :hyphen_year(start, _), :plural(end)) if 0 < end < 100 =>
+    (:year(start) | :plural(start), :plural(end)) if 0 < end < 100 =>
       :plural(start - start % 100 + end)
+    (:hyphen_year(start, _), :plural(end)) if 0 < end < 100 => :plural(start - start % 100 + end)
     // The 17 of "August AD 14 to September 17" could be a day or a year.
     (_, :month(day, _)) if day <= 31 and last.era is none => fail :ambiguous(last.offset)
     else => last.name
@@ -364,7 +367,7 @@ fn read_limits(edit scanner: Scanner) -> Phrase fails Unreadable {
 }
 
 fn read_limit(edit scanner: Scanner) -> (Side, Draft) fails Unreadable {
-  claim if succeeds and (result.1.era == :ad or has_ad_ahead(scanner)) { has_ad_ahead(old scanner) }
+  claim if succeeds and (result.1.says_ad() or has_ad_ahead(scanner)) { has_ad_ahead(old scanner) }
   claim if succeeds { result.1.keeps(doubts_passed(old scanner, scanner)) }
   claim if first_limit((old scanner).upcoming()) is some((side, written, size)) {
     succeeds
@@ -407,7 +410,7 @@ fn trailing_side(scanner: Scanner) -> Side? {
 
 // The end of "June 12-15, 1850" shares its start's month.
 fn read_draft(edit scanner: Scanner, shared_month: Month? = none) -> Draft fails Unreadable {
-  claim if succeeds and (result.era == :ad or has_ad_ahead(scanner)) { has_ad_ahead(old scanner) }
+  claim if succeeds and (result.says_ad() or has_ad_ahead(scanner)) { has_ad_ahead(old scanner) }
   claim if succeeds { result.keeps(doubts_passed(old scanner, scanner)) }
   claim if first_draft((old scanner).upcoming()) is some((written, size))
       and (shared_month is none or size == (old scanner).upcoming().size) {
@@ -493,7 +496,7 @@ fn read_era(edit scanner: Scanner, edit era: Era?) {
 }
 
 fn read_name(edit scanner: Scanner, edit era: Era?) -> Name fails Unreadable {
-  claim if succeeds and (era == :ad or has_ad_ahead(scanner)) {
+  claim if succeeds and (era == :ad or result is :hyphen_year(_, _) or has_ad_ahead(scanner)) {
     old era == :ad or has_ad_ahead(old scanner)
   }
 

@@ -14,17 +14,18 @@ pub type Number = Int where 0 <= it <= 99_999
 // What can follow an ordinal, as in "18th century".
 pub type CountedScale = Scale where it is :century | :millennium
 
-// What a year with hyphens can stand for, as "185-" and "18--" do.
+// What a year with hyphens can stand for, as "185-" and "18--" do, and the first year of that.
 pub type HyphenScale = Scale where it is :decade | :century
+pub type HyphenYear = Int where 1000 <= it <= 9999
 
 pub type Token =
   | number(Number)
-  | grouped(Number)                   // 30,000
-  | plural(Number)                    // 1920s
-  | hyphen_year(Number, HyphenScale)  // 185-, as 1850
-  | ordinal(Number)                   // 18th
-  | ordinal_word(Number)              // eighteenth
-  | iso_day(Number, Number, Number)   // 1850-06-12
+  | grouped(Number)                       // 30,000
+  | plural(Number)                        // 1920s
+  | hyphen_year(HyphenYear, HyphenScale)  // 185-, as 1850
+  | ordinal(Number)                       // 18th
+  | ordinal_word(Number)                  // eighteenth
+  | iso_day(Number, Number, Number)       // 1850-06-12
   | huge_number
   | month(Month)
   | part(Part)

@@ -66,7 +66,7 @@ pub fn plural_scale(year: Year) -> Scale? {
 
 // Returns a part of the block that has the given year in it.
 pub fn block_of(scale: Scale, year: Year, part: Part) -> Unit {
-  claim if scale is not :decade or plural_scale(year) == :decade or needs_hyphen(year) {
+  claim if scale is not :decade or plural_scale(year) == :decade or year >= 1000 {
     result.is_canonical() == scale.has(part)
   }
 

@@ -55,6 +55,7 @@ pub spec fn of_term(term: Term, follows_bc: Bool) -> [Token] {
   claim 0 < result.size <= 11
     and result[0] is not :question_mark | :negation | :before | :after | :undated
   claim every token in result { token.is_printed() }
+  claim tokens.has_clear_hyphens(result)
 
   only_if(term.qualifiers.is_approximate, :about)
     + of_part(part_of(term.unit))
@@ -67,7 +68,9 @@ pub spec fn of_part(part: Part) -> [Token] {
   opaque
 
   claim result.size <= 4 and (result.size == 0 or result[0] is :part(_) | :ordinal_word(_))
-  claim every token in result { token.is_printed() } by { cases part }
+  claim every token in result { token.is_printed() and token is not :hyphen_year(_, _) } by {
+    cases part
+  }
 
   match part {
     :whole => []
@@ -85,7 +88,14 @@ pub spec fn of_name(name: Name, needs_ad: Bool) -> [Token] {
   opaque
 
   claim 0 < result.size <= 4
-    and result[0] is :number(_) | :plural(_) | :ordinal(_) | :month(_) | :era(_)
+    and result[0] is :number(_)
+      | :plural(_)
+      | :hyphen_year(_, _)
+      | :ordinal(_)
+      | :month(_)
+      | :era(_)
+  claim every at in 0..result.size - 1 { result[at] is not :hyphen_year(_, _) }
+  claim result[result.size - 1] is not :hyphen_year(_, _) or name is :hyphen_year(_, _)
   claim every token in result { token.is_printed() } by { cases name }
 
   ad = only_if(needs_ad, :era(:ad))
@@ -95,6 +105,7 @@ pub spec fn of_name(name: Name, needs_ad: Bool) -> [Token] {
     :month(year, month) => [Token.month(month)] + ad + [:number(year)]
     :year(year) => ad + [:number(year)]
     :plural(year) => ad + [:plural(year)]
+    :hyphen_year(year, :decade) if units.needs_hyphen(year) => ad + [:hyphen_year(year, :decade)]
     :ordinal(number, scale) => [Token.ordinal(number), :scale(scale)] + ad
     else => [:number(0)]  // No unit has such a name.
   }
@@ -107,11 +118,14 @@ pub spec fn only_if(condition: Bool, token: Token) -> [Token] {
 pub spec fn name_of(unit: Unit) -> Name {
   opaque
 
+  claim if result is :hyphen_year(_, _) { year_of(unit) >= 1000 }
+
   digits = year_of(unit).abs()
   match unit {
     :day(day) => :day(digits, calendar.calendar_day(day).month, calendar.calendar_day(day).day)
     :month(_, month) => :month(digits, month)
     :block(:year, _, _) => :year(digits)
+    :block(:decade, _, _) if units.needs_hyphen(year_of(unit)) => :hyphen_year(digits, :decade)
     :block(:decade, _, _) => :plural(digits)
     :block(:century, _, _) => :ordinal(digits / 100 + 1, :century)
     :block(:millennium, _, _) => :ordinal(digits / 1000 + 1, :millennium)
@@ -195,13 +209,12 @@ proof fn range_is_read_back(start: Term, end: Term, list: [Token]) {
   unit_stays_in_its_era(start.unit)
   unit_stays_in_its_era(end.unit)
   (first, last) = (draft_of(start, first_era), draft_of(end, last_era))
+  start_era = if first.name is :hyphen_year(_, _) { first_era } else { first_era else last_era }
+  end_era = if last.name is :hyphen_year(_, _) { last_era } else { last_era else first_era }
   prove reader.completion_of(first, last)
-    == (
-      Draft { ..first, era: first_era else last_era },
-      Draft { ..last, era: last_era else first_era },
-    )
-  draft_has_its_term(start, first_era else last_era)
-  draft_has_its_term(end, last_era else first_era)
+    == (Draft { ..first, era: start_era }, Draft { ..last, era: end_era })
+  draft_has_its_term(start, start_era)
+  draft_has_its_term(end, end_era)
 }
 
 proof fn unit_stays_in_its_era(unit: Unit) {

@@ -42,6 +42,7 @@ pub fn term_or_range_outline(list: [Token]) -> Outline? {
   (first, size) = try first_draft(list)
   if size == list.size { return :single(first) }
   if list[size] is not :to | :dash { return none }
+  if first.name is :hyphen_year(_, _) and list[size] is :dash { return none }
   (last, last_size) = try first_draft(list[size + 1..])
   if size + 1 + last_size == list.size { :range(first, last) } else { none }
 }
@@ -114,7 +115,13 @@ pub fn first_part(list: [Token]) -> (Part, Size) {
 pub fn first_name(list: [Token]) -> (Name, Era?, Size)? {
   claim if result is some((_, _, size)) {
     0 < size <= list.size
-      and list[0] is :number(_) | :plural(_) | :ordinal(_) | :iso_day(_, _, _) | :month(_) | :era(_)
+      and list[0] is :number(_)
+        | :plural(_)
+        | :hyphen_year(_, _)
+        | :ordinal(_)
+        | :iso_day(_, _, _)
+        | :month(_)
+        | :era(_)
       and not (list[0] is :ordinal(_) and token_at(list, 1) is :half | :quarter)
   }
 
@@ -138,6 +145,8 @@ pub fn first_name(list: [Token]) -> (Name, Era?, Size)? {
     (:era(era), :number(year), next, _, _) if next is not :month(_) => (:year(year), era, 2)
     (:plural(year), _, _, _, _) => (:plural(year), none, 1)
     (:era(era), :plural(year), _, _, _) => (:plural(year), era, 2)
+    (:hyphen_year(year, scale), _, _, _, _) => (:hyphen_year(year, scale), none, 1)
+    (:era(era), :hyphen_year(year, scale), _, _, _) => (:hyphen_year(year, scale), era, 2)
     (:ordinal(number), :scale(scale), _, _, _) => (:ordinal(number, scale), none, 2)
     (:ordinal(number), :to | :dash, next, _, _) if next is not :scale(_) =>
       (:lone_ordinal(number), none, 1)

@@ -55,6 +55,7 @@ pub spec fn Token.spelling(self) -> [u8] {
   match self {
     :number(number) => decimal(number)
     :plural(number) => decimal(number) + "s"
+    :hyphen_year(year, _) => decimal(year / 10) + "-"
     :ordinal(number) => decimal(number) + ordinal_suffix(number)
     :question_mark => "?"
     else => standard_word(self).bytes
@@ -66,9 +67,17 @@ pub spec fn Token.is_printed(self) -> Bool {
     :number(_) | :plural(_) | :ordinal(_) | :month(_) | :scale(_) | :era(_) => true
     :about | :question_mark | :before | :after | :negation | :conjunction | :to | :undated => true
     :half | :quarter | :of | :the => true
+    :hyphen_year(year, scale) => scale is :decade and units.needs_hyphen(year)
     :part(part) => part is :early | :mid | :late
     :ordinal_word(number) => 1 <= number <= 4
     else => false
+  }
+}
+
+// Whether no year's hyphen could be taken for the dash of a range.
+pub spec fn has_clear_hyphens(list: [Token]) -> Bool {
+  every at in 1..list.size {
+    if list[at - 1] is :hyphen_year(_, _) { list[at] is :question_mark | :to | :conjunction }
   }
 }
 
@@ -113,12 +122,19 @@ pub spec fn piece_of(list: [Token], at: Int) -> [u8] {
 
 pub proof fn spelled_tokens_are_read_back(list: [Token]) {
   require spelled(list).size <= Size.max_items(), every token in list { token.is_printed() }
+  require has_clear_hyphens(list)
 
   claim token_list(spelled(list)) == list
 
   if list.size > 0 {
     rest = gap_before(list[1..]) + spelled(list[1..])
-    spelling_is_read_back(list[0], rest)
+    if list[0] is :hyphen_year(year, _) {
+      link_can_follow_hyphen_year(list[1..])
+      decade_is_read_back(year, rest)
+    } else {
+      spelling_is_read_back(list[0], rest)
+    }
+
     spelled_tokens_are_read_back(list[1..])
     if gap_before(list[1..]).size > 0 { space_is_skipped(rest) }
 
@@ -142,6 +158,7 @@ proof fn spelling_is_read_back(token: Token, rest: [u8]) {
   spec text = token.spelling() + rest
 
   require token.is_printed(), text.size <= Size.max_items(), rest.size == 0 or rest[0] is ' ' | '?'
+  require token is not :hyphen_year(_, _)
 
   claim first_token(text).0 == token and first_token(text).1 == token.spelling().size
 
@@ -159,12 +176,67 @@ proof fn spelling_is_read_back(token: Token, rest: [u8]) {
   }
 }
 
-// Digits are read as a number, unless they start "1850-06-12" or "30,000".
+proof fn link_can_follow_hyphen_year(list: [Token]) {
+  spec text = gap_before(list) + spelled(list)
+
+  require text.size <= Size.max_items(),
+    list.size == 0 or list[0] is :question_mark | :to | :conjunction
+
+  claim can_follow_hyphen_year(text)
+
+  unfold spelled(list)
+  if list.size > 0 and list[0] is not :question_mark {
+    rest = gap_before(list[1..]) + spelled(list[1..])
+    prove text[1..] == list[0].spelling() + rest
+    spelling_is_read_back(list[0], rest)
+    prove text[1].is_letter() and space_size(text) == 1
+    prove word_token(text[1..]).0 == list[0]
+  }
+}
+
+proof fn decade_is_read_back(year: HyphenYear, rest: [u8]) {
+  spec token = Token.hyphen_year(year, :decade)
+  spec text = token.spelling() + rest
+
+  require token.is_printed(), text.size <= Size.max_items(), can_follow_hyphen_year(rest)
+
+  claim first_token(text).0 == token and first_token(text).1 == token.spelling().size
+
+  number_reads_back(year / 10, 0)
+  prove decimal(year / 10).size == 3
+  prove text[..3] == decimal(year / 10) and text[4..] == rest
+  hyphens_end_a_year(text, 3, year / 10)
+}
+
+proof fn hyphens_end_a_year(text: [u8], digit_count: Int, number: Number) {
+  require 4 <= text.size <= Size.max_items(), can_follow_hyphen_year(text[4..])
+  require (digit_count, number) is (3, 100..=999) | (2, 10..=99)
+  require text[..digit_count].parse_digits(10) == number, text[digit_count] == '-', text[3] == '-'
+
+  claim first_token(text).1 == 4
+  claim first_token(text).0
+    == if digit_count == 3 {
+      Token.hyphen_year(number * 10, :decade)
+    } else {
+      Token.hyphen_year(number * 100, :century)
+    }
+
+  prove every at in 0..digit_count { text[at].is_digit() } by {
+    prove digit_of(text[..digit_count][at]) < 10
+  }
+
+  prove iso_day(text) is none
+  prove text.skip(0, digits) == digit_count
+  prove text[digit_count..][4 - digit_count..] == text[4..]
+}
+
+// Digits are read as a number, unless they start "1850-06-12", "30,000", "185-" or "18--".
 fn number_ends_at(text: [u8], size: Size) -> Bool {
   next = text.get(size) else return true
   not next.is_digit()
     and (next != ',' or text.get(size + 1) == ' ')
     and (next != '-' or size != 4 or text.get(7) != '-')
+    and (next != '-' or size is not 2 | 3 or (text.get(size + 1) is some(byte) and byte.is_digit()))
 }
 
 proof fn digits_are_a_number(text: [u8], size: Int, number: Number) {

@@ -33,6 +33,7 @@ spec fn name_text(name: Name, needs_ad: Bool) -> [u8] {
     :month(year, month) => month_text(month) + ad + decimal(year)
     :year(year) => ad + decimal(year)
     :plural(year) => ad + decimal(year) + "s"
+    :hyphen_year(year, :decade) if units.needs_hyphen(year) => ad + decimal(year / 10) + "-"
     :ordinal(number, scale) => decimal(number)
       + tokens.ordinal_suffix(number)
       + (if scale is :century { " century".bytes } else { " millennium".bytes })
@@ -118,6 +119,7 @@ spec fn name_at(day: NamedDay, precision: Precision) -> Name {
     _ if precision is :day => :day(digits, date.month, date.day)
     _ if precision is :month => :month(digits, date.month)
     :year => :year(digits)
+    :decade if units.needs_hyphen(date.year / 10 * 10) => :hyphen_year(digits / 10 * 10, :decade)
     :decade => :plural(digits / 10 * 10)
     :century => :ordinal(digits / 100 + 1, :century)
     :millennium => :ordinal(digits / 1000 + 1, :millennium)
