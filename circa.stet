@@ -12,6 +12,7 @@ import ./src/edges
 import ./src/marks
 import ./src/reader { Phrase }
 import ./src/shapes
+import ./src/tokens
 import ./src/units
 import ./src/wording
 import ./src/words { End }

@@ -42,6 +42,29 @@ pub proof fn days_come_from_the_terms(date: Date) {
   claim date.end().day == (date.phrase().end?.bound(:end).day else calendar.last_day)
 }
 
+// By itself, "185-" or "18--" is read, and allows just the AD years that start with its digits.
+pub proof fn hyphens_stand_for_any_digits(text: Str, digit_count: Int, number: Int, day: Int) {
+  require 0 <= day <= calendar.last_day
+  require text.size == 4, (digit_count, number) is (3, 100..=999) | (2, 10..=99)
+  require text.bytes[..digit_count].parse_digits(10) == number,
+    text[digit_count] == '-',
+    text[3] == '-'
+
+  spec year = calendar.calendar_day(day).year
+  spec leading_digits = if digit_count == 3 { year / 10 } else { year / 100 }
+  claim Date.parse(text) returns date and date.allows(day) == (leading_digits == number)
+
+  scale = if digit_count == 3 { Scale.decade } else { Scale.century }
+  first = number * scale.years
+  tokens.hyphen_year_is_one_token(text, digit_count, number)
+  term = bounds.Term { unit: :block(scale, first, :whole), qualifiers: Qualifiers {} }
+  prove reader.outline_of(tokens.token_list(text))?.phrase() == Phrase { start: term, end: term }
+  prove reader.read_phrase(text) == Phrase { start: term, end: term }
+  bounds.exact_end_is_at_its_unit(term)
+  prove read_date(text) returns date and (date.start().day, date.end().day) == term.unit.days()
+  prove (term.unit.days().0 <= day <= term.unit.days().1) == (first <= year < first + scale.years)
+}
+
 pub proof fn certain_matches_are_possible(date: Date, period: Period) {
   claim if date.is_certainly_in(period) { date.is_possibly_in(period) }
 }

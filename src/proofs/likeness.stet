@@ -118,3 +118,19 @@ pub proof fn iso_day_is_one_token(text: [u8], year: Number, month: Number, day: 
   prove text.skip(8, digits) == 10
   prove first_token(text).0 == :iso_day(year, month, day) and first_token(text).1 == 10
 }
+
+pub proof fn hyphen_year_is_one_token(text: [u8], digit_count: Int, number: Number) {
+  require text.size == 4, (digit_count, number) is (3, 100..=999) | (2, 10..=99)
+  require text[..digit_count].parse_digits(10) == number, text[digit_count] == '-', text[3] == '-'
+
+  claim token_list(text) == [
+    if digit_count == 3 {
+      Token.hyphen_year(number * 10, :decade)
+    } else {
+      Token.hyphen_year(number * 100, :century)
+    },
+  ]
+
+  hyphens_end_a_year(text, digit_count, number)
+  first_token_starts_the_list(text)
+}
