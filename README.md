@@ -43,6 +43,7 @@ demo/main.stet is a longer example, which `stet run demo/main.stet` builds and r
 | Kind | Examples |
 |-|-|
 | Units | `12 June 1850`, `June 12, 1850`, `1850-06-12`, `Jun. 1850`, `1850`, `1850s`, `1800s`, `19th century`, `2nd millennium` |
+| Years with hyphens for unknown digits | `185-`, `18--`, `[185-?]`, `[ca. 18--]`, `185- to 187-` |
 | Thirds | `early 1920`, `mid-1920s`, `late 18th c.` |
 | Halves and quarters | `second half of the 19th century`, `1st half 2nd millennium BC`, `last quarter of the 1700s` |
 | Spelled ordinals | `fifth century BC`, `mid-nineteenth-century`, and so on up to `twenty-first century` |
@@ -55,9 +56,12 @@ demo/main.stet is a longer example, which `stet run demo/main.stet` builds and r
 
 The calendar runs from 79,999 BC to AD 9999, which is about all that the word has room for. A phrase with an unknown word is refused, and so is one that would need a guess, such as "the 20s" or "1901-05". In a range, a leading "about" and a trailing "?" apply to both ends. The 1700s are 1700 to 1799, and print as "18th century" so that nobody takes them for a decade. Square brackets around the whole phrase and a full stop at its end are ignored, and a no-break space is a space.
 
-**Two kinds of range may not mean what their writer did,** and are read with no warning:
+"185-" is the decade 1850 to 1859, and "18--" is the century 1800 to 1899. Both are always AD, and need "to" or "and" after them at the start of a range. They print as "1850s" and "19th century", but a century's first decade prints as "180-" does, from "100-" to "190-", since "1800s" is the whole century.
+
+**Three kinds of range may not mean what their writer did,** and are read with no warning:
 - "480-70 BC" ends in 70 BC, since BC years are never short. Write "480-470 BC".
 - "1890s-1900s" runs to 1999, since the 1900s are a century. Write "1890-1909".
+- "185-186-" and "185- 1872" start in AD 185, as "185-190" does. Write "185- to 186-" and "185- to 1872".
 
 In a range that ends in a half or quarter, a bare first to fourth at the start counts halves or quarters too, so "4th-first half 3rd century BC" is refused. If you mean a century, write "century" after the first ordinal: "4th century-first half 3rd century BC".
 
@@ -107,7 +111,8 @@ These hold for every input, and are proved of the fast code itself.
 - A date gains no precision in print. Its text has the very units, "about"s and "?"s that the parser read in the record, so a half or quarter prints as that half or quarter.
 - In any wording, an "about" or a "?" is kept on at least one end, and "probably" puts a "?" on every end that isn't open. Which end keeps it is only tested. So is finding those words in the text, and the others that mean the same, such as "c." and "possibly".
 - `Date.parse` keeps the units and qualifiers that it read. Its shortcuts give just what the general parser does, for any text.
-- If a date starts BC and its end's year could be BC too, that end is only taken as AD if the text says "AD" or "CE".
+- If a date starts BC and its end's year could be BC too, that end is only taken as AD if the text says "AD" or "CE", or has a year with hyphens.
+- By itself, a year with hyphens is read, and allows exactly the years that it could stand for. What it means in a longer phrase is only tested.
 - Every `Date` is valid: each end is open or is that of some phrase, and the two are in order. `from_word` takes back exactly those words, unchanged.
 
 **Days**
@@ -133,7 +138,7 @@ Two tables are checked when the package is built, and the proofs start from thos
 The claims are on the public functions, on src/reader.stet's `read_phrase`, in proofs/laws.stet, and at the ends of src/calendar.stet, src/units.stet and src/bounds.stet. The rest of proofs/ and src/proofs/ is steps toward them.
 
 ## What's only tested
-- That a wording which the package doesn't print means what a person would take it for, as "ca.", "BCE", "1700s", "1851–7" and "by 1850" do, and that unclear phrases are refused with the right reason and offset. The proofs take the general parser's word for those.
+- That a wording which the package doesn't print means what a person would take it for, as "ca.", "BCE", "1700s", "1851–7", "by 1850" and "ca. 185-" do, and that unclear phrases are refused with the right reason and offset. The proofs take the general parser's word for those.
 - That `Period.parse` gives the days of the date that `Date.parse` does.
 - That the printed wording is the English that's shown here. The proofs only say that it reads back. Every unit of the calendar is tried, with every qualifier (for single days, those of 100 BC to AD 2100).
 - That the margins have the sizes in the tables above, and which years count as rounded.
