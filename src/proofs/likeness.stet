@@ -132,5 +132,4 @@ pub proof fn hyphen_year_is_one_token(text: [u8], digit_count: Int, number: Numb
   ]
 
   hyphens_end_a_year(text, digit_count, number)
-  first_token_starts_the_list(text)
 }

@@ -184,13 +184,11 @@ proof fn link_can_follow_hyphen_year(list: [Token]) {
 
   claim can_follow_hyphen_year(text)
 
-  unfold spelled(list)
   if list.size > 0 and list[0] is not :question_mark {
     rest = gap_before(list[1..]) + spelled(list[1..])
     prove text[1..] == list[0].spelling() + rest
     spelling_is_read_back(list[0], rest)
     prove text[1].is_letter() and space_size(text) == 1
-    prove word_token(text[1..]).0 == list[0]
   }
 }
 
@@ -202,9 +200,6 @@ proof fn decade_is_read_back(year: HyphenYear, rest: [u8]) {
 
   claim first_token(text).0 == token and first_token(text).1 == token.spelling().size
 
-  number_reads_back(year / 10, 0)
-  prove decimal(year / 10).size == 3
-  prove text[..3] == decimal(year / 10) and text[4..] == rest
   hyphens_end_a_year(text, 3, year / 10)
 }
 
@@ -221,13 +216,7 @@ proof fn hyphens_end_a_year(text: [u8], digit_count: Int, number: Number) {
       Token.hyphen_year(number * 100, :century)
     }
 
-  prove every at in 0..digit_count { text[at].is_digit() } by {
-    prove digit_of(text[..digit_count][at]) < 10
-  }
-
-  prove iso_day(text) is none
-  prove text.skip(0, digits) == digit_count
-  prove text[digit_count..][4 - digit_count..] == text[4..]
+  prove every at in 0..digit_count { text[at].is_digit() }
 }
 
 // Digits are read as a number, unless they start "1850-06-12", "30,000", "185-" or "18--".
