@@ -230,7 +230,8 @@ inline fn hyphen_year(number: Number, digit_count: Size, rest: [u8]) -> Token? {
   if can_follow_hyphen_year(rest[4 - digit_count..]) { token } else { none }
 }
 
-// Another date can't, so the hyphen of "185- 190" or "185-AD 190" makes a range.
+// Whether the text starts with anything but another date. If one follows, as in "185- 190" or
+// "185-AD 190", the hyphen makes a range.
 fn can_follow_hyphen_year(text: [u8]) -> Bool {
   var at = leading_space(text)
   (word, size) = word_token(text[at..])
