@@ -107,13 +107,15 @@ That's 0.8 s in all, or 2.3 s on one core. It peaks at about 205 MB, of which th
 These hold for every input, and are proved of the fast code itself.
 
 **Parsing and printing**
+
+These rules start from what the parser finds in a record. That it reads the record as its writer meant is only tested.
 - Printing any date and parsing the text gives the same word.
-- A date gains no precision in print. Its text has the very units, "about"s and "?"s that the parser read in the record, so a half or quarter prints as that half or quarter.
-- In any wording, an "about" or a "?" is kept on at least one end, and "probably" puts a "?" on every end that isn't open. Which end keeps it is only tested. So is finding those words in the text, and the others that mean the same, such as "c." and "possibly".
-- `Date.parse` keeps the units and qualifiers that it read. Its shortcuts give just what the general parser does, for any text.
-- If a date starts BC and its end's year could be BC too, that end is only taken as AD if the text says "AD" or "CE", or has a year with hyphens.
-- By itself, a year with hyphens is read, and allows exactly the years that it could stand for. What it means in a longer phrase is only tested.
-- Every `Date` is valid: each end is open or is that of some phrase, and the two are in order. `from_word` takes back exactly those words, unchanged.
+- A date gains no precision in print. Its word and its text both keep the very units, "about"s and "?"s that the parser read, so a half or quarter prints as that half or quarter.
+- The shortcuts for common phrases give just what the general parser does, for any text.
+- If a phrase has an "about" or a "?", so does at least one end of its date, and "probably" puts a "?" on every end that isn't open. Which end gets an "about" or a "?" is only tested, and so is that "c." counts as "about" and "possibly" as "probably".
+- If a date starts BC and its end could be BC too, that end is only taken as AD if the text says "AD" or "CE", or has a year with hyphens. Telling which ends could be BC is only tested.
+- By itself, a year with hyphens is read, and allows exactly the years that it could stand for. What it means in brackets or in a longer phrase is only tested.
+- Every `Date` is one that some phrase gives, and never ends before it starts. `from_word` takes back exactly the words of those dates, unchanged.
 
 **Days**
 - Days are numbered with none skipped or repeated, and each unit, third, half and quarter covers the days in the tables above.
@@ -133,12 +135,12 @@ These hold for every input, and are proved of the fast code itself.
 - `add_lines` appends each date's text and a newline, once and in order, and nothing else.
 - No input makes the package panic, short of running out of memory. `Date.parse` always ends. Neither it nor `count_on_one_core` allocates.
 
-Two tables are checked when the package is built, and the proofs start from those checks: the shortcuts' formulas, and the years that `from_word` looks up. An entry that failed would be left out, so its dates would only be slower. The proofs take it that Stet's standard library is right, and that a parallel loop gives a plain loop's result.
+The parser's shortcuts and `from_word` each use a table whose entries are checked when the package is built, and the proofs rely on those checks. An entry that failed would be left out, so its dates would only be slower. The proofs take it that Stet's standard library is right, and that a parallel loop gives a plain loop's result.
 
 The claims are on the public functions, on src/reader.stet's `read_phrase`, in proofs/laws.stet, and at the ends of src/calendar.stet, src/units.stet and src/bounds.stet. The rest of proofs/ and src/proofs/ is steps toward them.
 
 ## What's only tested
-- That a wording which the package doesn't print means what a person would take it for, as "ca.", "BCE", "1700s", "1851–7", "by 1850" and "ca. 185-" do, and that unclear phrases are refused with the right reason and offset. The proofs take the general parser's word for those.
+- That a wording which the package doesn't print means what a person would take it for, as "ca.", "BCE", "1700s", "1851–7", "by 1850" and "ca. 185-" do, and that unclear phrases are refused with the right reason and offset. That includes the words that a range's ends share, such as the "BC" of "500-450 BC" and the "century" of "4-5th century".
 - That `Period.parse` gives the days of the date that `Date.parse` does.
 - That the printed wording is the English that's shown here. The proofs only say that it reads back. Every unit of the calendar is tried, with every qualifier (for single days, those of 100 BC to AD 2100).
 - That the margins have the sizes in the tables above, and which years count as rounded.
