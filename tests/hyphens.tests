@@ -157,6 +157,26 @@ test "other shapes are refused" {
   expect Date.parse(each("185–", "185—")) fails :unexpected(6)
 }
 
+test "a year after 209- or 20-- is refused" {
+  (text, offset) = each(
+    ("c. 750-?", 7),
+    ("AD 800-", 7),
+    ("[210-]", 5),
+    ("21--", 3),
+    ("before 750-", 10),
+    ("500 BC to 750-", 13),
+  )
+  expect Date.parse(text) fails :unexpected(at) and at == offset
+  expect Period.parse(text) fails :unexpected(at) and at == offset
+}
+
+test "the years and ranges beside those stay, and so does a word that one gave" {
+  expect Date.parse("[209-]") == Date.parse("2090s")
+  expect Date.parse("20--") == Date.parse("21st century")
+  expect Date.parse(each("750-760", "750- 760")).text() == "AD 750 to AD 760"
+  expect Date.from_word(8_647_645_191_464_714_885)?.text() == "8000s"
+}
+
 test "they're always AD" {
   year = each("185-", "18--")
   for text in ["{year} BC", "{year}B.C.E.?", "BC {year}", "{year} BC to AD 100"] {
