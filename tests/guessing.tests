@@ -1,5 +1,5 @@
 // Leaving something out of a phrase may get it refused, but mustn't turn it into another date.
-import circa { Date }
+import circa { Date, Period }
 
 fn date_of(text: Str) -> Date? {
   Date.parse(text) catch _ { return none }
@@ -79,6 +79,30 @@ test "an AD after a date that doesn't need one changes nothing" {
       for text in ["{start}-{end}", "between {start} and {end}", "after {start}, before {end}"] {
         expect date_of("{text} AD") == date_of(text) and date_of("{text} CE") == date_of(text)
       }
+    }
+  }
+}
+
+test "a year whose end is left out never reaches past the 21st century" {
+  form = each(
+    "#",
+    "[c. #?]",
+    "AD #",
+    "# CE.",
+    "late #",
+    "first half #",
+    "before #",
+    "# or earlier",
+    "after 500 BC, by #",
+    "500 BC to #",
+    "1000–#",
+    "# to 90s",
+  )
+  future = Period.parse("after 2124")  // That's as far as "c. 20--" reaches.
+  for year in 1..=2099 {
+    for ending in ["-", "--", "- ", " -", "–"] {
+      date = date_of(form.replace("#", "{year}{ending}")) else continue
+      expect not date.is_possibly_in(future)
     }
   }
 }
