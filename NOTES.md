@@ -16,10 +16,13 @@ The ticket for years with hyphens leaves these open. Each has the answer that th
 7. Every `Date` is one that some phrase gives, and `from_word` takes no other word.
 8. "About" only ever widens a date.
 9. Sorting, parsing or printing a catalog loses and repeats no record.
-10. A phrase's word never changes, and nor does a word's meaning, since catalogs store it.
+10. A phrase's word never changes, and nor does a word's meaning, since catalogs store it. The refusals below are deliberate exceptions.
 11. The halves of a century or millennium, and the quarters of a century, cover it exactly, with no day missed or shared.
 12. No wording loses a doubt.
 13. By itself, a year with hyphens allows exactly the years that it could stand for.
+
+**Deliberate exceptions to rule 10.** A catalog may hold words that these phrases once gave. Each such word still loads, means the same days and prints as text that reads back to it. But the phrases are refused, as dates, as periods and in whole catalogs:
+- A year with hyphens after "209-" or "20--", wherever it stands, as in "c. 750-?". "750- 760" is still a range.
 
 ## Other rules
 **Doubts and evidence**

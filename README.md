@@ -56,7 +56,13 @@ demo/main.stet is a longer example, which `stet run demo/main.stet` builds and r
 
 The calendar runs from 79,999 BC to AD 9999, which is about all that the word has room for. A phrase with an unknown word is refused, and so is one that would need a guess, such as "the 20s" or "1901-05". In a range, a leading "about" and a trailing "?" apply to both ends. The 1700s are 1700 to 1799, and print as "18th century" so that nobody takes them for a decade. Square brackets around the whole phrase and a full stop at its end are ignored, and a no-break space is a space.
 
-"185-" is the decade 1850 to 1859, and "18--" is the century 1800 to 1899. Both are always AD, and need "to" or "and" after them at the start of a range. They print as "1850s" and "19th century", but a century's first decade prints as "180-" does, from "100-" to "190-", since "1800s" is the whole century.
+"185-" is the decade 1850 to 1859, and "18--" is the century 1800 to 1899. Both are always AD, and need "to" or "and" after them at the start of a range. They stop at "209-" and "20--". They print as "1850s" and "19th century", but a century's first decade prints as "180-" does, from "100-" to "190-", since "1800s" is the whole century.
+
+**These are refused, since they could be taken for the wrong date.** A word that was stored for one of them still loads.
+
+| Refused | Why | Write |
+|-|-|-|
+| `c. 750-?`, `AD 800-` | A year with hyphens after "209-" or "20--" | `c. 750 or later`, `AD 800 or later` |
 
 **Three kinds of range may not mean what their writer did,** and are read with no warning:
 - "480-70 BC" ends in 70 BC, since BC years are never short. Write "480-470 BC".
@@ -114,7 +120,7 @@ These rules start from what the parser finds in a record. That it reads the reco
 - The shortcuts for common phrases give just what the general parser does, for any text.
 - If a phrase has an "about" or a "?", so does at least one end of its date, and "probably" puts a "?" on every end that isn't open. Which end gets an "about" or a "?" is only tested, and so is that "c." counts as "about" and "possibly" as "probably".
 - If a date starts BC and its end could be BC too, that end is only taken as AD if the text says "AD" or "CE", or has a year with hyphens. Telling which ends could be BC is only tested.
-- By itself, a year with hyphens is read, and allows exactly the years that it could stand for. What it means in brackets or in a longer phrase is only tested.
+- By itself, a year with hyphens up to "209-" or "20--" is read, and allows exactly the years that it could stand for. What it means in brackets or in a longer phrase is only tested.
 - Every `Date` is one that some phrase gives, and never ends before it starts. `from_word` takes back exactly the words of those dates, unchanged.
 
 **Days**

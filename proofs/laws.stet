@@ -45,7 +45,7 @@ pub proof fn days_come_from_the_terms(date: Date) {
 // By itself, "185-" or "18--" is read, and allows just the AD years that start with its digits.
 pub proof fn hyphens_stand_for_any_digits(text: Str, digit_count: Int, number: Int, day: Int) {
   require 0 <= day <= calendar.last_day
-  require text.size == 4, (digit_count, number) is (3, 100..=999) | (2, 10..=99)
+  require text.size == 4, (digit_count, number) is (3, 100..=209) | (2, 10..=20)
   require text.bytes[..digit_count].parse_digits(10) == number,
     text[digit_count] == '-',
     text[3] == '-'

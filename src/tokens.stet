@@ -15,8 +15,9 @@ pub type Number = Int where 0 <= it <= 99_999
 pub type CountedScale = Scale where it is :century | :millennium
 
 // What a year with hyphens can stand for, as "185-" and "18--" do, and the first year of that.
+// None is after 2099, since "750-" is a year with no known end, and not the 7500s.
 pub type HyphenScale = Scale where it is :decade | :century
-pub type HyphenYear = Int where 1000 <= it <= 9999
+pub type HyphenYear = Int where 1000 <= it <= 2099
 
 pub type Token =
   | number(Number)
@@ -222,8 +223,8 @@ fn numeric_token(text: [u8]) -> (Token, Size) {
 // Reads the hyphens of "185-" or "18--".
 inline fn hyphen_year(number: Number, digit_count: Size, rest: [u8]) -> Token? {
   token: Token = match (digit_count, number) {
-    (3, 100..=999) if rest.starts_with("-") => :hyphen_year(number * 10, :decade)
-    (2, 10..=99) if rest.starts_with("--") => :hyphen_year(number * 100, :century)
+    (3, 100..=209) if rest.starts_with("-") => :hyphen_year(number * 10, :decade)
+    (2, 10..=20) if rest.starts_with("--") => :hyphen_year(number * 100, :century)
     else => return none
   }
 

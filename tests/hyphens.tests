@@ -19,8 +19,10 @@ test "one hyphen makes a decade, and two make a century" {
 }
 
 test "by itself, each allows exactly the years that it could stand for" {
-  for digits in 100..=999 { check_years("{digits}-", digits * 10, digits * 10 + 9) }
-  for digits in 10..=99 { check_years("{digits}--", digits * 100, digits * 100 + 99) }
+  for digits in 100..=209 { check_years("{digits}-", digits * 10, digits * 10 + 9) }
+  for digits in 10..=20 { check_years("{digits}--", digits * 100, digits * 100 + 99) }
+  for digits in 210..=999 { expect Date.parse("{digits}-") fails :unexpected(4) }
+  for digits in 21..=99 { expect Date.parse("{digits}--") fails :unexpected(3) }
 }
 
 test "a century's first decade is a decade like any other" {
@@ -164,11 +166,13 @@ test "a year after 209- or 20-- is refused" {
     ("[210-]", 5),
     ("21--", 3),
     ("before 750-", 10),
-    ("500 BC to 750-", 13),
+    ("500 BC to AD 750-", 16),
   )
   expect Date.parse(text) fails :unexpected(at) and at == offset
   expect Period.parse(text) fails :unexpected(at) and at == offset
 }
+
+expect Date.parse(each("500 BC to 750-", "500 BC to 1850-")) fails :ambiguous(10)
 
 test "the years and ranges beside those stay, and so does a word that one gave" {
   expect Date.parse("[209-]") == Date.parse("2090s")

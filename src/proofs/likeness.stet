@@ -120,7 +120,7 @@ pub proof fn iso_day_is_one_token(text: [u8], year: Number, month: Number, day: 
 }
 
 pub proof fn hyphen_year_is_one_token(text: [u8], digit_count: Int, number: Number) {
-  require text.size == 4, (digit_count, number) is (3, 100..=999) | (2, 10..=99)
+  require text.size == 4, (digit_count, number) is (3, 100..=209) | (2, 10..=20)
   require text[..digit_count].parse_digits(10) == number, text[digit_count] == '-', text[3] == '-'
 
   claim token_list(text) == [

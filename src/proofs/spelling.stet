@@ -205,7 +205,7 @@ proof fn decade_is_read_back(year: HyphenYear, rest: [u8]) {
 
 proof fn hyphens_end_a_year(text: [u8], digit_count: Int, number: Number) {
   require 4 <= text.size <= Size.max_items(), can_follow_hyphen_year(text[4..])
-  require (digit_count, number) is (3, 100..=999) | (2, 10..=99)
+  require (digit_count, number) is (3, 100..=209) | (2, 10..=20)
   require text[..digit_count].parse_digits(10) == number, text[digit_count] == '-', text[3] == '-'
 
   claim first_token(text).1 == 4
