@@ -1,4 +1,4 @@
-import circa { Bound, CalendarDay, Date, Qualifiers }
+import circa { Bound, CalendarDay, Date, Period, Qualifiers }
 
 fn day_text(end: Bound?) -> Text {
   bound = end else return "open"
@@ -146,6 +146,30 @@ test "a day and a year with no space after their comma aren't one number" {
   expect days("June 12,1850") == "1850/6/12 1850/6/12"
   expect days(each("12 June 1,850", "June 12, 1,850", "June 12 1,850")) == "1850/6/12 1850/6/12"
   expect days(each("June, 1,850", "June AD 1,850")) == "1850/6/1 1850/6/30"
+}
+
+test "a C that touches a year up to 21 is refused, since it could mean a century" {
+  (text, offset) = each(
+    ("C2 AD", 1),
+    ("c2 AD", 1),
+    ("[C4 BC]", 2),
+    ("C21 AD", 1),
+    ("C1-C2 AD", 1),
+    ("after C2 AD", 7),
+  )
+  expect Date.parse(text) fails :unexpected(at) and at == offset
+  expect Period.parse(text) fails :unexpected(at) and at == offset
+}
+
+test "any other C before a date means about" {
+  (written, printed) = each(
+    ("c. 2 AD", "about AD 2"),
+    ("C 2 AD", "about AD 2"),
+    ("C22 BC", "about 22 BC"),
+    ("c1850", "about 1850"),
+    ("c12 June 1850", "about 12 June 1850"),
+  )
+  expect Date.parse(written).text() == printed
 }
 
 test "dates that don't exist are refused" {
