@@ -106,3 +106,53 @@ test "a year whose end is left out never reaches past the 21st century" {
     }
   }
 }
+
+// The # is where a number goes that could count centuries.
+const century_forms = [
+  "# AD",
+  "[# B.C.?]",
+  "probably #CE",
+  "before # AD",
+  "# BC or later",
+  "after 3000 BC, by # AD",
+  "#-2500 AD",
+  "#?-1 BC",
+  "# to June 2500 AD",
+  "between # and late 2500 AD",
+  "AD 1-#",
+  "3000 BC to # AD",
+]
+
+test "a century that's written as C2 is never read as anything else" {
+  form = each(century_forms)
+  for number in 1..=21 {
+    for written in ["C{number}", "c{number}", "C{number.zero_pad(2)}"] {
+      date = date_of(form.replace("#", written)) else continue
+      expect date == date_of(form.replace("#", "{number}th century"))
+    }
+  }
+}
+
+test "leaving out the space after a c changes nothing else" {
+  for number in 1..=120 {
+    var forms: List<Text> = [
+      "# June 1850",
+      "#-31 May 1850",
+      "May 1-#, 1850",
+      "#s BC",
+      "#th century",
+      "#-1st millennium BC",
+      "#-last quarter 18th century",
+      "1900–#",
+    ]
+    if number > 21 {
+      for form in century_forms { forms.push(form) }
+    }
+
+    for form in forms {
+      for about in ["c{number}", "C.{number}", "C {number}"] {
+        expect date_of(form.replace("#", about)) == date_of(form.replace("#", "about {number}"))
+      }
+    }
+  }
+}
