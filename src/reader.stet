@@ -56,7 +56,8 @@ pub data Draft {
   part: Part,
   name: Name,
   era: Era?,
-  has_leading_era: Bool,  // "AD 79", and not "79 AD"
+  has_leading_era: Bool,         // "AD 79", and not "79 AD"
+  has_touching_c: Bool = false,  // "c1850", and not "c. 1850"
 }
 
 // What's between the ends of a range. After an en or em dash, it matters how many digits follow.
@@ -419,7 +420,8 @@ fn read_draft(edit scanner: Scanner, shared_month: Month? = none) -> Draft fails
       and scanner.upcoming() == (old scanner).upcoming()[size..]
   }
 
-  is_approximate = scanner.accept(:about) or scanner.accept(:letter_c)
+  has_touching_c = scanner.accept(:touching_c)
+  is_approximate = has_touching_c or scanner.accept(:about) or scanner.accept(:letter_c)
   _ = scanner.accept(:the)
   (part, is_omitted) = read_part(edit scanner)
   offset = scanner.start
@@ -435,7 +437,7 @@ fn read_draft(edit scanner: Scanner, shared_month: Month? = none) -> Draft fails
   has_leading_era = era is not none
   read_era(edit scanner, edit era)
   qualifiers = Qualifiers { is_approximate, is_doubted: scanner.accept(:question_mark) }
-  Draft { offset, qualifiers, part, name, era, has_leading_era }
+  Draft { offset, qualifiers, part, name, era, has_leading_era, has_touching_c }
 }
 
 // Also says whether the name after the part is left out, as in "early to mid 1700s".
@@ -527,7 +529,7 @@ fn read_name(edit scanner: Scanner, edit era: Era?) -> Name fails Unreadable {
       scanner.advance()
       :ordinal(number, scale)
     }
-    (:ordinal(number), :letter_c) => {
+    (:ordinal(number), :letter_c | :touching_c) => {
       scanner.advance()
       :ordinal(number, :century)
     }
@@ -601,7 +603,13 @@ fn Draft.unit(self) -> Unit fails Unreadable {
       :day(number)
     }
     :month(year, month) => :month(@year(year), month)
-    :year(year) => @block(:year, @year(year))
+    :year(digits) => {
+      year = @year(digits)
+
+      // Archaeologists write "C2 AD" for the 2nd century.
+      if @has_touching_c and digits <= 21 { fail :unexpected(@offset) }
+      @block(:year, year)
+    }
     :plural(digits) => {
       year = @year(digits)
       scale = units.plural_scale(year) else fail :no_such_date(@offset)

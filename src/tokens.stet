@@ -37,7 +37,8 @@ pub type Token =
   | scale(CountedScale)
   | era(Era)
   | about
-  | letter_c  // "c." is circa before a date, and century after an ordinal.
+  | letter_c    // "c." is circa before a date, and century after an ordinal.
+  | touching_c  // The same with a digit straight after it, as in "c1850" or "C2".
   | question_mark
   | probably
   | before
@@ -185,6 +186,7 @@ fn first_token(text: [u8]) -> (Token, Size) {
   first = text.first() else return (:end, 0)
   if first.is_digit() { return numeric_token(text) }
   if first.is_letter() {
+    if starts_with_touching_c(text) { return (:touching_c, 1) }
     word = word_token(text)
     return if word.0 is :unknown { hyphenated_token(text) } else { word }
   }
@@ -200,6 +202,10 @@ fn first_token(text: [u8]) -> (Token, Size) {
     _ if text.starts_with("–") or text.starts_with("—") => (:dash, "–".size)
     else => (:unknown, 0)
   }
+}
+
+inline fn starts_with_touching_c(text: [u8]) -> Bool {
+  text.size >= 2 and text[0] is 'c' | 'C' and text[1].is_digit()
 }
 
 fn numeric_token(text: [u8]) -> (Token, Size) {

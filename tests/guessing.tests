@@ -123,12 +123,12 @@ const century_forms = [
   "3000 BC to # AD",
 ]
 
-test "a century that's written as C2 is never read as anything else" {
+test "a century that's written as C2 is never read as a year" {
   form = each(century_forms)
   for number in 1..=21 {
+    expect date_of(form.replace("#", "c. {number}")) is not none
     for written in ["C{number}", "c{number}", "C{number.zero_pad(2)}"] {
-      date = date_of(form.replace("#", written)) else continue
-      expect date == date_of(form.replace("#", "{number}th century"))
+      expect date_of(form.replace("#", written)) is none
     }
   }
 }

@@ -25,7 +25,7 @@ pub spec fn Token.with_number(self, number: Number) -> Token {
 pub fn leading_word(model: [u8]) -> (Token, Size)? {
   claim if result is some((token, size)) { 0 < size <= model.size and token.number_in() is none }
 
-  if (try model.first()).is_digit() { return none }
+  if (try model.first()).is_digit() or starts_with_touching_c(model) { return none }
   (token, size) = if model[0].is_letter() { word_token(model) } else { first_token(model) }
   if token is :end | :unknown | :number(_) | :plural(_) | :ordinal(_) | :iso_day(_, _, _) {
     none
