@@ -122,6 +122,23 @@ test "a bare first to fourth counts what the end of its range does" {
   expect Date.parse("3rd-first quarter 4th century") fails :backwards
 }
 
+test "a bare ordinal can't name the half or quarter that its range ends in" {
+  text = each(
+    "1st-first half 2nd century AD",
+    "2nd-second half 3rd century AD",
+    "4th-last quarter 3rd century BC",
+    "1-first half 2nd century",
+    "1st-1st half 2nd millennium",
+  )
+  expect Date.parse(text) fails :unexpected(0)
+  expect Period.parse(text) fails :unexpected(0)
+}
+
+test "one that has its own unit or part can" {
+  expect Date.parse("1st century-first half 2nd century AD").period() == Period.years(1, 149)
+  expect Date.parse("late 1st-first half 2nd century AD").period() == Period.years(67, 149)
+}
+
 test "a start that's a century needs that word before a half" {
   expect Date.parse("4th-first half 3rd century BC") fails :unexpected(0)
   expect Date.parse("4th century-first half 3rd century BC").text()
