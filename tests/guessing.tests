@@ -156,3 +156,26 @@ test "leaving out the space after a c changes nothing else" {
     }
   }
 }
+
+test "a range from a bare ordinal to a half or quarter never loses its start" {
+  (part, count) = each(
+    ("first half", 1),
+    ("2nd half", 2),
+    ("1st quarter", 1),
+    ("second quarter", 2),
+    ("third quarter", 3),
+    ("last quarter", 4),
+  )
+  for block in ["6th century", "3rd century BC", "the 1700s", "18--", "2nd millennium BC"] {
+    end = date_of("{part} {block}") else continue
+    for index, word in ["first", "second", "third", "fourth"] {
+      for start in [word, "{index + 1}th", "{index + 1}"] {
+        for opening in ["{start}-", "{start}? to ", "between the {start} and the "] {
+          date = date_of("{opening}{part} {block}")
+          expect (date is not none) == (index + 1 < count)
+          expect date?.earliest()?.day != end.earliest()?.day
+        }
+      }
+    }
+  }
+}
