@@ -24,6 +24,7 @@ The ticket for years with hyphens leaves these open. Each has the answer that th
 **Deliberate exceptions to rule 10.** A catalog may hold words that these phrases once gave. Each such word still loads, means the same days and prints as text that reads back to it. But the phrases are refused, as dates, as periods and in whole catalogs:
 - A year with hyphens after "209-" or "20--", wherever it stands, as in "c. 750-?". "750- 760" is still a range.
 - A "C" or "c" that touches a year from 1 to 21, in either era, as in "C2 AD". With a full stop or a space after it, or before anything else, it means "about". So "c12 June 1850", "c4-5th century" and "1914-c18" are read.
+- A range whose bare first to fourth names the very half or quarter that it ends in, as in "1st-first half 2nd century".
 
 ## Other rules
 **Doubts and evidence**

@@ -270,6 +270,9 @@ fn completed(written_first: Draft, written_last: Draft, joint: Joint) -> (Draft,
     noun = if last.part.is_half() { Token.half } else { Token.quarter }
     first.part = counted_part(number, noun) else fail :unexpected(first.offset)
     first.name = :omitted
+
+    // The "1st" of "1st-first half 2nd century" would add nothing as a half, so may be a century.
+    if first.part == last.part { fail :unexpected(first.offset) }
   }
 
   first.name = completed_start(first, last)

@@ -112,7 +112,6 @@ test "a bare first to fourth counts what the end of its range does" {
   )
   (short, full) = each(
     ("c. 3rd?-last quarter 5th century BC", "c. 3rd quarter 400s BC? to 4th quarter 400s BC"),
-    ("4th-last quarter 18th century", "fourth quarter 18th century"),
     ("1st-2nd half 2nd millennium", "1st half 2nd millennium to 2nd half 2nd millennium"),
   )
   expect Date.parse(short) == Date.parse(full)
@@ -127,6 +126,7 @@ test "a bare ordinal can't name the half or quarter that its range ends in" {
     "1st-first half 2nd century AD",
     "2nd-second half 3rd century AD",
     "4th-last quarter 3rd century BC",
+    "4th-last quarter 18th century",
     "1-first half 2nd century",
     "1st-1st half 2nd millennium",
   )
