@@ -130,6 +130,33 @@ test "a short year needs an era" {
   expect Date.parse(each("79", "20s", "June 12", "12 June 50")) fails :ambiguous(0)
 }
 
+test "so does one that starts a range to a century near it" {
+  (text, offset) = each(
+    ("ca. 50-late 1st century BC", 4),
+    ("between 44 and the late 1st century BC", 8),
+    ("27-second half 1st century BC", 0),
+    ("10-1st century BC", 0),
+    ("79-early 2nd century AD", 0),
+  )
+  expect Date.parse(text) fails :ambiguous(at) and at == offset
+  expect Period.parse(text) fails :ambiguous(at) and at == offset
+}
+
+test "any other range to a century or millennium is read" {
+  (text, first, last) = each(
+    ("ca. 50 BC-late 1st century BC", -55, 15),
+    ("AD 79-early 2nd century", 79, 133),
+    ("10th-1st century BC", -999, -1),
+    ("4-5th century AD", 300, 499),
+    ("12-14th century", 1100, 1399),
+    ("9-1st century BC", -899, -1),
+    ("12-2nd century BC", -1199, -100),
+    ("12-1st millennium BC", -11_999, -1),
+    ("79-200s AD", 79, 299),
+  )
+  expect Date.parse(text).period() == Period.years(first, last)
+}
+
 test "a number that could be a day of its month doesn't borrow an era to become a year" {
   expect Date.parse(
     each("August 24-October AD 79", "June 5-August 1850 CE", "June 12-15 AD")
