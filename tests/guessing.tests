@@ -179,3 +179,24 @@ test "a range from a bare ordinal to a half or quarter never loses its start" {
     }
   }
 }
+
+test "a number that could be a year near its range's end is never taken for a century" {
+  (opening, joint) = each(("", "-"), ("ca. ", "? to "), ("between late ", " and the "))
+  (part, noun) =
+    each(("", "century"), ("early ", "c."), ("last quarter ", "century"), ("", "millennium"))
+  near = Period.years(-99, 899) else panic("these years are in order")
+  for era in ["", " AD", " BC"] {
+    for count in 1..=21 {
+      end = "{part}{count}th {noun}{era}"
+      is_near = date_of(end)?.is_certainly_in(near) == true
+      for number in 1..=99 {
+        text = "{opening}{number}{joint}{end}"
+        if is_near and number >= 10 {
+          expect Date.parse(text) fails :ambiguous(at) and at == opening.size
+        } else {
+          expect date_of(text) == date_of("{opening}{number}th{joint}{end}")
+        }
+      }
+    }
+  }
+}
