@@ -316,10 +316,19 @@ fn completed_start(first: Draft, last: Draft) -> Name fails Unreadable {
     (_, :day(year, _, _)) if first.month_and_day() is some((month, day)) => :day(year, month, day)
     // The 24 of "August 24 to October AD 79" could be a day or a year.
     (:month(day, _), _) if day <= 31 and first.era is none => fail :ambiguous(first.offset)
-    (:year(number), :ordinal(_, scale)) if number < 100 and first.era is none =>
+    (:year(number), :ordinal(_, scale)) if number < 100 and first.era is none => {
+      // The 50 of "50-late 1st century BC" could be a year or a century.
+      if number >= 10 and last.is_near_short_years() { fail :ambiguous(first.offset) }
       :ordinal(number, scale)
+    }
     else => first.name
   }
+}
+
+// Whether the draft is a century from the 1st BC to the 9th AD, or a part of one.
+fn Draft.is_near_short_years(self) -> Bool {
+  :ordinal(number, :century) = @name else return false
+  if @era == :bc { number == 1 } else { 1 <= number <= 9 }
 }
 
 // Fills in the century of "1850-60" or "1850s-60s", and the decade of "1851–7".
