@@ -167,6 +167,26 @@ test "a number that could be a day of its month doesn't borrow an era to become 
   expect days(each("June to August AD 24", "June to August 24 AD")) == "24/6/1 24/8/31"
 }
 
+test "a date that could start with its era and year is refused" {
+  (text, offset) = each(
+    ("AD 14 August 19", 3),
+    ("AD 14 August, 19", 3),
+    ("A.D. 30 April 7", 5),
+    ("BC 4 March 13", 3),
+    ("AD 31 August 31", 3),
+    ("before AD 14 August 19", 10),
+  )
+  expect Date.parse(text) fails :unexpected(at) and at == offset
+  expect Period.parse(text) fails :unexpected(at) and at == offset
+}
+
+test "one whose day is clear is read" {
+  expect Date.parse(each("19 August AD 14", "August 19, AD 14", "19 August 14 AD")).text()
+    == "19 August AD 14"
+  expect Date.parse("AD 14th August 19").text() == "14 August AD 19"
+  expect Date.parse("AD 14 August 32").text() == "14 August AD 32"
+}
+
 test "a day and a year with no space after their comma aren't one number" {
   expect Date.parse("September 4,476 AD") fails :unexpected(10)
   expect Date.parse("June 12,800 BC") fails :unexpected(5)
