@@ -200,3 +200,28 @@ test "a number that could be a year near its range's end is never taken for a ce
     }
   }
 }
+
+test "no order of a day's words gives another day" {
+  form =
+    each("#", "c. #?", "before #", "# or later", "100 BC to #", "#-AD 100", "after 99 BC, by #")
+  for era in ["AD", "B.C."] {
+    for year in 1..=40 {
+      for day in 1..=31 {
+        meant = Date.parse(form.replace("#", "{day} May {year} {era}"))
+        for written in [
+          "{era} {year} May {day}",
+          "{era} {year} May, {day}",
+          "{era} {year} May {day}th",
+          "{era} {year}, May {day}",
+          "{era} {year}, {day} May",
+          "{year} {era} May {day}",
+          "{era} {day}th May {year}",
+          "{era} May {day}, {year}",
+        ] {
+          date = date_of(form.replace("#", written)) else continue
+          expect date == meant
+        }
+      }
+    }
+  }
+}
