@@ -26,6 +26,7 @@ The ticket for years with hyphens leaves these open. Each has the answer that th
 - A "C" or "c" that touches a year from 1 to 21, in either era, as in "C2 AD". With a full stop or a space after it, or before anything else, it means "about". So "c12 June 1850", "c4-5th century" and "1914-c18" are read.
 - A range whose bare first to fourth names the very half or quarter that it ends in, as in "1st-first half 2nd century".
 - A range from a number of 10 to 99, with no ordinal ending and no era of its own, to a century from the 1st BC to the 9th AD or a part of one, as in "ca. 50-late 1st century BC". The reason is that the year needs its era, at the number's first byte. "4-5th century", "12-14th century" and "79-200s AD" are read.
+- A date that's written as an era, a plain number, a month and a number up to 31, as in "AD 14 August 19", in limits and ranges too. "AD 14th August 19" and "AD 14 August 32" have their day first.
 
 ## Other rules
 **Doubts and evidence**

@@ -66,6 +66,7 @@ The calendar runs from 79,999 BC to AD 9999, which is about all that the word ha
 | `C2 AD`, `c4 BC` | A "C" that touches a year from 1 to 21 | `2nd century AD` or `c. AD 2` |
 | `1st-first half 2nd century` | A bare first to fourth that names the half or quarter that the range ends in | `1st century-first half 2nd century` |
 | `50-late 1st century BC` | A number from 10 to 99, with no era, that starts a range to a century from the 1st BC to the 9th AD | `50 BC-late 1st century BC` |
+| `AD 14 August 19` | An era, a plain number, a month and a number up to 31 | `19 August AD 14` |
 
 **Three kinds of range may not mean what their writer did,** and are read with no warning:
 - "480-70 BC" ends in 70 BC, since BC years are never short. Write "480-470 BC".

@@ -535,7 +535,12 @@ fn read_name(edit scanner: Scanner, edit era: Era?) -> Name fails Unreadable {
     (:number(day) | :ordinal(day), :month(month)) => {
       scanner.advance()
       if can_follow_start(scanner.token) { return :lone_day(month, day, scanner.start) }
-      :day(read_year(edit scanner, edit era), month, day)
+      could_be_year = era is not none and first is :number(_)
+      year = read_year(edit scanner, edit era)
+
+      // "AD 14 August 19" could be a day in AD 14 or in AD 19.
+      if could_be_year and year <= 31 { fail :unexpected(offset) }
+      :day(year, month, day)
     }
     (:ordinal(number), :scale(scale)) => {
       scanner.advance()

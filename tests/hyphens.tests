@@ -133,6 +133,12 @@ test "a whole catalog can have them" {
     == (dates, [Refusal { line: 2, problem: :unexpected(3) }])
 }
 
+test "a whole catalog refuses the wordings that a single date does" {
+  (dates, refusals) = circa.parse_lines("1850\nAD 800-\nC2 AD\n185-\nAD 14 August 19")
+  expect dates.map(date => date.text()) == ["1850", "1850s"]
+  expect refusals.map(refusal => refusal.line) == [1, 2, 4]
+}
+
 test "a hyphen before another date still makes a range" {
   (end, printed) = each(
     ("190", "AD 185 to AD 190"),
