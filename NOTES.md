@@ -1,10 +1,10 @@
 # Notes
 
 ## Open questions
-The ticket for years with hyphens leaves these open. Each has the answer that the package gives today.
-- **How should 1800 to 1809 print?** As "180-", since "1800s" is the whole century and "1800 to 1809" would gain precision. The same goes for "100-" to "190-". A wording such as "first decade of the 19th century" could be added instead, with no change to the stored words.
-- **Does "500 BC to 185-" need an "AD"?** No, since a year with hyphens is always AD. It could be refused, as "500 BC to 1850s" is.
-- **Does "185-186-" start in AD 185?** Yes, as "185-1860s" does, though its writer may have meant "185- to 186-". It could be refused.
+The ticket that refuses five wordings leaves these open. Each phrase keeps its word for now, by rule 10.
+- **Does the "C" of "AD 150–C3" touch a year from 1 to 21?** No, since a short second year stands for a higher one, as in "1914-c18". So it ends in about AD 153, though its writer may have meant the 3rd century. It could be refused.
+- **Does "79-200s AD" need an era for its 79?** No, though the 200s are a century, since the 79 is rightly read as AD 79 there. It could be refused, as "79-3rd century AD" is.
+- **Is "185 - 186-" refused, as "185-186-" is?** No, since a hyphen after a space never stands for a digit. It starts in AD 185, and so does "185–186-".
 
 ## Rules that must always hold
 1. Printing a date and parsing the text gives the same word.
@@ -27,6 +27,7 @@ The ticket for years with hyphens leaves these open. Each has the answer that th
 - A range whose bare first to fourth names the very half or quarter that it ends in, as in "1st-first half 2nd century".
 - A range from a number of 10 to 99, with no ordinal ending and no era of its own, to a century from the 1st BC to the 9th AD or a part of one, as in "ca. 50-late 1st century BC". The reason is that the year needs its era, at the number's first byte. "4-5th century", "12-14th century" and "79-200s AD" are read.
 - A date that's written as an era, a plain number, a month and a number up to 31, as in "AD 14 August 19", in limits and ranges too. "AD 14th August 19" and "AD 14 August 32" have their day first.
+- A range in which three digits and a hyphen lead to a year with hyphens, as in "185-186-" or "185- ca. 18--". "185-190" and "185- 1872" start in AD 185.
 
 ## Other rules
 **Doubts and evidence**
@@ -42,6 +43,7 @@ The ticket for years with hyphens leaves these open. Each has the answer that th
 - "1700s" is a century, and the same one as "18th century". From "2000s" on it's a decade.
 - It's a century even beside a decade, so "1890s-1900s" runs to 1999, and "late 1900s-1910s" is refused as backwards.
 - "180-" is the decade 1800 to 1809, and "20--" is the century 2000 to 2099, whatever "1800s" and "2000s" mean.
+- 1800 to 1809 prints as "180-", since "1800s" is the whole century and "1800 to 1809" would gain precision. The same goes for "100-" to "190-".
 - BC blocks mirror AD ones, so the 5th century BC is 499 to 400 BC. The first century and millennium of each era are a year short.
 - A century has halves and quarters, a millennium has halves, and nothing else has either. They run in order of time, in BC too, and the one next to the missing year 0 is a year short.
 - "Last quarter" is the fourth, but "last half" is refused.
@@ -54,7 +56,7 @@ The ticket for years with hyphens leaves these open. Each has the answer that th
 - BC years are never short: "480-70 BC" ends in 70 BC, as "332-30 BC" ends in 30 BC.
 - In "June 12-15, 1850" and "5 June-12 July 1850", both days are in the year given, so "28 December-3 January 1851" is refused as backwards.
 - "X or later", "X or earlier", "by X", "pre-X" and "post-X" can each be one of two limits, as in "post-1800 and by 1850". X can't be a range.
-- A range that starts BC has to give its end's era. So do limits if the end's year could be BC too: "after 500 BC and before 400" is refused, but "after 500 BC and before 1850" isn't. A year with hyphens needs no era in either.
+- A range that starts BC has to give its end's era. So do limits if the end's year could be BC too: "after 500 BC and before 400" is refused, but "after 500 BC and before 1850" isn't. A year with hyphens needs no era in either, so "500 BC to 185-" needs no "AD".
 - A number up to 31 after a month is only a year if it has its own era, so "August 24 to October AD 79" is refused.
 - A number with a comma in it can't come straight after a month, so "September 4,476" is refused.
 

@@ -67,11 +67,12 @@ The calendar runs from 79,999 BC to AD 9999, which is about all that the word ha
 | `1st-first half 2nd century` | A bare first to fourth that names the half or quarter that the range ends in | `1st century-first half 2nd century` |
 | `50-late 1st century BC` | A number from 10 to 99, with no era, that starts a range to a century from the 1st BC to the 9th AD | `50 BC-late 1st century BC` |
 | `AD 14 August 19` | An era, a plain number, a month and a number up to 31 | `19 August AD 14` |
+| `185-186-` | Three digits and a hyphen that lead to a year with hyphens | `185- to 186-` or `185 to 186-` |
 
 **Three kinds of range may not mean what their writer did,** and are read with no warning:
 - "480-70 BC" ends in 70 BC, since BC years are never short. Write "480-470 BC".
 - "1890s-1900s" runs to 1999, since the 1900s are a century. Write "1890-1909".
-- "185-186-" and "185- 1872" start in AD 185, as "185-190" does. Write "185- to 186-" and "185- to 1872".
+- "185- 1872" starts in AD 185, as "185-190" does. Write "185- to 1872".
 
 In a range that ends in a half or quarter, a bare first to fourth at the start counts halves or quarters too, so "4th-first half 3rd century BC" is refused. If you mean a century, write "century" after the first ordinal: "4th century-first half 3rd century BC".
 

@@ -209,11 +209,18 @@ fn read_term_or_range(edit scanner: Scanner) -> Phrase fails Unreadable {
   // In "185--186-", a dash is too easily taken for a digit.
   if first.name is :hyphen_year(_, _) and scanner.token is :dash { fail :unexpected(scanner.start) }
 
+  at_joint = scanner
   has_long_dash = scanner.token is :dash and not scanner.is_at_hyphen()
   if scanner.accept(:to)
       or scanner.accept(:dash)
       or (has_between and scanner.accept(:conjunction)) {
     last = read_draft(edit scanner, first.month_and_day()?.0)
+
+    // "185-186-" could start in AD 185 or in the 1850s.
+    if last.name is :hyphen_year(_, _) and at_joint.is_at_hyphen_after_three_digits() {
+      fail :unexpected(at_joint.start)
+    }
+
     joint: Joint = if has_long_dash {
       :long_dash(digits: scanner.digits_at(last.offset))
     } else {

@@ -144,6 +144,13 @@ pub inline fn Scanner.accept(edit self, token: Token) -> Bool {
 // Whether the next token is a hyphen, and not a longer dash.
 pub fn Scanner.is_at_hyphen(self) -> Bool { @text.get(@start) == '-' }
 
+// Whether it's also straight after a number of three digits, which the 850 of "1,850" isn't.
+pub fn Scanner.is_at_hyphen_after_three_digits(self) -> Bool {
+  if @token is not :dash or not @is_at_hyphen() { return false }
+  size = @start - (@text[..@start].find_last_where(byte => not byte.is_digit()) else -1) - 1
+  size == 3 and not (@text.get(@start - 4) == ',' and @text.get(@start - 5)?.is_digit() == true)
+}
+
 // Counts the digits that start at this byte of the text, with any leading zeros.
 pub fn Scanner.digits_at(self, offset: Size) -> Size {
   if offset < @text.size { @text[offset..].skip(0, digits) } else { 0 }

@@ -102,7 +102,7 @@ const forms = [
   "between # and June 1950",
   "1700-#",
   "1700–#",
-  "185-#",
+  "185–#",
   "AD 79 to #",
   "500 BC to # AD",
   "June #",
@@ -201,6 +201,21 @@ test "they're always AD" {
 
 test "a short number before one is still unclear" {
   expect Date.parse(each("17-18--", "17 to 18--", "84-185-")) fails :ambiguous(0)
+}
+
+test "three digits and a hyphen can't lead to one" {
+  start = each("185", "750", "AD 185", "[c. 185", "between 185", "June 185", "12 June,185")
+  for end in ["186-", " 186-", "ca. 186-", "18--", "AD 186-?", "late 186-", "first half 18--"] {
+    expect Date.parse("{start}-{end}") fails :unexpected(at) and at == start.size
+    expect Period.parse("{start}-{end}") fails :unexpected(at) and at == start.size
+  }
+}
+
+test "any other start can" {
+  check_years(each("185- to 186-", "1850-186-", "1,850-186-"), 1850, 1869)
+  check_years(each("185 to 186-", "185–186-", "185 - 186-", "185 AD-186-", "0185-186-"), 185, 1869)
+  check_years("AD 85-186-", 85, 1869)
+  check_years("185- 1872", 185, 1872)
 }
 
 test "no dash can follow one that starts a range" {

@@ -42,8 +42,9 @@ pub fn term_or_range_outline(list: [Token]) -> Outline? {
   (first, size) = try first_draft(list)
   if size == list.size { return :single(first) }
   if list[size] is not :to | :dash { return none }
-  if first.name is :hyphen_year(_, _) and list[size] is :dash { return none }
   (last, last_size) = try first_draft(list[size + 1..])
+  has_hyphen_year = first.name is :hyphen_year(_, _) or last.name is :hyphen_year(_, _)
+  if has_hyphen_year and list[size] is :dash { return none }
   if size + 1 + last_size == list.size { :range(first, last) } else { none }
 }
 
