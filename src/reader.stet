@@ -439,8 +439,9 @@ fn read_draft(edit scanner: Scanner, shared_month: Month? = none) -> Draft fails
       and scanner.upcoming() == (old scanner).upcoming()[size..]
   }
 
-  has_touching_c = scanner.accept(:touching_c)
-  is_approximate = has_touching_c or scanner.accept(:about) or scanner.accept(:letter_c)
+  has_touching_c = scanner.token is :touching_c
+  is_approximate = scanner.token is :about | :letter_c | :touching_c
+  if is_approximate { scanner.advance() }
   _ = scanner.accept(:the)
   (part, is_omitted) = read_part(edit scanner)
   offset = scanner.start
