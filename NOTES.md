@@ -61,7 +61,7 @@ The ticket that refuses five wordings leaves these open. Each phrase keeps its w
 - A number with a comma in it can't come straight after a month, so "September 4,476" is refused.
 
 **Years with hyphens**
-- Three digits and one hyphen are a decade, and two digits and two hyphens are a century. The first digit can't be 0, and the hyphens can't be longer dashes or come after a space.
+- Three digits and one hyphen are a decade, and two digits and two hyphens are a century, up to "209-" and "20--". The first digit can't be 0, and the hyphens can't be longer dashes or come after a space.
 - They're always AD. One can have "AD" or "CE" before or after it, but not "BC", and "185- to 100 BC" is refused as backwards.
 - A hyphen that has another date after it makes a range, so "185- 190" and "185- AD 190" are AD 185 to 190.
 - At the start of a range, one needs "to" or "and" after it. No dash will do, even after a space or a "?".

@@ -69,10 +69,14 @@ The calendar runs from 79,999 BC to AD 9999, which is about all that the word ha
 | `AD 14 August 19` | An era, a plain number, a month and a number up to 31 | `19 August AD 14` |
 | `185-186-` | Three digits and a hyphen that lead to a year with hyphens | `185- to 186-` or `185 to 186-` |
 
-**Three kinds of range may not mean what their writer did,** and are read with no warning:
+**Some phrases can't be settled from their text.** They may not mean what their writer did, and are read with no warning:
+- "150-" is 1500 to 1509, and never AD 150 onward. For that, write "AD 150 or later".
 - "480-70 BC" ends in 70 BC, since BC years are never short. Write "480-470 BC".
 - "1890s-1900s" runs to 1999, since the 1900s are a century. Write "1890-1909".
 - "185- 1872" starts in AD 185, as "185-190" does. Write "185- to 1872".
+- "9-1st century BC" starts in the 9th century BC. For the year, write "9 BC-1st century BC".
+- "1st-2nd half 2nd century" counts halves, so it starts in AD 100. For the 1st century, write "1st century-2nd half 2nd century".
+- "late 3rd-4th quarter 18th century" starts in the 3rd century, since a quarter has no thirds. Write "3rd-4th quarter 18th century", or give the years.
 
 In a range that ends in a half or quarter, a bare first to fourth at the start counts halves or quarters too, so "4th-first half 3rd century BC" is refused. If you mean a century, write "century" after the first ordinal: "4th century-first half 3rd century BC".
 
@@ -152,6 +156,7 @@ The claims are on the public functions, on src/reader.stet's `read_phrase`, in p
 
 ## What's only tested
 - That a wording which the package doesn't print means what a person would take it for, as "ca.", "BCE", "1700s", "1851–7", "by 1850" and "ca. 185-" do, and that unclear phrases are refused with the right reason and offset. That includes the words that a range's ends share, such as the "BC" of "500-450 BC" and the "century" of "4-5th century".
+- That the wordings in the table of refusals are refused, and that the phrases around them are still read.
 - That `Period.parse` gives the days of the date that `Date.parse` does.
 - That the printed wording is the English that's shown here. The proofs only say that it reads back. Every unit of the calendar is tried, with every qualifier (for single days, those of 100 BC to AD 2100).
 - That the margins have the sizes in the tables above, and which years count as rounded.
