@@ -58,16 +58,16 @@ The calendar runs from 79,999 BC to AD 9999, which is about all that the word ha
 
 "185-" is the decade 1850 to 1859, and "18--" is the century 1800 to 1899. Both are always AD, and need "to" or "and" after them at the start of a range. They stop at "209-" and "20--". They print as "1850s" and "19th century", but a century's first decade prints as "180-" does, from "100-" to "190-", since "1800s" is the whole century.
 
-**These are refused, since they could be taken for the wrong date.** A word that was stored for one of them still loads.
+**These wordings are refused, since they could be taken for the wrong date.** That goes for dates, periods and whole catalogs, and in limits and ranges too. A word that was once stored for one of them still loads.
 
-| Refused | Why | Write |
-|-|-|-|
-| `c. 750-?`, `AD 800-` | A year with hyphens after "209-" or "20--" | `c. 750 or later`, `AD 800 or later` |
-| `C2 AD`, `c4 BC` | A "C" that touches a year from 1 to 21 | `2nd century AD` or `c. AD 2` |
-| `1st-first half 2nd century` | A bare first to fourth that names the half or quarter that the range ends in | `1st century-first half 2nd century` |
-| `50-late 1st century BC` | A number from 10 to 99, with no era, that starts a range to a century from the 1st BC to the 9th AD | `50 BC-late 1st century BC` |
-| `AD 14 August 19` | An era, a plain number, a month and a number up to 31 | `19 August AD 14` |
-| `185-186-` | Three digits and a hyphen that lead to a year with hyphens | `185- to 186-` or `185 to 186-` |
+| Refused | The rule | Write | Still read |
+|-|-|-|-|
+| `c. 750-?`, `AD 800-` | A year with hyphens after "209-" or "20--" | `c. 750 or later`, `AD 800 or later` | `750- 760`, as a range |
+| `C2 AD`, `c4 BC` | A "C" or "c" that touches a year from 1 to 21, in either era | `2nd century AD` or `c. AD 2` | `C 2 AD`, `c12 June 1850`, `c4-5th century` and `1914-c18`, where it means "about" |
+| `1st-first half 2nd century` | A bare first to fourth that names the very half or quarter that its range ends in | `1st century-first half 2nd century` | `late 1st-first half 2nd century` |
+| `50-late 1st century BC` | A number from 10 to 99, with no ordinal ending and no era of its own, that starts a range to a century from the 1st BC to the 9th AD, or to a part of one. The reason given is that the year needs its era, at the number's first byte | `50 BC-late 1st century BC` | `4-5th century` and `12-14th century`, as centuries, and `79-200s AD`, from AD 79 |
+| `AD 14 August 19` | An era, a plain number, a month and a number up to 31 | `19 August AD 14` | `AD 14th August 19` and `AD 14 August 32`, with the day first |
+| `185-186-`, `185- ca. 18--` | Three digits and a hyphen that lead to a year with hyphens | `185- to 186-` or `185 to 186-` | `185-190`, `185 - 186-` and `185–186-`, from AD 185 |
 
 **Some phrases can't be settled from their text.** They may not mean what their writer did, and are read with no warning:
 - "150-" is 1500 to 1509, and never AD 150 onward. For that, write "AD 150 or later".
