@@ -1,9 +1,6 @@
 // Leaving something out of a phrase may get it refused, but mustn't turn it into another date.
 import circa { Date, Period }
-
-fn date_of(text: Str) -> Date? {
-  Date.parse(text) catch _ { return none }
-}
+import ./checks { date_of }
 
 const names = [
   "2nd millennium",

@@ -1,47 +1,43 @@
 // Halves and quarters, as a catalog sees them.
 import circa { Date, Period, Precision }
-
-// Checks that the phrase runs from 1 January of one year to 31 December of another.
-fn check(phrase: Str, first: Int, last: Int, printed: Str) {
-  date = Date.parse(phrase)
-  expect date.period() == Period.years(first, last)
-  expect date.text() == printed
-  expect Date.parse(printed) == date and Date.from_word(date.word) == date
-}
+import ./checks { check_printed, check_refused, span_of }
 
 test "a half or quarter covers its years, and prints as itself" {
-  check(
-    each(
-      "2nd half 19th century",
-      "second half of the 1800s",
-      "the second half of 19th c.",
-      "second half the nineteenth-century",
-      "2nd half-19th century",
+  (phrase, span, printed) = each(
+    ("2nd half 19th century", "1850 to 1899", "second half of the 19th century"),
+    ("second half of the 1800s", "1850 to 1899", "second half of the 19th century"),
+    ("the second half of 19th c.", "1850 to 1899", "second half of the 19th century"),
+    ("second half the nineteenth-century", "1850 to 1899", "second half of the 19th century"),
+    ("2nd half-19th century", "1850 to 1899", "second half of the 19th century"),
+    (
+      "First quarter of the fifth century B.C.",
+      "-499 to -475",
+      "first quarter of the 5th century BC",
     ),
-    1850,
-    1899,
-    "second half of the 19th century",
+    ("last quarter 1st century BC", "-24 to -1", "fourth quarter of the 1st century BC"),
+    ("first half 1st century", "1 to 49", "first half of the 1st century AD"),
+    ("3rd quarter 1700s?", "1750 to 1774", "third quarter of the 18th century?"),
   )
-  check(
-    "First quarter of the fifth century B.C.",
-    -499,
-    -475,
-    "first quarter of the 5th century BC",
-  )
-  check("last quarter 1st century BC", -24, -1, "fourth quarter of the 1st century BC")
-  check("first half 1st century", 1, 49, "first half of the 1st century AD")
-  check("3rd quarter 1700s?", 1750, 1774, "third quarter of the 18th century?")
+  expect span_of(phrase) == span
+  check_printed(phrase, printed)
 }
 
 test "about adds each one's own margin" {
-  check("about second quarter 19th century", 1815, 1859, "about second quarter of the 19th century")
-  check("ca. 2nd half 19th century", 1830, 1919, "about second half of the 19th century")
-  check(
-    "c. first half 2nd millennium BC",
-    -2199,
-    -1300,
-    "about first half of the 2nd millennium BC",
+  (phrase, span, printed) = each(
+    (
+      "about second quarter 19th century",
+      "1815 to 1859",
+      "about second quarter of the 19th century",
+    ),
+    ("ca. 2nd half 19th century", "1830 to 1919", "about second half of the 19th century"),
+    (
+      "c. first half 2nd millennium BC",
+      "-2199 to -1300",
+      "about first half of the 2nd millennium BC",
+    ),
   )
+  expect span_of(phrase) == span
+  check_printed(phrase, printed)
 }
 
 test "each is a precision of its own" {
@@ -100,16 +96,14 @@ test "nothing else has halves or quarters" {
 }
 
 test "a bare first to fourth counts what the end of its range does" {
-  check(
-    each(
-      "2nd-3rd quarter 18th century",
-      "2-3rd quarter of the 1700s",
-      "between the second and third quarter of the 18th century",
-    ),
-    1725,
-    1774,
-    "second quarter of the 18th century to third quarter of the 18th century",
+  phrase = each(
+    "2nd-3rd quarter 18th century",
+    "2-3rd quarter of the 1700s",
+    "between the second and third quarter of the 18th century",
   )
+  expect span_of(phrase) == "1725 to 1774"
+  check_printed(phrase, "second quarter of the 18th century to third quarter of the 18th century")
+
   (short, full) = each(
     ("c. 3rd?-last quarter 5th century BC", "c. 3rd quarter 400s BC? to 4th quarter 400s BC"),
     ("1st-2nd half 2nd millennium", "1st half 2nd millennium to 2nd half 2nd millennium"),
@@ -130,13 +124,12 @@ test "a bare ordinal can't name the half or quarter that its range ends in" {
     "1-first half 2nd century",
     "1st-1st half 2nd millennium",
   )
-  expect Date.parse(text) fails :unexpected(0)
-  expect Period.parse(text) fails :unexpected(0)
+  check_refused(text, :unexpected(0))
 }
 
 test "one that has its own unit or part can" {
-  expect Date.parse("1st century-first half 2nd century AD").period() == Period.years(1, 149)
-  expect Date.parse("late 1st-first half 2nd century AD").period() == Period.years(67, 149)
+  expect span_of("1st century-first half 2nd century AD") == "1 to 149"
+  expect span_of("late 1st-first half 2nd century AD") == "67 to 149"
 }
 
 test "a start that's a century needs that word before a half" {
@@ -146,12 +139,10 @@ test "a start that's a century needs that word before a half" {
 }
 
 test "any other ordinal there counts centuries or millennia" {
-  check(
-    each("17th-first half 18th century", "17th-first half of the 1700s"),
-    1600,
-    1749,
-    "17th century to first half of the 18th century",
-  )
+  phrase = each("17th-first half 18th century", "17th-first half of the 1700s")
+  expect span_of(phrase) == "1600 to 1749"
+  check_printed(phrase, "17th century to first half of the 18th century")
+
   (short, full) = each(
     ("5th-first quarter 6th century", "5th century to first quarter 6th century"),
     ("5th-first half 3rd millennium BC", "5th millennium BC to first half 3rd millennium BC"),

@@ -1,35 +1,28 @@
 // Library catalogs write a hyphen for each digit of a year that nobody knows.
 import circa { Date, Period, Refusal }
-
-fn date_of(text: Str) -> Date? {
-  Date.parse(text) catch _ { return none }
-}
-
-fn check_years(text: Str, first: Int, last: Int) {
-  expect Date.parse(text).period() == Period.years(first, last)
-}
+import ./checks { check_printed, check_refused, date_of, span_of }
 
 test "one hyphen makes a decade, and two make a century" {
-  check_years("[185-]", 1850, 1859)
-  check_years("[18--].", 1800, 1899)
-  check_years("[ca. 185-]", 1840, 1869)
+  expect span_of("[185-]") == "1850 to 1859"
+  expect span_of("[18--].") == "1800 to 1899"
+  expect span_of("[ca. 185-]") == "1840 to 1869"
   expect Date.parse("[185-]").text() == "1850s"
   expect Date.parse("[18--].").text() == "19th century"
   expect Date.parse("[ca. 185-]").text() == "about 1850s"
 }
 
 test "by itself, each allows exactly the years that it could stand for" {
-  for digits in 100..=209 { check_years("{digits}-", digits * 10, digits * 10 + 9) }
-  for digits in 10..=20 { check_years("{digits}--", digits * 100, digits * 100 + 99) }
+  for digits in 100..=209 { expect span_of("{digits}-") == "{digits}0 to {digits}9" }
+  for digits in 10..=20 { expect span_of("{digits}--") == "{digits}00 to {digits}99" }
   for digits in 210..=999 { expect Date.parse("{digits}-") fails :unexpected(4) }
   for digits in 21..=99 { expect Date.parse("{digits}--") fails :unexpected(3) }
 }
 
 test "a century's first decade is a decade like any other" {
-  check_years("[ca. 190-?]", 1890, 1919)
-  check_years("late 180-", 1807, 1809)
-  check_years("about early 100-", 995, 1008)
-  check_years("189- to 190-", 1890, 1909)
+  expect span_of("[ca. 190-?]") == "1890 to 1919"
+  expect span_of("late 180-") == "1807 to 1809"
+  expect span_of("about early 100-") == "995 to 1008"
+  expect span_of("189- to 190-") == "1890 to 1909"
   expect Date.parse("180-").latest()?.precision == :decade
   expect Date.parse("first half 180-") fails :unexpected(11)
   expect Date.parse("1800s").combine(Date.parse("180-")) == Date.parse("180-")
@@ -45,9 +38,7 @@ test "it prints with its hyphen, since 1800s is the century" {
     ("500 BC-180-", "500 BC to AD 180-"),
     ("before 190-, after 180-", "after 180- and before 190-"),
   )
-  date = Date.parse(written)
-  expect date.text() == printed
-  expect Date.parse(printed) == date and Date.from_word(date.word) == date
+  check_printed(written, printed)
 }
 
 test "each has the word of the phrase that it stands for" {
@@ -174,8 +165,7 @@ test "a year after 209- or 20-- is refused" {
     ("before 750-", 10),
     ("500 BC to AD 750-", 16),
   )
-  expect Date.parse(text) fails :unexpected(at) and at == offset
-  expect Period.parse(text) fails :unexpected(at) and at == offset
+  check_refused(text, :unexpected(offset))
 }
 
 expect Date.parse(each("500 BC to 750-", "500 BC to 1850-")) fails :ambiguous(10)
@@ -206,16 +196,16 @@ test "a short number before one is still unclear" {
 test "three digits and a hyphen can't lead to one" {
   start = each("185", "750", "AD 185", "[c. 185", "between 185", "June 185", "12 June,185")
   for end in ["186-", " 186-", "ca. 186-", "18--", "AD 186-?", "late 186-", "first half 18--"] {
-    expect Date.parse("{start}-{end}") fails :unexpected(at) and at == start.size
-    expect Period.parse("{start}-{end}") fails :unexpected(at) and at == start.size
+    check_refused("{start}-{end}", :unexpected(start.size))
   }
 }
 
 test "any other start can" {
-  check_years(each("185- to 186-", "1850-186-", "1,850-186-"), 1850, 1869)
-  check_years(each("185 to 186-", "185–186-", "185 - 186-", "185 AD-186-", "0185-186-"), 185, 1869)
-  check_years("AD 85-186-", 85, 1869)
-  check_years("185- 1872", 185, 1872)
+  expect span_of(each("185- to 186-", "1850-186-", "1,850-186-")) == "1850 to 1869"
+  expect span_of(each("185 to 186-", "185–186-", "185 - 186-", "185 AD-186-", "0185-186-"))
+    == "185 to 1869"
+  expect span_of("AD 85-186-") == "85 to 1869"
+  expect span_of("185- 1872") == "185 to 1872"
 }
 
 test "no dash can follow one that starts a range" {

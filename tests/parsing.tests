@@ -1,51 +1,42 @@
 import circa { Bound, CalendarDay, Date, Period, Qualifiers }
-
-fn day_text(end: Bound?) -> Text {
-  bound = end else return "open"
-  "{bound.day.year}/{bound.day.month}/{bound.day.day}"
-}
-
-fn days(text: Str) -> Text {
-  date = Date.parse(text)
-  "{day_text(date.earliest())} {day_text(date.latest())}"
-}
+import ./checks { check_refused, span_of }
 
 test "each unit covers its days" {
-  expect days(each("12 June 1850", "June 12, 1850", "12th Jun. 1850", "1850-06-12"))
-    == "1850/6/12 1850/6/12"
-  expect days("29 February 1700") == "1700/2/29 1700/2/29"
-  expect days("15 March 44 BC") == "-44/3/15 -44/3/15"
-  expect days("June, 1850") == "1850/6/1 1850/6/30"
-  expect days("August AD 79") == "79/8/1 79/8/31"
-  expect days("late 1850") == "1850/9/1 1850/12/31"
-  expect days("1850") == "1850/1/1 1850/12/31"
-  expect days("the mid-1920s") == "1924/1/1 1926/12/31"
-  expect days("2000s") == "2000/1/1 2009/12/31"
-  expect days("1900s") == "1900/1/1 1999/12/31"
-  expect days("early 1700s") == "1700/1/1 1733/12/31"
-  expect days("18th century") == "1700/1/1 1799/12/31"
-  expect days("1st century") == "1/1/1 99/12/31"
-  expect days("late 5th century BCE") == "-432/1/1 -400/12/31"
-  expect days("3rd millennium BC") == "-2999/1/1 -2000/12/31"
+  expect span_of(each("12 June 1850", "June 12, 1850", "12th Jun. 1850", "1850-06-12"))
+    == "1850/6/12 to 1850/6/12"
+  expect span_of("29 February 1700") == "1700/2/29 to 1700/2/29"
+  expect span_of("15 March 44 BC") == "-44/3/15 to -44/3/15"
+  expect span_of("June, 1850") == "1850/6/1 to 1850/6/30"
+  expect span_of("August AD 79") == "79/8/1 to 79/8/31"
+  expect span_of("late 1850") == "1850/9/1 to 1850"
+  expect span_of("1850") == "1850 to 1850"
+  expect span_of("the mid-1920s") == "1924 to 1926"
+  expect span_of("2000s") == "2000 to 2009"
+  expect span_of("1900s") == "1900 to 1999"
+  expect span_of("early 1700s") == "1700 to 1733"
+  expect span_of("18th century") == "1700 to 1799"
+  expect span_of("1st century") == "1 to 99"
+  expect span_of("late 5th century BCE") == "-432 to -400"
+  expect span_of("3rd millennium BC") == "-2999 to -2000"
 }
 
 test "limits leave one end open, or close both" {
-  expect days("before 1850") == "open 1849/12/31"
-  expect days("not after 1850") == "open 1850/12/31"
-  expect days("after 1850") == "1851/1/1 open"
-  expect days("not before 1850") == "1850/1/1 open"
-  expect days("before about 1850") == "open 1854/12/31"
-  expect days("after 1800 and before 1850") == "1801/1/1 1849/12/31"
-  expect days("before June 1850, after 1800") == "1801/1/1 1850/5/31"
-  expect days("undated") == "open open"
+  expect span_of("before 1850") == "open to 1849"
+  expect span_of("not after 1850") == "open to 1850"
+  expect span_of("after 1850") == "1851 to open"
+  expect span_of("not before 1850") == "1850 to open"
+  expect span_of("before about 1850") == "open to 1854"
+  expect span_of("after 1800 and before 1850") == "1801 to 1849"
+  expect span_of("before June 1850, after 1800") == "1801 to 1850/5/31"
+  expect span_of("undated") == "open to open"
 }
 
 test "a range includes both of its ends" {
   text = each("1850 to 1860", "from 1850 to 1860", "between 1850 and 1860", "1850–1860", "1850-60")
-  expect days(text) == "1850/1/1 1860/12/31"
-  expect days("late 17th century to 12 June 1750") == "1667/1/1 1750/6/12"
-  expect days("50 BC to AD 20") == "-50/1/1 20/12/31"
-  expect days("AD 5 to 12 June AD 79") == "5/1/1 79/6/12"
+  expect span_of(text) == "1850 to 1860"
+  expect span_of("late 17th century to 12 June 1750") == "1667 to 1750/6/12"
+  expect span_of("50 BC to AD 20") == "-50 to 20"
+  expect span_of("AD 5 to 12 June AD 79") == "5 to 79/6/12"
 }
 
 test "the ends of a range share words" {
@@ -89,9 +80,9 @@ test "limits that start BC have to give the era of an end that could be in eithe
   expect Date.parse("after 500 BC and before 400") fails :ambiguous(24)
   expect Date.parse("before 400, after 500 BC") fails :ambiguous(7)
   expect Date.parse("not before 6th century BC and not after 4th century") fails :ambiguous(40)
-  expect days("after 500 BC and before 400 BC") == "-499/1/1 -401/12/31"
-  expect days("after 500 BC and before AD 400") == "-499/1/1 399/12/31"
-  expect days("after 500 BC and before 501") == "-499/1/1 500/12/31"
+  expect span_of("after 500 BC and before 400 BC") == "-499 to -401"
+  expect span_of("after 500 BC and before AD 400") == "-499 to 399"
+  expect span_of("after 500 BC and before 501") == "-499 to 500"
 }
 
 test "each end has its own precision and qualifiers" {
@@ -110,8 +101,8 @@ test "each end has its own precision and qualifiers" {
 }
 
 test "about reaches past the first and last years" {
-  expect days("about 80th millennium BC") == "-80249/1/1 -78750/12/31"
-  expect days("about 10th millennium") == "8750/1/1 10249/12/31"
+  expect span_of("about 80th millennium BC") == "-80249 to -78750"
+  expect span_of("about 10th millennium") == "8750 to 10249"
 }
 
 test "words that aren't understood are never skipped" {
@@ -138,8 +129,7 @@ test "so does one that starts a range to a century near it" {
     ("10-1st century BC", 0),
     ("79-early 2nd century AD", 0),
   )
-  expect Date.parse(text) fails :ambiguous(at) and at == offset
-  expect Period.parse(text) fails :ambiguous(at) and at == offset
+  check_refused(text, :ambiguous(offset))
 }
 
 test "any other range to a century or millennium is read" {
@@ -154,7 +144,7 @@ test "any other range to a century or millennium is read" {
     ("12-1st millennium BC", -11_999, -1),
     ("79-200s AD", 79, 299),
   )
-  expect Date.parse(text).period() == Period.years(first, last)
+  expect span_of(text) == "{first} to {last}"
 }
 
 test "a number that could be a day of its month doesn't borrow an era to become a year" {
@@ -162,9 +152,9 @@ test "a number that could be a day of its month doesn't borrow an era to become 
     each("August 24-October AD 79", "June 5-August 1850 CE", "June 12-15 AD")
   ) fails :ambiguous(0)
   expect Date.parse("August 19, AD 14 to September 17") fails :ambiguous(20)
-  expect days("August AD 24-October AD 79") == "24/8/1 79/10/31"
-  expect days("August 32-October AD 79") == "32/8/1 79/10/31"
-  expect days(each("June to August AD 24", "June to August 24 AD")) == "24/6/1 24/8/31"
+  expect span_of("August AD 24-October AD 79") == "24/8/1 to 79/10/31"
+  expect span_of("August 32-October AD 79") == "32/8/1 to 79/10/31"
+  expect span_of(each("June to August AD 24", "June to August 24 AD")) == "24/6/1 to 24/8/31"
 }
 
 test "a date that could start with its era and year is refused" {
@@ -176,8 +166,7 @@ test "a date that could start with its era and year is refused" {
     ("AD 31 August 31", 3),
     ("before AD 14 August 19", 10),
   )
-  expect Date.parse(text) fails :unexpected(at) and at == offset
-  expect Period.parse(text) fails :unexpected(at) and at == offset
+  check_refused(text, :unexpected(offset))
 }
 
 test "one whose day is clear is read" {
@@ -190,9 +179,10 @@ test "one whose day is clear is read" {
 test "a day and a year with no space after their comma aren't one number" {
   expect Date.parse("September 4,476 AD") fails :unexpected(10)
   expect Date.parse("June 12,800 BC") fails :unexpected(5)
-  expect days("June 12,1850") == "1850/6/12 1850/6/12"
-  expect days(each("12 June 1,850", "June 12, 1,850", "June 12 1,850")) == "1850/6/12 1850/6/12"
-  expect days(each("June, 1,850", "June AD 1,850")) == "1850/6/1 1850/6/30"
+  expect span_of("June 12,1850") == "1850/6/12 to 1850/6/12"
+  expect span_of(each("12 June 1,850", "June 12, 1,850", "June 12 1,850"))
+    == "1850/6/12 to 1850/6/12"
+  expect span_of(each("June, 1,850", "June AD 1,850")) == "1850/6/1 to 1850/6/30"
 }
 
 test "a C that touches a year up to 21 is refused, since it could mean a century" {
@@ -204,8 +194,7 @@ test "a C that touches a year up to 21 is refused, since it could mean a century
     ("C1-C2 AD", 1),
     ("after C2 AD", 7),
   )
-  expect Date.parse(text) fails :unexpected(at) and at == offset
-  expect Period.parse(text) fails :unexpected(at) and at == offset
+  check_refused(text, :unexpected(offset))
 }
 
 test "any other C before a date means about" {
@@ -220,7 +209,7 @@ test "any other C before a date means about" {
 }
 
 test "the phrases that README.md warns of are read as it says" {
-  expect days("150-") == "1500/1/1 1509/12/31"
+  expect span_of("150-") == "1500 to 1509"
   (written, printed) = each(
     ("9-1st century BC", "9th century BC to 1st century BC"),
     (

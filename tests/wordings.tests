@@ -1,5 +1,6 @@
 // Each wording that catalogs use gives the same word as the phrase that it stands for.
 import circa { Date, Period, Refusal }
+import ./checks { date_of }
 
 const ordinals = [
   "first", "second", "third", "fourth", "fifth", "sixth", "seventh", "eighth", "ninth", "tenth",
@@ -35,10 +36,6 @@ test "other ordinals and hyphens are refused" {
   expect Date.parse(text) fails :unexpected(0)
   expect Date.parse("19-century") fails :unexpected(3)
   expect Date.parse(each("19th-c.", "19th–century")) fails :unexpected(7)
-}
-
-fn date_of(text: Str) -> Date? {
-  Date.parse(text) catch _ { return none }
 }
 
 const limit_forms = [
