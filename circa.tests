@@ -21,7 +21,7 @@ test "a search in parts finds the matches, from none of the list to all of it" {
   check_search_in_parts(dates, Period.parse("1920s"), each(Certainty.all))
 }
 
-test "it also does among every kind of date" {
+test "a search in parts finds the matches among every kind of date" {
   terms = samples.all_terms().map(term => Date.parse(term.phrase()))
   var rng = random.new(1), dates = terms.repeat(30)
   rng.shuffle(edit dates)
@@ -40,7 +40,7 @@ test "a date prints as the plain version does" (sample: Sample) {
   expect date.text() == plain_text(date)
 }
 
-test "so does every pair of sample ends" {
+test "every pair of sample ends prints as the plain version does" {
   first = each(samples.all_terms())
   for last in samples.all_terms() {
     for start in [SampleEnd.including(first), :excluding(first)] {
@@ -76,7 +76,7 @@ test "a tally sorts as the plain sort does" (catalog: List<Sample>) {
 }
 
 // With this many, dates compete for slots, whether they have been seen once or several times.
-test "it also does with more dates than can keep a slot" {
+test "a tally sorts more dates than can keep a slot" {
   var dates = List<Date>()
   for year in 1000..4000 { dates.grow_by(1 + year % 3, Date.parse("{year}")) }
   if each(false, true) {
@@ -116,7 +116,7 @@ test "parse_lines takes the same lines as Str.lines" {
 }
 
 // Small pieces make for several rounds.
-test "it gives the same answers wherever its pieces end" (lines: List<Sample?>, size: u8) {
+test "parse_lines gives the same answers wherever its pieces end" (lines: List<Sample?>, size: u8) {
   text = lines.first_items(8).map(line => "{line?.phrase() else "1765–3"}\n").join("").repeat(12)
   expect parse_in_pieces(text, size % 50) == plain_parse_lines(text)
 }

@@ -27,7 +27,7 @@ test "common phrases take a shortcut" {
   )
 }
 
-test "phrases that only look like them don't" {
+test "phrases that only look like common ones take no shortcut" {
   expect not has_shortcut(
     each(
       "0000",

@@ -15,7 +15,7 @@ test "case, dots and spacing don't matter" {
   expect tokens_of("n.d.") == [:undated]
 }
 
-test "numbers and their suffixes" {
+test "a number is one token with its suffix or its thousands" {
   expect tokens_of(each("1920s", "1920's", "1920’s")) == [:plural(1920)]
   expect tokens_of("1st 2nd 3rd") == [:ordinal(1), :ordinal(2), :ordinal(3)]
   expect tokens_of("12sep") == [:number(12), :month(9)]
@@ -27,6 +27,6 @@ test "numbers and their suffixes" {
   expect tokens_of(each("100000", "100,000", "99999999999999999999999")) == [:huge_number]
 }
 
-test "anything else is unknown" {
+test "a word or mark outside the vocabulary is unknown" {
   expect tokens_of(each("Ming", "millenniums", "é", "/", "(")) == [:unknown]
 }

@@ -130,7 +130,7 @@ test "a century that's written as C2 is never read as a year" {
   }
 }
 
-test "leaving out the space after a c changes nothing else" {
+test "the space after a c makes no difference, except before a year up to 21" {
   for number in 1..=120 {
     var forms: List<Text> = [
       "# June 1850",

@@ -22,7 +22,7 @@ test "a half or quarter covers its years, and prints as itself" {
   check_printed(phrase, printed)
 }
 
-test "about adds each one's own margin" {
+test "about adds a half's or a quarter's own margin" {
   (phrase, span, printed) = each(
     (
       "about second quarter 19th century",
@@ -40,7 +40,7 @@ test "about adds each one's own margin" {
   check_printed(phrase, printed)
 }
 
-test "each is a precision of its own" {
+test "a half or quarter is a precision of its own" {
   (phrase, precision) = each(
     ("last quarter 19th century", Precision.quarter_of_century),
     ("first half 19th century", Precision.half_of_century),
@@ -75,7 +75,7 @@ test "a half or quarter goes wherever a third can" {
   expect Date.parse(form.replace("#", part)).text() == expected
 }
 
-test "nothing else has halves or quarters" {
+test "a half or quarter that doesn't exist, or is badly worded, is refused" {
   (phrase, offset) = each(
     ("third half of the 19th century", 0),
     ("last half of the 19th century", 0),
@@ -127,18 +127,18 @@ test "a bare ordinal can't name the half or quarter that its range ends in" {
   check_refused(text, :unexpected(0))
 }
 
-test "one that has its own unit or part can" {
+test "an ordinal with its own unit or part can start a range to the half of that number" {
   expect span_of("1st century-first half 2nd century AD") == "1 to 149"
   expect span_of("late 1st-first half 2nd century AD") == "67 to 149"
 }
 
-test "a start that's a century needs that word before a half" {
+test "a range from the 4th century to a half needs the word century after its 4th" {
   expect Date.parse("4th-first half 3rd century BC") fails :unexpected(0)
   expect Date.parse("4th century-first half 3rd century BC").text()
     == "4th century BC to first half of the 3rd century BC"
 }
 
-test "any other ordinal there counts centuries or millennia" {
+test "before a half or quarter, any start but a bare first to fourth counts whole blocks" {
   phrase = each("17th-first half 18th century", "17th-first half of the 1700s")
   expect span_of(phrase) == "1600 to 1749"
   check_printed(phrase, "17th century to first half of the 18th century")

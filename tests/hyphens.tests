@@ -11,7 +11,7 @@ test "one hyphen makes a decade, and two make a century" {
   expect Date.parse("[ca. 185-]").text() == "about 1850s"
 }
 
-test "by itself, each allows exactly the years that it could stand for" {
+test "by itself, a year with hyphens allows exactly the years that it could stand for" {
   for digits in 100..=209 { expect span_of("{digits}-") == "{digits}0 to {digits}9" }
   for digits in 10..=20 { expect span_of("{digits}--") == "{digits}00 to {digits}99" }
   for digits in 210..=999 { expect Date.parse("{digits}-") fails :unexpected(4) }
@@ -28,7 +28,7 @@ test "a century's first decade is a decade like any other" {
   expect Date.parse("1800s").combine(Date.parse("180-")) == Date.parse("180-")
 }
 
-test "it prints with its hyphen, since 1800s is the century" {
+test "a century's first decade prints with its hyphen, since 1800s is the century" {
   (written, printed) = each(
     ("[180-]", "180-"),
     ("[ca. 190-?]", "about 190-?"),
@@ -41,7 +41,7 @@ test "it prints with its hyphen, since 1800s is the century" {
   check_printed(written, printed)
 }
 
-test "each has the word of the phrase that it stands for" {
+test "a year with hyphens has the word of the phrase that it stands for" {
   (written, plain) = each(
     ("[185-]", "1850s"),
     ("201-", "2010s"),
@@ -102,14 +102,14 @@ const forms = [
   "# to",
 ]
 
-test "each goes just where a decade or a century can" {
+test "a year with hyphens goes just where a decade or a century can" {
   (written, plain) = each(("185-", "1850s"), ("18--", "1800s"))
   for form in forms {
     expect date_of(form.replace("#", written)) == date_of(form.replace("#", plain))
   }
 }
 
-test "they're searched and combined as any decade or century is" {
+test "a year with hyphens is searched and combined as any decade or century is" {
   (decade, doubted, century) = (Date.parse("185-"), Date.parse("185-?"), Period.parse("18--"))
   expect decade.is_certainly_in(century)
   expect doubted.is_possibly_in(century) and not doubted.is_certainly_in(century)
@@ -118,7 +118,7 @@ test "they're searched and combined as any decade or century is" {
   expect decade.combine(Date.parse("1860")) fails circa.Conflict { .. }
 }
 
-test "a whole catalog can have them" {
+test "a whole catalog can have years with hyphens" {
   dates = ["1850s", "19th century?", "1850s"].map(text => Date.parse(text))
   expect circa.parse_lines("185-\r\n[18--?]\n18-\n185-")
     == (dates, [Refusal { line: 2, problem: :unexpected(3) }])
@@ -130,7 +130,7 @@ test "a whole catalog refuses the wordings that a single date does" {
   expect refusals.map(refusal => refusal.line) == [1, 2, 4]
 }
 
-test "a hyphen before another date still makes a range" {
+test "a hyphen before another date makes a range, and stands for no digit" {
   (end, printed) = each(
     ("190", "AD 185 to AD 190"),
     ("1950", "AD 185 to 1950"),
@@ -148,7 +148,7 @@ test "a hyphen before another date still makes a range" {
   for space in ["", " ", "\u{a0}\t"] { expect Date.parse("185-{space}{end}").text() == printed }
 }
 
-test "other shapes are refused" {
+test "a year with the wrong number or kind of hyphens is refused" {
   expect Date.parse("1---") fails :unexpected(2)
   expect Date.parse(each("85-", "18-", "08--", "18-–", "18--5")) fails :unexpected(3)
   expect Date.parse(each("085-", "185--", "18---", "18- -", "18 --", "185-s")) fails :unexpected(4)
@@ -156,7 +156,7 @@ test "other shapes are refused" {
   expect Date.parse(each("185–", "185—")) fails :unexpected(6)
 }
 
-test "a year after 209- or 20-- is refused" {
+test "a year with hyphens after 209- or 20-- is refused" {
   (text, offset) = each(
     ("c. 750-?", 7),
     ("AD 800-", 7),
@@ -168,16 +168,21 @@ test "a year after 209- or 20-- is refused" {
   check_refused(text, :unexpected(offset))
 }
 
-expect Date.parse(each("500 BC to 750-", "500 BC to 1850-")) fails :ambiguous(10)
+test "a hyphen that stands for no digit doesn't make a range's end AD" {
+  expect Date.parse(each("500 BC to 750-", "500 BC to 1850-")) fails :ambiguous(10)
+}
 
-test "the years and ranges beside those stay, and so does a word that one gave" {
+test "209- and 20-- are read, and so is a range such as 750- 760" {
   expect Date.parse("[209-]") == Date.parse("2090s")
   expect Date.parse("20--") == Date.parse("21st century")
   expect Date.parse(each("750-760", "750- 760")).text() == "AD 750 to AD 760"
+}
+
+test "the word that AD 800- once gave still loads" {
   expect Date.from_word(8_647_645_191_464_714_885)?.text() == "8000s"
 }
 
-test "they're always AD" {
+test "a year with hyphens is always AD" {
   year = each("185-", "18--")
   for text in ["{year} BC", "{year}B.C.E.?", "BC {year}", "{year} BC to AD 100"] {
     expect Date.parse(text) fails :unexpected(0)
@@ -189,18 +194,18 @@ test "they're always AD" {
   expect Date.parse("after 3000 BC, before {year}") == Date.parse("after 3000 BC, before AD {year}")
 }
 
-test "a short number before one is still unclear" {
+test "a short number can't start a range to a year with hyphens" {
   expect Date.parse(each("17-18--", "17 to 18--", "84-185-")) fails :ambiguous(0)
 }
 
-test "three digits and a hyphen can't lead to one" {
+test "three digits and a hyphen can't lead to a year with hyphens" {
   start = each("185", "750", "AD 185", "[c. 185", "between 185", "June 185", "12 June,185")
   for end in ["186-", " 186-", "ca. 186-", "18--", "AD 186-?", "late 186-", "first half 18--"] {
     check_refused("{start}-{end}", :unexpected(start.size))
   }
 }
 
-test "any other start can" {
+test "a range to a year with hyphens is read unless three digits and a hyphen lead to it" {
   expect span_of(each("185- to 186-", "1850-186-", "1,850-186-")) == "1850 to 1869"
   expect span_of(each("185 to 186-", "185–186-", "185 - 186-", "185 AD-186-", "0185-186-"))
     == "185 to 1869"
@@ -208,7 +213,7 @@ test "any other start can" {
   expect span_of("185- 1872") == "185 to 1872"
 }
 
-test "no dash can follow one that starts a range" {
+test "no dash can follow a year with hyphens that starts a range" {
   start = each("185-", "18--", "185-?", "185- ", "18-- AD")
   for joint in ["-", "–", "— "] {
     for end in ["186-", "19--", "1950"] {
@@ -217,4 +222,6 @@ test "no dash can follow one that starts a range" {
   }
 }
 
-expect Date.parse("187- to 185-") fails :backwards
+test "a range of years with hyphens is refused if it's backwards" {
+  expect Date.parse("187- to 185-") fails :backwards
+}

@@ -121,7 +121,7 @@ test "a short year needs an era" {
   expect Date.parse(each("79", "20s", "June 12", "12 June 50")) fails :ambiguous(0)
 }
 
-test "so does one that starts a range to a century near it" {
+test "a number from 10 to 99 needs an era to start a range to a century near it" {
   (text, offset) = each(
     ("ca. 50-late 1st century BC", 4),
     ("between 44 and the late 1st century BC", 8),
@@ -132,7 +132,7 @@ test "so does one that starts a range to a century near it" {
   check_refused(text, :ambiguous(offset))
 }
 
-test "any other range to a century or millennium is read" {
+test "a range to a century or millennium is read if its first number is clear" {
   (text, first, last) = each(
     ("ca. 50 BC-late 1st century BC", -55, 15),
     ("AD 79-early 2nd century", 79, 133),
@@ -169,7 +169,7 @@ test "a date that could start with its era and year is refused" {
   check_refused(text, :unexpected(offset))
 }
 
-test "one whose day is clear is read" {
+test "a day in a short year is read if it's clear which number is the day" {
   expect Date.parse(each("19 August AD 14", "August 19, AD 14", "19 August 14 AD")).text()
     == "19 August AD 14"
   expect Date.parse("AD 14th August 19").text() == "14 August AD 19"
@@ -197,7 +197,7 @@ test "a C that touches a year up to 21 is refused, since it could mean a century
   check_refused(text, :unexpected(offset))
 }
 
-test "any other C before a date means about" {
+test "a C means about unless it touches a year up to 21" {
   (written, printed) = each(
     ("c. 2 AD", "about AD 2"),
     ("C 2 AD", "about AD 2"),
@@ -224,7 +224,7 @@ test "the phrases that README.md warns of are read as it says" {
   expect Date.parse(written).text() == printed
 }
 
-test "so is what it says to write instead" {
+test "what README.md says to write instead is read as it says" {
   (written, printed) = each(
     ("c. 750 or later", "not before about AD 750"),
     ("AD 150 or later", "not before AD 150"),
@@ -252,7 +252,9 @@ test "dates that don't exist are refused" {
   expect Date.parse(text) fails :no_such_date(0)
 }
 
-expect Date.parse("after 1850 and before 1851") fails :backwards
+test "limits that leave no day between them are refused" {
+  expect Date.parse("after 1850 and before 1851") fails :backwards
+}
 
 test "a stored word is taken back, and other numbers aren't" {
   date = Date.parse(each("about 1920?", "undated", "before 44 BC", "about 3000 BC"))

@@ -100,7 +100,7 @@ test "no wording loses an end's about or question mark" {
   check_doubts(opening, first, joint, last)
 }
 
-test "nor does a range whose ends share words" {
+test "a range whose ends share words loses no about or question mark" {
   (first, last) = each(
     ("1851", "7"),
     ("1901", "05"),

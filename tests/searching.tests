@@ -46,7 +46,7 @@ test "a search agrees with the plain version" (
   check_search(catalog.filter_map(sample => sample.date()), period, certainty)
 }
 
-test "it also does at the edges of its blocks of 64" {
+test "a search agrees with the plain version at the edges of its blocks of 64" {
   dates = samples.all_terms().map(term => Date.parse(term.phrase()))
   period = Date.parse(each("undated", "1920s", "before 1920", "after 1 BC", "5000"))
   for size in [0, 1, 63, 64, 65, 127, 128, 129, dates.size] {

@@ -25,7 +25,7 @@ test "each precision keeps its word" {
   check_word("first half of the 2nd millennium BC", 6_640_063_895_840_442_126)
 }
 
-test "so does a century's first decade" {
+test "a century's first decade keeps its word" {
   check_word("180-", 7_402_695_626_022_257_285)
   check_word("about late 190-?", 7_423_177_329_252_823_652)
 }

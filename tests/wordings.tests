@@ -30,7 +30,7 @@ test "a hyphen can come before century or millennium" {
   expect Date.parse(written) == Date.parse(plain)
 }
 
-test "other ordinals and hyphens are refused" {
+test "an ordinal that's spelled or hyphenated in an unknown way is refused" {
   text =
     each("twenty-second century", "twenty century", "twenty-firsts", "thirtieth century", "first")
   expect Date.parse(text) fails :unexpected(0)
@@ -63,7 +63,7 @@ test "each wording of a limit takes whatever can follow before" {
   }
 }
 
-test "and refuses what can't" {
+test "each wording of a limit refuses what can't follow before" {
   term =
     each("1850-60", "1850 to 1860", "from 1850", "undated", "before 1850", "by 1850", "20s", "")
   for (written, _) in limit_forms { expect date_of(written.replace("#", term)) is none }
@@ -103,7 +103,7 @@ test "probably or possibly doubts each end that isn't open" {
   expect Date.parse("{each("probably", "Possibly")} {written}") == Date.parse(plain)
 }
 
-test "it's refused anywhere but in front of a date" {
+test "probably or possibly is refused anywhere but in front of a date" {
   text = each("probably undated", "possibly n.d.", "probably probably 1850", "probably ")
   expect Date.parse(text) fails :unexpected(9)
   expect Date.parse(
@@ -128,12 +128,12 @@ test "after a long dash, a short year can be 12 or less" {
   expect Date.parse(written) == Date.parse(plain)
 }
 
-test "it never reaches into the next decade or century" {
+test "a short year never reaches into the next decade or century" {
   text = each("1858–3", "1911–05", "1851–07", "1899–00", "1851–AD 7", "AD 51–07")
   expect Date.parse(text) fails :backwards
 }
 
-test "after a hyphen or a word it stays refused" {
+test "after a hyphen or a word, a short year of 12 or less is refused" {
   expect Date.parse(each("1905-10", "1851-7")) fails :ambiguous(5)
   expect Date.parse(each("1905 to 10", "1851 to 7")) fails :ambiguous(8)
   expect Date.parse("between 1905 and 10") fails :ambiguous(17)
@@ -165,14 +165,14 @@ test "the days of a range can share their month or their year" {
   expect Date.parse(written) == Date.parse(plain)
 }
 
-test "both days have to be in the year that's given" {
+test "both days of a range have to be in the year that they share" {
   expect Date.parse(each("28 December-3 January 1851", "June 15-12, 1850")) fails :backwards
   expect Date.parse("29 February-1 March 1851") fails :no_such_date(0)
   expect Date.parse("June 12-31, 1850") fails :no_such_date(8)
   expect Date.parse(each("June 12-15", "June 12-15, 50", "June 12-15,850 AD")) fails :ambiguous(0)
 }
 
-test "a day with no year is refused anywhere else" {
+test "a day with no year is refused unless it starts a range to another day" {
   expect Date.parse(each("5 June", "5 June?", "5 June-1850", "5 June-July 1850")) fails :unexpected(
     6
   )
@@ -202,7 +202,7 @@ test "brackets, a full stop and no-break spaces change nothing" {
   }
 }
 
-test "any other bracket or full stop is refused" {
+test "a bracket or full stop that isn't around or after the whole phrase is refused" {
   expect Date.parse(
     each("[1850", "[1850.", ".1850", ".", "no", "no idea", "date")
   ) fails :unexpected(0)
