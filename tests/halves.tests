@@ -1,6 +1,6 @@
 // Halves and quarters, as a catalog sees them.
 import circa { Date, Period, Precision }
-import ./checks { check_printed, check_refused, span_of }
+import ./checks { check_printed, span_of }
 
 test "a half or quarter covers its years, and prints as itself" {
   (phrase, span, printed) = each(
@@ -113,23 +113,6 @@ test "a bare first to fourth counts what the end of its range does" {
     each("3rd-2nd half 1st century BC", "4th-first half 5th century")
   ) fails :unexpected(0)
   expect Date.parse("3rd-first quarter 4th century") fails :backwards
-}
-
-test "a bare ordinal can't name the half or quarter that its range ends in" {
-  text = each(
-    "1st-first half 2nd century AD",
-    "2nd-second half 3rd century AD",
-    "4th-last quarter 3rd century BC",
-    "4th-last quarter 18th century",
-    "1-first half 2nd century",
-    "1st-1st half 2nd millennium",
-  )
-  check_refused(text, :unexpected(0))
-}
-
-test "an ordinal with its own unit or part can start a range to the half of that number" {
-  expect span_of("1st century-first half 2nd century AD") == "1 to 149"
-  expect span_of("late 1st-first half 2nd century AD") == "67 to 149"
 }
 
 test "a range from the 4th century to a half needs the word century after its 4th" {

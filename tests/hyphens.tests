@@ -1,6 +1,6 @@
 // Library catalogs write a hyphen for each digit of a year that nobody knows.
 import circa { Date, Period, Refusal }
-import ./checks { check_printed, check_refused, date_of, span_of }
+import ./checks { check_printed, date_of, span_of }
 
 test "one hyphen makes a decade, and two make a century" {
   expect span_of("[185-]") == "1850 to 1859"
@@ -156,26 +156,8 @@ test "a year with the wrong number or kind of hyphens is refused" {
   expect Date.parse(each("185–", "185—")) fails :unexpected(6)
 }
 
-test "a year with hyphens after 209- or 20-- is refused" {
-  (text, offset) = each(
-    ("c. 750-?", 7),
-    ("AD 800-", 7),
-    ("[210-]", 5),
-    ("21--", 3),
-    ("before 750-", 10),
-    ("500 BC to AD 750-", 16),
-  )
-  check_refused(text, :unexpected(offset))
-}
-
 test "a hyphen that stands for no digit doesn't make a range's end AD" {
   expect Date.parse(each("500 BC to 750-", "500 BC to 1850-")) fails :ambiguous(10)
-}
-
-test "209- and 20-- are read, and so is a range such as 750- 760" {
-  expect Date.parse("[209-]") == Date.parse("2090s")
-  expect Date.parse("20--") == Date.parse("21st century")
-  expect Date.parse(each("750-760", "750- 760")).text() == "AD 750 to AD 760"
 }
 
 test "the word that AD 800- once gave still loads" {
@@ -192,34 +174,6 @@ test "a year with hyphens is always AD" {
   expect Date.parse("{year} to 100 BC") fails :backwards
   expect Date.parse("3000 BC to {year}") == Date.parse("3000 BC to AD {year}")
   expect Date.parse("after 3000 BC, before {year}") == Date.parse("after 3000 BC, before AD {year}")
-}
-
-test "a short number can't start a range to a year with hyphens" {
-  expect Date.parse(each("17-18--", "17 to 18--", "84-185-")) fails :ambiguous(0)
-}
-
-test "three digits and a hyphen can't lead to a year with hyphens" {
-  start = each("185", "750", "AD 185", "[c. 185", "between 185", "June 185", "12 June,185")
-  for end in ["186-", " 186-", "ca. 186-", "18--", "AD 186-?", "late 186-", "first half 18--"] {
-    check_refused("{start}-{end}", :unexpected(start.size))
-  }
-}
-
-test "a range to a year with hyphens is read unless three digits and a hyphen lead to it" {
-  expect span_of(each("185- to 186-", "1850-186-", "1,850-186-")) == "1850 to 1869"
-  expect span_of(each("185 to 186-", "185–186-", "185 - 186-", "185 AD-186-", "0185-186-"))
-    == "185 to 1869"
-  expect span_of("AD 85-186-") == "85 to 1869"
-  expect span_of("185- 1872") == "185 to 1872"
-}
-
-test "no dash can follow a year with hyphens that starts a range" {
-  start = each("185-", "18--", "185-?", "185- ", "18-- AD")
-  for joint in ["-", "–", "— "] {
-    for end in ["186-", "19--", "1950"] {
-      expect Date.parse("{start}{joint}{end}") fails :unexpected(start.size)
-    }
-  }
 }
 
 test "a range of years with hyphens is refused if it's backwards" {

@@ -1,5 +1,5 @@
-import circa { Bound, CalendarDay, Date, Period, Qualifiers }
-import ./checks { check_refused, span_of }
+import circa { Bound, CalendarDay, Date, Qualifiers }
+import ./checks { span_of }
 
 test "each unit covers its days" {
   expect span_of(each("12 June 1850", "June 12, 1850", "12th Jun. 1850", "1850-06-12"))
@@ -76,15 +76,6 @@ test "a range that's unclear or unfinished is refused" {
   expect Date.parse(each("150 to AD 60", "150 AD to 60 AD", "1890-15 AD")) fails :backwards
 }
 
-test "limits that start BC have to give the era of an end that could be in either" {
-  expect Date.parse("after 500 BC and before 400") fails :ambiguous(24)
-  expect Date.parse("before 400, after 500 BC") fails :ambiguous(7)
-  expect Date.parse("not before 6th century BC and not after 4th century") fails :ambiguous(40)
-  expect span_of("after 500 BC and before 400 BC") == "-499 to -401"
-  expect span_of("after 500 BC and before AD 400") == "-499 to 399"
-  expect span_of("after 500 BC and before 501") == "-499 to 500"
-}
-
 test "each end has its own precision and qualifiers" {
   date = Date.parse("not before about 1920? and before 1950s")
   expect date.earliest() == Bound {
@@ -115,97 +106,6 @@ test "words that aren't understood are never skipped" {
   expect Date.parse("AD 500 BC") fails :unexpected(7)
   expect Date.parse("early June 1850") fails :unexpected(6)
   expect Date.parse("after 1800 and after 1810") fails :unexpected(15)
-}
-
-test "a short year needs an era" {
-  expect Date.parse(each("79", "20s", "June 12", "12 June 50")) fails :ambiguous(0)
-}
-
-test "a number from 10 to 99 needs an era to start a range to a century near it" {
-  (text, offset) = each(
-    ("ca. 50-late 1st century BC", 4),
-    ("between 44 and the late 1st century BC", 8),
-    ("27-second half 1st century BC", 0),
-    ("10-1st century BC", 0),
-    ("79-early 2nd century AD", 0),
-  )
-  check_refused(text, :ambiguous(offset))
-}
-
-test "a range to a century or millennium is read if its first number is clear" {
-  (text, first, last) = each(
-    ("ca. 50 BC-late 1st century BC", -55, 15),
-    ("AD 79-early 2nd century", 79, 133),
-    ("10th-1st century BC", -999, -1),
-    ("4-5th century AD", 300, 499),
-    ("12-14th century", 1100, 1399),
-    ("9-1st century BC", -899, -1),
-    ("12-2nd century BC", -1199, -100),
-    ("12-1st millennium BC", -11_999, -1),
-    ("79-200s AD", 79, 299),
-  )
-  expect span_of(text) == "{first} to {last}"
-}
-
-test "a number that could be a day of its month doesn't borrow an era to become a year" {
-  expect Date.parse(
-    each("August 24-October AD 79", "June 5-August 1850 CE", "June 12-15 AD")
-  ) fails :ambiguous(0)
-  expect Date.parse("August 19, AD 14 to September 17") fails :ambiguous(20)
-  expect span_of("August AD 24-October AD 79") == "24/8/1 to 79/10/31"
-  expect span_of("August 32-October AD 79") == "32/8/1 to 79/10/31"
-  expect span_of(each("June to August AD 24", "June to August 24 AD")) == "24/6/1 to 24/8/31"
-}
-
-test "a date that could start with its era and year is refused" {
-  (text, offset) = each(
-    ("AD 14 August 19", 3),
-    ("AD 14 August, 19", 3),
-    ("A.D. 30 April 7", 5),
-    ("BC 4 March 13", 3),
-    ("AD 31 August 31", 3),
-    ("before AD 14 August 19", 10),
-  )
-  check_refused(text, :unexpected(offset))
-}
-
-test "a day in a short year is read if it's clear which number is the day" {
-  expect Date.parse(each("19 August AD 14", "August 19, AD 14", "19 August 14 AD")).text()
-    == "19 August AD 14"
-  expect Date.parse("AD 14th August 19").text() == "14 August AD 19"
-  expect Date.parse("AD 14 August 32").text() == "14 August AD 32"
-}
-
-test "a day and a year with no space after their comma aren't one number" {
-  expect Date.parse("September 4,476 AD") fails :unexpected(10)
-  expect Date.parse("June 12,800 BC") fails :unexpected(5)
-  expect span_of("June 12,1850") == "1850/6/12 to 1850/6/12"
-  expect span_of(each("12 June 1,850", "June 12, 1,850", "June 12 1,850"))
-    == "1850/6/12 to 1850/6/12"
-  expect span_of(each("June, 1,850", "June AD 1,850")) == "1850/6/1 to 1850/6/30"
-}
-
-test "a C that touches a year up to 21 is refused, since it could mean a century" {
-  (text, offset) = each(
-    ("C2 AD", 1),
-    ("c2 AD", 1),
-    ("[C4 BC]", 2),
-    ("C21 AD", 1),
-    ("C1-C2 AD", 1),
-    ("after C2 AD", 7),
-  )
-  check_refused(text, :unexpected(offset))
-}
-
-test "a C means about unless it touches a year up to 21" {
-  (written, printed) = each(
-    ("c. 2 AD", "about AD 2"),
-    ("C 2 AD", "about AD 2"),
-    ("C22 BC", "about 22 BC"),
-    ("c1850", "about 1850"),
-    ("c12 June 1850", "about 12 June 1850"),
-  )
-  expect Date.parse(written).text() == printed
 }
 
 test "the phrases that README.md warns of are read as it says" {

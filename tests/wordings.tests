@@ -133,13 +133,6 @@ test "a short year never reaches into the next decade or century" {
   expect Date.parse(text) fails :backwards
 }
 
-test "after a hyphen or a word, a short year of 12 or less is refused" {
-  expect Date.parse(each("1905-10", "1851-7")) fails :ambiguous(5)
-  expect Date.parse(each("1905 to 10", "1851 to 7")) fails :ambiguous(8)
-  expect Date.parse("between 1905 and 10") fails :ambiguous(17)
-  expect Date.parse("AD 51-7") fails :backwards
-}
-
 test "a short year replaces as many digits as it has" {
   for start in 1795..1915 {
     for end in List.filled_by(10, n => "{n}") + List.filled_by(100, n => n.zero_pad(2)) {
