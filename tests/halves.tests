@@ -1,5 +1,5 @@
 // Halves and quarters, as a catalog sees them.
-import circa { Date, Period, Precision }
+import circa { Date, Precision }
 import ./checks { check_printed, span_of }
 
 test "a half or quarter covers its years, and prints as itself" {
@@ -48,13 +48,6 @@ test "a half or quarter is a precision of its own" {
   )
   date = Date.parse(phrase)
   expect date.earliest()?.precision == precision and date.latest()?.precision == precision
-}
-
-test "a half is searched by its days" {
-  date = Date.parse(each("2nd half 19th century", "second half of the 1800s"))
-  expect date.is_certainly_in(Period.parse("1850-1899"))
-  expect not date.is_possibly_in(Period.parse("1849"))
-  expect Date.parse("1899").is_certainly_in(Period.parse("last quarter 19th century"))
 }
 
 test "a half or quarter goes wherever a third can" {

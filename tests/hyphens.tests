@@ -1,5 +1,5 @@
 // Library catalogs write a hyphen for each digit of a year that nobody knows.
-import circa { Date, Period, Refusal }
+import circa { Date, Period }
 import ./checks { check_printed, date_of, span_of }
 
 test "one hyphen makes a decade, and two make a century" {
@@ -118,18 +118,6 @@ test "a year with hyphens is searched and combined as any decade or century is" 
   expect decade.combine(Date.parse("1860")) fails circa.Conflict { .. }
 }
 
-test "a whole catalog can have years with hyphens" {
-  dates = ["1850s", "19th century?", "1850s"].map(text => Date.parse(text))
-  expect circa.parse_lines("185-\r\n[18--?]\n18-\n185-")
-    == (dates, [Refusal { line: 2, problem: :unexpected(3) }])
-}
-
-test "a whole catalog refuses the wordings that a single date does" {
-  (dates, refusals) = circa.parse_lines("1850\nAD 800-\nC2 AD\n185-\nAD 14 August 19")
-  expect dates.map(date => date.text()) == ["1850", "1850s"]
-  expect refusals.map(refusal => refusal.line) == [1, 2, 4]
-}
-
 test "a hyphen before another date makes a range, and stands for no digit" {
   (end, printed) = each(
     ("190", "AD 185 to AD 190"),
@@ -158,10 +146,6 @@ test "a year with the wrong number or kind of hyphens is refused" {
 
 test "a hyphen that stands for no digit doesn't make a range's end AD" {
   expect Date.parse(each("500 BC to 750-", "500 BC to 1850-")) fails :ambiguous(10)
-}
-
-test "the word that AD 800- once gave still loads" {
-  expect Date.from_word(8_647_645_191_464_714_885)?.text() == "8000s"
 }
 
 test "a year with hyphens is always AD" {

@@ -47,3 +47,10 @@ test "a period can be given as years" {
   (first, last) = each((1851, 1850), (0, 1850), (1850, 10_000), (-80_000, 1))
   expect Period.years(first, last) is none
 }
+
+test "a half is searched by its days" {
+  date = Date.parse(each("2nd half 19th century", "second half of the 1800s"))
+  expect date.is_certainly_in(Period.parse("1850-1899"))
+  expect not date.is_possibly_in(Period.parse("1849"))
+  expect Date.parse("1899").is_certainly_in(Period.parse("last quarter 19th century"))
+}

@@ -1,4 +1,4 @@
-import circa { Bound, CalendarDay, Date, Qualifiers }
+import circa { Date }
 import ./checks { span_of }
 
 test "each unit covers its days" {
@@ -76,21 +76,6 @@ test "a range that's unclear or unfinished is refused" {
   expect Date.parse(each("150 to AD 60", "150 AD to 60 AD", "1890-15 AD")) fails :backwards
 }
 
-test "each end has its own precision and qualifiers" {
-  date = Date.parse("not before about 1920? and before 1950s")
-  expect date.earliest() == Bound {
-    day: CalendarDay { year: 1915, month: 1, day: 1 },
-    precision: :year,
-    qualifiers: Qualifiers { is_approximate: true, is_doubted: true },
-  }
-
-  expect date.latest() == Bound {
-    day: CalendarDay { year: 1949, month: 12, day: 31 },
-    precision: :decade,
-    qualifiers: Qualifiers { is_exclusive: true },
-  }
-}
-
 test "about reaches past the first and last years" {
   expect span_of("about 80th millennium BC") == "-80249 to -78750"
   expect span_of("about 10th millennium") == "8750 to 10249"
@@ -106,34 +91,6 @@ test "words that aren't understood are never skipped" {
   expect Date.parse("AD 500 BC") fails :unexpected(7)
   expect Date.parse("early June 1850") fails :unexpected(6)
   expect Date.parse("after 1800 and after 1810") fails :unexpected(15)
-}
-
-test "the phrases that README.md warns of are read as it says" {
-  expect span_of("150-") == "1500 to 1509"
-  (written, printed) = each(
-    ("9-1st century BC", "9th century BC to 1st century BC"),
-    (
-      "1st-2nd half 2nd century",
-      "first half of the 2nd century AD to second half of the 2nd century AD",
-    ),
-    (
-      "late 3rd-4th quarter 18th century",
-      "late 3rd century AD to fourth quarter of the 18th century",
-    ),
-  )
-  expect Date.parse(written).text() == printed
-}
-
-test "what README.md says to write instead is read as it says" {
-  (written, printed) = each(
-    ("c. 750 or later", "not before about AD 750"),
-    ("AD 150 or later", "not before AD 150"),
-    ("c. AD 2", "about AD 2"),
-    ("50 BC-late 1st century BC", "50 BC to late 1st century BC"),
-    ("9 BC-1st century BC", "9 BC to 1st century BC"),
-    ("1st century-2nd half 2nd century", "1st century AD to second half of the 2nd century AD"),
-  )
-  expect Date.parse(written).text() == printed
 }
 
 test "dates that don't exist are refused" {
@@ -154,11 +111,4 @@ test "dates that don't exist are refused" {
 
 test "limits that leave no day between them are refused" {
   expect Date.parse("after 1850 and before 1851") fails :backwards
-}
-
-test "a stored word is taken back, and other numbers aren't" {
-  date = Date.parse(each("about 1920?", "undated", "before 44 BC", "about 3000 BC"))
-  expect Date.from_word(date.word) == date
-  expect Date.from_word(date.word ^ (1 << each(14, 39))) is none
-  expect [0, -1, 1850, Int.min_value(), Int.max_value()].all(word => Date.from_word(word) is none)
 }

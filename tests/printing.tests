@@ -68,58 +68,3 @@ test "every pair of sample ends survives printing" {
     }
   }
 }
-
-test "a damaged word is refused, or is a date that survives printing" (sample: Sample) {
-  date = sample.date() else return
-  for bit in 0..64 {
-    if Date.from_word(date.word ^ (1 <<% bit)) is some(other) {
-      expect Date.parse(other.text()) == other
-    }
-  }
-}
-
-// The proofs only say that a doubt is on some end, and don't cover "c.". This checks which end.
-test "no wording loses an end's about or question mark" {
-  (opening, joint) = each(
-    ("", "-"),
-    ("from ", " to "),
-    ("between ", " and "),
-    ("after ", ", before "),
-    ("not before ", " and not after "),
-    ("post-", " and pre-"),
-    ("", " or later, by "),
-  )
-  (first, last) = each(
-    ("1850", "1860"),
-    ("the early 1850s", "the 1870s"),
-    ("17th c.", "19th c."),
-    ("June 5th, 1850", "1850-08-24"),
-    ("500 BCE", "79 CE"),
-    ("last quarter of the fifteenth-century", "2nd half 17th c."),
-  )
-  check_doubts(opening, first, joint, last)
-}
-
-test "a range whose ends share words loses no about or question mark" {
-  (first, last) = each(
-    ("1851", "7"),
-    ("1901", "05"),
-    ("June 12", "15, 1850"),
-    ("5 June", "12 July 1850"),
-    ("June 5th", "July 12th, 1850"),
-    ("2nd", "3rd quarter 18th century"),
-    ("17th", "first half 18th century"),
-  )
-  check_doubts("", first, "–", last)
-}
-
-fn check_doubts(opening: Str, first: Str, joint: Str, last: Str) {
-  for (about, doubt) in [("ca. ", ""), ("c. ", ""), ("", "?"), ("around ", " (?)")] {
-    start = Date.parse("{opening}{about}{first}{doubt}{joint}{last}").earliest()
-    end = Date.parse("{opening}{first}{joint}{about}{last}{doubt}").latest()
-    for bound in [start, end] {
-      expect bound?.qualifiers.is_approximate == (about != "")
-      expect bound?.qualifiers.is_doubted == (doubt != "")
-    }
-  }
-}

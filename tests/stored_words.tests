@@ -1,6 +1,7 @@
 // Catalogs store these words, so a change to any of them spoils saved data. They were worked out
 // apart from the package, from the layout in src/words.stet and the tables in README.md.
 import circa { Date }
+import ./samples { Sample }
 
 fn check_word(phrase: Str, word: Int) {
   expect Date.parse(phrase).word == word
@@ -79,4 +80,24 @@ test "the edges of the calendar and its eras keep their words" {
   check_word("1st century AD", 7_041_459_866_576_388_999)
   check_word("31 December 9999", 9_049_241_275_662_745_600)
   check_word("about 10th millennium", 8_798_244_213_014_304_042)
+}
+
+test "the word that AD 800- once gave still loads" {
+  expect Date.from_word(8_647_645_191_464_714_885)?.text() == "8000s"
+}
+
+test "a stored word is taken back, and other numbers aren't" {
+  date = Date.parse(each("about 1920?", "undated", "before 44 BC", "about 3000 BC"))
+  expect Date.from_word(date.word) == date
+  expect Date.from_word(date.word ^ (1 << each(14, 39))) is none
+  expect [0, -1, 1850, Int.min_value(), Int.max_value()].all(word => Date.from_word(word) is none)
+}
+
+test "a damaged word is refused, or is a date that survives printing" (sample: Sample) {
+  date = sample.date() else return
+  for bit in 0..64 {
+    if Date.from_word(date.word ^ (1 <<% bit)) is some(other) {
+      expect Date.parse(other.text()) == other
+    }
+  }
 }

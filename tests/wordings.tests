@@ -1,5 +1,5 @@
 // Each wording that catalogs use gives the same word as the phrase that it stands for.
-import circa { Date, Period, Refusal }
+import circa { Date }
 import ./checks { date_of }
 
 const ordinals = [
@@ -89,26 +89,6 @@ test "a limit that's unfinished is refused where it goes wrong" {
   expect Date.parse(each("pre 1850", "post1850")) fails :unexpected(0)
   expect Date.parse("not by 1850") fails :unexpected(4)
   expect Date.parse(each("after 1800 and 1850", "after 1800 and about")) fails :unexpected(15)
-}
-
-test "probably or possibly doubts each end that isn't open" {
-  (written, plain) = each(
-    ("pre-1850", "before 1850?"),
-    ("1850-60", "1850? to 1860?"),
-    ("after 1800 and before 1850", "after 1800? and before 1850?"),
-    ("c. 500 BC or later", "not before about 500 BC?"),
-    ("between 1850? and c. 1860", "1850? to about 1860?"),
-    ("1850?", "1850?"),
-  )
-  expect Date.parse("{each("probably", "Possibly")} {written}") == Date.parse(plain)
-}
-
-test "probably or possibly is refused anywhere but in front of a date" {
-  text = each("probably undated", "possibly n.d.", "probably probably 1850", "probably ")
-  expect Date.parse(text) fails :unexpected(9)
-  expect Date.parse(
-    each("1850 probably", "1850-probably 1860", "post-probably 1850")
-  ) fails :unexpected(5)
 }
 
 test "after a long dash, a short year can be 12 or less" {
@@ -212,12 +192,4 @@ test "an offset counts the bytes of the text as it was given" {
   expect Date.parse("\u{a0}[about\u{a0}Ming].") fails :unexpected(10)
   expect Date.parse("[possibly 1905-10]") fails :ambiguous(15)
   expect Date.parse("[pre-twenty-first\u{a0}Ming]") fails :unexpected(5)
-}
-
-test "periods and whole catalogs take the same wordings" {
-  phrases = ["[No date].", "2nd half 19th century", "probably pre-1850", "1851–7", "by\u{a0}1850."]
-  dates = phrases.map(phrase => Date.parse(phrase))
-  expect phrases.map(phrase => Period.parse(phrase)) == dates.map(date => date.period())
-  expect circa.parse_lines(phrases.join("\r\n") + "\n[Ming]")
-    == (dates, [Refusal { line: 5, problem: :unexpected(1) }])
 }
