@@ -14,7 +14,7 @@ test "the tables agree with End.is_valid around the start of a year" {
   }
 }
 
-test "an end that's known to be valid is" (end: End, side: Side) {
+test "an end that the tables know to be valid passes End.is_valid" (end: End, side: Side) {
   expect not is_known_valid(end, side) or end.is_valid(side)
 }
 

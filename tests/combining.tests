@@ -1,4 +1,5 @@
-import circa { Conflict, Date }
+import circa { Conflict, Date, Period }
+import ./checks { check_printed, span_of }
 import ./samples { Sample }
 
 test "two records narrow each other, and each end keeps its doubts" {
@@ -14,6 +15,20 @@ test "two records narrow each other, and each end keeps its doubts" {
   )
   (a, b) = (Date.parse(first), Date.parse(second))
   expect a.combine(b).text() == together and b.combine(a).text() == together
+}
+
+test "two vague records can make a certain one" {
+  together = Date.parse("about 1920").combine(Date.parse("about 1930"))
+  expect together.text() == "not before about 1930 and not after about 1920"
+  expect span_of(together.text()) == "1925 to 1925"
+  expect together.is_certainly_in(Period.parse("1925"))
+}
+
+test "a range to about a round thousand BC overlaps the centuries after it" {
+  check_printed("ca. 1070-1000 BC", "about 1070 BC to about 1000 BC")
+  expect span_of("ca. 1070-1000 BC") == "-1075 to -500"
+  together = Date.parse("ca. 1070-1000 BC").combine(Date.parse("6th century BC"))
+  expect together.text() == "6th century BC"
 }
 
 test "where two ends fall on the same day, the firmer one is kept" {
@@ -53,6 +68,7 @@ test "records that can't overlap conflict, even by a day" {
     ("about 1920", "about 1931"),
     ("1920?", "1921"),
     ("1 BC", "AD 1"),
+    ("500 BC", "5th century BC"),
   )
   (earlier, later) = (Date.parse(first), Date.parse(second))
   expect conflict_of(earlier, later) == Conflict { earlier, later }

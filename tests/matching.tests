@@ -54,3 +54,13 @@ test "a half is searched by its days" {
   expect not date.is_possibly_in(Period.parse("1849"))
   expect Date.parse("1899").is_certainly_in(Period.parse("last quarter 19th century"))
 }
+
+test "500 BC is before the 5th century BC" {
+  expect verdict("500 BC", "5th century BC") == :impossible
+  expect verdict("500-450 BC", "5th century BC") == :possible
+}
+
+test "a date with an open end is never certainly in a period of years" {
+  all_years = Period.years(-79_999, 9999) else panic("these are the calendar's years")
+  expect not Date.parse(each("before 1850", "after 1850", "undated")).is_certainly_in(all_years)
+}

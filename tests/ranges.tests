@@ -1,6 +1,6 @@
 // Ranges, and the words that their ends share.
 import circa { Date }
-import ./checks { date_of, span_of }
+import ./checks { check_printed, date_of, span_of }
 
 test "a range includes both of its ends" {
   text = each("1850 to 1860", "from 1850 to 1860", "between 1850 and 1860", "1850–1860", "1850-60")
@@ -109,4 +109,17 @@ test "a day with no year is refused unless it starts a range to another day" {
   expect Date.parse("BC 5 June-12 July AD 50") fails :unexpected(9)
   expect Date.parse("after 5 June and before 12 July 1850") fails :unexpected(13)
   expect date_of(each("15, 1850", "June AD 12-15, 1850", "June 1850-15, 1850")) is none
+}
+
+test "a short year can have a C before it, which means about" {
+  (phrase, printed, span) = each(
+    ("AD 150–C3", "AD 150 to about AD 153", "150 to 158"),
+    ("1914-c18", "1914 to about 1918", "1914 to 1923"),
+  )
+  check_printed(phrase, printed)
+  expect span_of(phrase) == span
+}
+
+test "a number before a hyphen and a month is a year" {
+  check_printed("24-August AD 79", "AD 24 to August AD 79")
 }

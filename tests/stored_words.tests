@@ -101,3 +101,10 @@ test "a damaged word is refused, or is a date that survives printing" (sample: S
     }
   }
 }
+
+test "a word that has been through a 64-bit float can load as another date" {
+  word = Date.parse("1850").word
+  expect word == 7_412_735_816_696_643_971
+  expect F64(word).to_int() == 7_412_735_816_696_643_584
+  expect Date.from_word(7_412_735_816_696_643_584)?.text() == "1 January 1850 to 31 December 1850"
+}

@@ -172,3 +172,11 @@ test "limits that start BC have to give the era of an end that could be in eithe
   expect span_of("after 500 BC and before AD 400") == "-499 to 399"
   expect span_of("after 500 BC and before 501") == "-499 to 500"
 }
+
+test "a phrase with two faults is refused for the one that's found first" {
+  check_refused("C2", :ambiguous(1))
+  check_refused("C0 AD", :no_such_date(1))
+  check_refused("C2 AD-1 BC", :unexpected(1))
+  check_refused(each("085-186-", "AD 40 August 19", "AD 14 August 19 to AD 15"), :unexpected(3))
+  check_refused("AD 31 February 32", :no_such_date(0))
+}

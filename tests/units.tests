@@ -1,7 +1,6 @@
-// The days that each unit covers. Halves and quarters, and years with hyphens, have their own
-// files.
+// The days that each unit covers. Halves, quarters and years with hyphens have their own files.
 import circa { Date }
-import ./checks { span_of }
+import ./checks { check_printed, span_of }
 
 test "each unit covers its days" {
   expect span_of(each("12 June 1850", "June 12, 1850", "12th Jun. 1850", "1850-06-12"))
@@ -41,4 +40,11 @@ test "dates that don't exist are refused" {
     "12345678901234567890123",
   )
   expect Date.parse(text) fails :no_such_date(0)
+}
+
+test "2000s BC is a century, and 2010s BC is a decade" {
+  check_printed("2000s BC", "21st century BC")
+  expect span_of("2000s BC") == "-2099 to -2000"
+  check_printed("2010s BC", "2010s BC")
+  expect span_of("2010s BC") == "-2019 to -2010"
 }
