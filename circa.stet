@@ -2,7 +2,14 @@
 
 pub module
 
-part lines, search, src/scan, src/sorting, proofs/laws, proofs/lines, proofs/scan, proofs/sorting
+part lines
+part search
+part src/search_loops
+part src/sorting
+part proofs/laws
+part proofs/lines
+part src/proofs/search_loops
+part src/proofs/sorting
 
 import masks
 import parallel
@@ -60,12 +67,14 @@ pub inline fn Date.parse(text: Str) -> Date fails Unreadable {
 inline fn parse_bytes(text: [u8]) -> Date fails Unreadable {
   claim same as read_date
 
-  (start, end) = shapes.parse_short(text) else return parse_uncommon(text)
+  (start, end) = shapes.parse_short(text) else return parse_without_short_shape(text)
   Date { word: words.pack(start, end) }
 }
 
-fn parse_uncommon(text: [u8]) -> Date fails Unreadable {
-  (start, end) = shapes.parse_other(text) else return read_date(text)
+// Tries the other shortcuts, and then the reader. It's apart from parse_bytes so that only the
+// commonest case is inlined in each caller.
+fn parse_without_short_shape(text: [u8]) -> Date fails Unreadable {
+  (start, end) = shapes.parse_long_or_iso(text) else return read_date(text)
   Date { word: words.pack(start, end) }
 }
 

@@ -76,6 +76,18 @@ pub fn count(dates: [Date], period: Period, certainty: Certainty) -> Size {
   count_in_parts(dates, period, certainty)
 }
 
+// Gives the same answer as `count`, for a caller that mustn't start threads or allocate.
+pub simd fn count_on_one_core(dates: [Date], period: Period, certainty: Certainty) -> Size {
+  claim result == dates.count(date => date.is_in(period, certainty))
+  claim never allocates
+
+  // Each certainty gets a loop of its own, so that neither has a branch in it.
+  match certainty {
+    :certainly => count_where(dates, date => date.is_certainly_in(period))
+    :possibly => count_where(dates, date => date.is_possibly_in(period))
+  }
+}
+
 // Returns the positions of the dates that are in the period, in rising order. A long list is shared
 // among the cores.
 pub fn find(dates: [Date], period: Period, certainty: Certainty) -> List<Size> {

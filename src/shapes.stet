@@ -67,8 +67,8 @@ pub inline fn parse_short(text: [u8]) -> (End, End)? {
   look_up(short_shapes, short_chunks(text), text)
 }
 
-// The same for the other common phrases.
-pub inline fn parse_other(text: [u8]) -> (End, End)? {
+// The same for the common phrases that are longer, and for a day such as "1850-06-12".
+pub inline fn parse_long_or_iso(text: [u8]) -> (End, End)? {
   claim if result is some((start, end)) { start.day <= end.day }
   claim result is none or result == read_ends(text)
 

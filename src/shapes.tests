@@ -1,5 +1,5 @@
 fn has_shortcut(text: [u8]) -> Bool {
-  parse_short(text) is not none or parse_other(text) is not none
+  parse_short(text) is not none or parse_long_or_iso(text) is not none
 }
 
 // test/every_shape.stet compares their answers with the reader's.

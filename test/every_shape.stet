@@ -10,7 +10,7 @@ data Mismatch { phrase: Text }
 
 // A shortcut may leave any phrase to the reader, but mustn't give another answer.
 fn check(phrase: [u8]) {
-  ends = shapes.parse_short(phrase) else shapes.parse_other(phrase) else return
+  ends = shapes.parse_short(phrase) else shapes.parse_long_or_iso(phrase) else return
   terms = reader.read_phrase(phrase) catch _ { fail Mismatch { phrase: phrase.utf8_lossy() } }
   if ends != (End.of_term(terms.start, :start), End.of_term(terms.end, :end)) {
     fail Mismatch { phrase: phrase.utf8_lossy() }

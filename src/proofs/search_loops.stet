@@ -1,4 +1,4 @@
-// What the loops of src/scan have counted so far.
+// What the loops of src/search_loops have counted so far.
 
 part of circa
 

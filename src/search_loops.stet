@@ -70,18 +70,6 @@ fn find_in_parts(dates: [Date], period: Period, certainty: Certainty) -> List<Si
   positions
 }
 
-// Gives the same answer as `count`, for a caller that mustn't start threads or allocate.
-pub simd fn count_on_one_core(dates: [Date], period: Period, certainty: Certainty) -> Size {
-  claim result == dates.count(date => date.is_in(period, certainty))
-  claim never allocates
-
-  // Each certainty gets a loop of its own, so that neither has a branch in it.
-  match certainty {
-    :certainly => count_where(dates, date => date.is_certainly_in(period))
-    :possibly => count_where(dates, date => date.is_possibly_in(period))
-  }
-}
-
 simd fn find_on_one_core(dates: [Date], period: Period, certainty: Certainty) -> List<Size> {
   claim every at, date in dates { result.has(at) == date.is_in(period, certainty) }
   claim result.size == dates.count(date => date.is_in(period, certainty))
