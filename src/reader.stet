@@ -11,7 +11,7 @@ part reader/drafts, reader/ranges, reader/terms, proofs/outlines, proofs/reader
 
 import ./bounds { Qualifiers, Side, Term }
 import ./calendar { Year }
-import ./tokens { CountedScale, Era, HyphenScale, HyphenYear, Number, Scanner, Token }
+import ./tokens { CountedScale, Dash, Era, HyphenScale, HyphenYear, Number, Scanner, Token }
 import ./units { Month, Part, Scale, Unit }
 
 must not panic
@@ -119,30 +119,22 @@ fn read_term_or_range(edit scanner: Scanner) -> Phrase fails Unreadable {
   has_between = scanner.accept(:between)
   needs_end = has_between or scanner.accept(:from)
   first = read_draft(edit scanner)
+  (dash, dash_offset) = (scanner.dash(), scanner.start)
 
   // In "185--186-", a dash is too easily taken for a digit.
-  if first.name is :hyphen_year(_, _) and scanner.token is :dash { fail :unexpected(scanner.start) }
+  if first.name is :hyphen_year(_, _) and dash is not none { fail :unexpected(dash_offset) }
 
-  at_joint = scanner
-  has_long_dash = scanner.token is :dash and not scanner.is_at_hyphen()
-  if scanner.accept(:to)
-      or scanner.accept(:dash)
-      or (has_between and scanner.accept(:conjunction)) {
+  if scanner.token is :to | :dash or (has_between and scanner.token is :conjunction) {
+    scanner.advance()
     last = read_draft(edit scanner, first.month_and_day()?.0)
 
     // "185-186-" could start in AD 185 or in the 1850s.
-    if last.name is :hyphen_year(_, _) and at_joint.is_at_hyphen_after_three_digits() {
-      fail :unexpected(at_joint.start)
+    if last.name is :hyphen_year(_, _) and dash == :hyphen_after_three_digits {
+      fail :unexpected(dash_offset)
     }
 
-    joint: Joint = if has_long_dash {
-      :long_dash(digits: scanner.digits_at(last.offset))
-    } else {
-      :other
-    }
-
-    proof range_ignores_offsets(first, last, joint)
-    return range_of(first, last, joint)
+    proof range_ignores_layout(first, last, dash)
+    return range_of(first, last, dash)
   }
 
   if needs_end { fail :unexpected(scanner.start) }
@@ -153,7 +145,7 @@ fn read_term_or_range(edit scanner: Scanner) -> Phrase fails Unreadable {
     return read_limits(edit scanner)
   }
 
-  proof term_ignores_offset(first)
+  proof term_ignores_layout(first)
   term = first.term()
   Phrase { start: term, end: term }
 }
@@ -167,7 +159,7 @@ fn read_limits(edit scanner: Scanner) -> Phrase fails Unreadable {
   }
 
   (side, first) = read_limit(edit scanner)
-  proof term_ignores_offset(first)
+  proof term_ignores_layout(first)
   if not (scanner.accept(:conjunction) or scanner.accept(:comma)) {
     return match side {
       :start => Phrase { start: first.term(), end: none }
@@ -177,7 +169,7 @@ fn read_limits(edit scanner: Scanner) -> Phrase fails Unreadable {
 
   offset = scanner.start
   (other_side, second) = read_limit(edit scanner)
-  proof term_ignores_offset(second)
+  proof term_ignores_layout(second)
   if other_side == side { fail :unexpected(offset) }
   (start, end) = if side is :start { (first, second) } else { (second, first) }
   phrase = Phrase { start: start.term(), end: end.term() }
@@ -200,7 +192,7 @@ fn read_limit(edit scanner: Scanner) -> (Side, Draft) fails Unreadable {
   claim if first_limit((old scanner).upcoming()) is some((side, written, size)) {
     succeeds
       and result.0 == side
-      and Draft { ..result.1, offset: 0 } == written
+      and result.1.without_layout() == written
       and scanner.upcoming() == (old scanner).upcoming()[size..]
   }
 

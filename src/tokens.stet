@@ -69,9 +69,20 @@ const no_break_space = "\u{a0}"
 const digits = ascii_set("0123456789")
 const longest_word = "seventeenth".size
 
+// How a :dash token is written.
+pub type Dash =
+  | hyphen
+  | hyphen_after_three_digits  // "185-190", and not "185 -190" or "1,850-60"
+  | long                       // An en or em dash
+
 // Holds the next token, which is text[start..end].
-pub type Scanner { text: [u8], pub readonly token: Token, pub readonly start: Size, end: Size }
-  where end <= text.size
+pub type Scanner {
+  text: [u8],
+  pub readonly token: Token,
+  pub readonly start: Size,
+  end: Size,
+  previous_start: Size = 0,  // Where the token before it starts
+} where previous_start <= start <= end <= text.size
   claim @end > 0 or @token is :end | :unknown  // So a text has no more tokens than bytes.
 
 // All of a text's tokens, as far as the first that's unknown.
@@ -120,6 +131,7 @@ pub fn Scanner.advance(edit self) {
   claim @upcoming() == token_list((old @text)[old @end..])
   claim if old @token is not :end | :unknown { @upcoming() == (old self).upcoming()[1..] }
 
+  @previous_start = @start
   @start = @end + leading_space(@text[@end..])
   (token, size) = first_token(@text[@start..])
   @token = token
@@ -141,19 +153,24 @@ pub inline fn Scanner.accept(edit self, token: Token) -> Bool {
   true
 }
 
-// Whether the next token is a hyphen, and not a longer dash.
-pub fn Scanner.is_at_hyphen(self) -> Bool { @text.get(@start) == '-' }
-
-// Whether it's also straight after a number of three digits, which the 850 of "1,850" isn't.
-pub fn Scanner.is_at_hyphen_after_three_digits(self) -> Bool {
-  if @token is not :dash or not @is_at_hyphen() { return false }
-  size = @start - (@text[..@start].find_last_where(byte => not byte.is_digit()) else -1) - 1
-  size == 3 and not (@text.get(@start - 4) == ',' and @text.get(@start - 5)?.is_digit() == true)
+// Returns none if the next token isn't a dash.
+pub inline fn Scanner.dash(self) -> Dash? {
+  if @token is not :dash { return none }
+  if @end - @start > "-".size { return :long }
+  if are_three_digits(@text[@previous_start..@start]) {
+    :hyphen_after_three_digits
+  } else {
+    :hyphen
+  }
 }
 
-// Counts the digits that start at this byte of the text, with any leading zeros.
-pub fn Scanner.digits_at(self, offset: Size) -> Size {
-  if offset < @text.size { @text[offset..].skip(0, digits) } else { 0 }
+inline fn are_three_digits(text: [u8]) -> Bool {
+  text.size == 3 and text.all(byte => byte.is_digit())
+}
+
+// Whether the next token is a number below 10 that starts with one digit, as "7" is and "07" isn't.
+pub inline fn Scanner.is_at_one_digit(self) -> Bool {
+  @token is :number(0..=9) | :grouped(0..=9) and @text[@start..].skip(0, digits) == 1
 }
 
 // Counts the bytes of the spaces that the text starts with.

@@ -30,3 +30,27 @@ test "a number is one token with its suffix or its thousands" {
 test "a word or mark outside the vocabulary is unknown" {
   expect tokens_of(each("Ming", "millenniums", "é", "/", "(")) == [:unknown]
 }
+
+fn last_dash_in(text: Str) -> Dash? {
+  var scanner = Scanner.new(text), last: Dash? = none
+  while scanner.token is not :end | :unknown {
+    last = scanner.dash() else last
+    scanner.advance()
+  }
+
+  last
+}
+
+test "a dash is long, a hyphen, or a hyphen that touches a number of three digits" {
+  expect last_dash_in(each("185–190", "185 — 190")) == :long
+  expect last_dash_in(each("185-190", "085- 190", "c185-190", "June,185-190"))
+    == :hyphen_after_three_digits
+  expect last_dash_in(each("-1", "85 -90", "185 -190", "0185-90", "1,850-60", "4th-5th", "mid-1"))
+    == :hyphen
+  expect last_dash_in(each("185 to 190", "185-", "1850-06-12")) is none
+}
+
+test "a leading zero counts as a digit" {
+  expect Scanner.new(each("7", "7 AD", "0")).is_at_one_digit()
+  expect not Scanner.new(each("07", "17", "c7", "")).is_at_one_digit()
+}

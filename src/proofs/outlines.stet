@@ -4,7 +4,7 @@
 
 part of reader
 
-// A phrase as it's written. Its drafts all have an offset of 0.
+// A phrase as it's written. Its drafts have no layout, since tokens don't.
 pub type Outline = single(Draft) | range(Draft, Draft) | limits(start: Draft?, end: Draft?)
 
 pub fn Outline.phrase(self) -> Phrase? {
@@ -27,7 +27,7 @@ pub fn term_of(draft: Draft) -> Term? {
 }
 
 pub fn completion_of(first: Draft, last: Draft) -> (Draft, Draft)? {
-  completed(first, last, :other) catch _ { return none }
+  completed(first, last, none) catch _ { return none }
 }
 
 pub fn outline_of(list: [Token]) -> Outline? {
@@ -158,34 +158,36 @@ pub fn first_name(list: [Token]) -> (Name, Era?, Size)? {
 
 pub fn token_at(list: [Token], at: Int) -> Token { list.get(at) else :end }
 
-// An offset is only for saying where a problem is.
-proof fn term_ignores_offset(draft: Draft) {
-  claim term_of(Draft { ..draft, offset: 0 }) == term_of(draft)
+// A token doesn't say where it is, or whether its number has a leading zero.
+spec fn Draft.without_layout(self) -> Draft { Draft { ..self, offset: 0, has_one_digit: false } }
+
+proof fn term_ignores_layout(draft: Draft) {
+  claim term_of(draft.without_layout()) == term_of(draft)
 }
 
-proof fn range_ignores_offsets(first: Draft, last: Draft, joint: Joint) {
-  spec bare = (Draft { ..first, offset: 0 }, Draft { ..last, offset: 0 })
+proof fn range_ignores_layout(first: Draft, last: Draft, dash: Dash?) {
+  spec bare = (first.without_layout(), last.without_layout())
   claim if Outline.range(bare.0, bare.1).phrase() is some(said) {
-    range_of(first, last, joint) == said
+    range_of(first, last, dash) == said
   }
 
   prove if completion_of(bare.0, bare.1) is some((start, end)) {
     completion_of(first, last) is some(drafts)
-      and start == Draft { ..drafts.0, offset: 0 }
-      and end == Draft { ..drafts.1, offset: 0 }
+      and start == drafts.0.without_layout()
+      and end == drafts.1.without_layout()
   }
 
   if completion_of(first, last) is some((start, end)) {
-    term_ignores_offset(start)
-    term_ignores_offset(end)
-    long_dash_changes_no_range(first, last, joint)
+    term_ignores_layout(start)
+    term_ignores_layout(end)
+    long_dash_changes_no_range(first, last, dash)
   }
 }
 
-// A range that's read after a hyphen is the same after any other joint.
-proof fn long_dash_changes_no_range(first: Draft, last: Draft, joint: Joint) {
+// A range that's read with a word between its ends is the same with any dash.
+proof fn long_dash_changes_no_range(first: Draft, last: Draft, dash: Dash?) {
   claim if Outline.range(first, last).phrase() is not none {
-    completion_of(first, last) is some(drafts) and completed(first, last, joint) == drafts
+    completion_of(first, last) is some(drafts) and completed(first, last, dash) == drafts
   }
 
   if completion_of(first, last) is some((start, end)) { shorter_year_is_backwards(start, end) }

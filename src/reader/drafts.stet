@@ -25,6 +25,7 @@ pub data Draft {
   era: Era?,
   has_leading_era: Bool,         // "AD 79", and not "79 AD"
   has_touching_c: Bool = false,  // "c1850", and not "c. 1850"
+  has_one_digit: Bool = false,   // "7", and not "07"
 }
 
 // Whether the draft could be in either era. A year with hyphens is always AD.
@@ -37,7 +38,7 @@ fn read_draft(edit scanner: Scanner, shared_month: Month? = none) -> Draft fails
   claim if first_draft((old scanner).upcoming()) is some((written, size))
       and (shared_month is none or size == (old scanner).upcoming().size) {
     succeeds
-      and Draft { ..result, offset: 0 } == written
+      and result.without_layout() == written
       and scanner.upcoming() == (old scanner).upcoming()[size..]
   }
 
@@ -46,7 +47,7 @@ fn read_draft(edit scanner: Scanner, shared_month: Month? = none) -> Draft fails
   if is_approximate { scanner.advance() }
   _ = scanner.accept(:the)
   (part, is_omitted) = read_part(edit scanner)
-  offset = scanner.start
+  (offset, has_one_digit) = (scanner.start, scanner.is_at_one_digit())
   var era: Era? = none
   name: Name = if is_omitted {
     :omitted
@@ -59,7 +60,7 @@ fn read_draft(edit scanner: Scanner, shared_month: Month? = none) -> Draft fails
   has_leading_era = era is not none
   read_era(edit scanner, edit era)
   qualifiers = Qualifiers { is_approximate, is_doubted: scanner.accept(:question_mark) }
-  Draft { offset, qualifiers, part, name, era, has_leading_era, has_touching_c }
+  Draft { offset, qualifiers, part, name, era, has_leading_era, has_touching_c, has_one_digit }
 }
 
 // Also says whether the name after the part is left out, as in "early to mid 1700s".
@@ -112,14 +113,14 @@ table counted_part(number: Number, noun: Token) -> Part? {
 }
 
 // An era may come before a year or after it, but only once.
-fn read_era(edit scanner: Scanner, edit era: Era?) {
+inline fn read_era(edit scanner: Scanner, edit era: Era?) {
   if era is none and scanner.token is :era(found) {
     era = found
     scanner.advance()
   }
 }
 
-fn read_name(edit scanner: Scanner, edit era: Era?) -> Name fails Unreadable {
+inline fn read_name(edit scanner: Scanner, edit era: Era?) -> Name fails Unreadable {
   claim if succeeds and (era == :ad or result is :hyphen_year(_, _) or has_ad_ahead(scanner)) {
     old era == :ad or has_ad_ahead(old scanner)
   }
@@ -137,7 +138,7 @@ fn read_name(edit scanner: Scanner, edit era: Era?) -> Name fails Unreadable {
   scanner.advance()
 
   // The hyphen in "19th-century" doesn't make a range.
-  if first is :ordinal(_) and scanner.is_at_hyphen() and scanner.peek() is :scale(_) {
+  if first is :ordinal(_) and scanner.dash() == :hyphen and scanner.peek() is :scale(_) {
     scanner.advance()
   }
 

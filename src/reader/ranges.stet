@@ -2,18 +2,16 @@
 
 part of reader
 
-// What's between the ends of a range. After an en or em dash, it matters how many digits follow.
-type Joint = long_dash(digits: Size) | other
-
-fn range_of(written_first: Draft, written_last: Draft, joint: Joint) -> Phrase fails Unreadable {
-  (first, last) = completed(written_first, written_last, joint)
+// The dash is none if the ends have a word between them.
+fn range_of(written_first: Draft, written_last: Draft, dash: Dash?) -> Phrase fails Unreadable {
+  (first, last) = completed(written_first, written_last, dash)
   (start, end) = (first.term(), last.term())
   if not units.are_in_order(start.unit, end.unit) { fail :backwards }
   Phrase { start, end }
 }
 
 // The ends of a range share the words that only one of them has, as in "about 500 to 450 BC".
-fn completed(written_first: Draft, written_last: Draft, joint: Joint) -> (Draft, Draft)
+fn completed(written_first: Draft, written_last: Draft, dash: Dash?) -> (Draft, Draft)
     fails Unreadable {
   // Neither end loses an "about" or a "?", and a leading "about" or a trailing "?" is on both.
   spec opening = written_first.qualifiers
@@ -48,7 +46,7 @@ fn completed(written_first: Draft, written_last: Draft, joint: Joint) -> (Draft,
 
   // The "AD" of "1066-87 AD" is for the whole range, but "AD 87" is a year in full.
   is_ad_shared = first.era is none and last.era == :ad and not last.has_leading_era
-  if last.era is none or is_ad_shared { last.name = completed_end(first.name, last, joint) }
+  if last.era is none or is_ad_shared { last.name = completed_end(first.name, last, dash) }
   if first.lacks_era() { first.era = last.era }
   if last.lacks_era() { last.era = first.era }
 
@@ -97,13 +95,14 @@ fn Draft.is_near_short_years(self) -> Bool {
 }
 
 // Fills in the century of "1850-60" or "1850s-60s", and the decade of "1851–7".
-fn completed_end(first: Name, last: Draft, joint: Joint) -> Name fails Unreadable {
+fn completed_end(first: Name, last: Draft, dash: Dash?) -> Name fails Unreadable {
   match (first, last.name) {
-    (:year(start), :year(end)) if start >= 10 and end < 10 and joint is :long_dash(1) =>
-      :year(start - start % 10 + end)
+    (:year(start), :year(end))
+      if start >= 10 and end < 10 and dash == :long and last.has_one_digit =>
+        :year(start - start % 10 + end)
     (:year(start), :year(end)) if start >= 100 and end < 100 => {
       // "1901-05" could be a range or a month, but no month is written after a long dash.
-      if end <= 12 and joint is :other { fail :ambiguous(last.offset) }
+      if end <= 12 and dash != :long { fail :ambiguous(last.offset) }
       :year(start - start % 100 + end)
     }
     (:year(start) | :plural(start), :plural(end)) if 0 < end < 100 =>
