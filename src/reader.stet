@@ -7,7 +7,7 @@
 //   term   = ["about"] ["the"] [part] name [era] ["?"]
 //   part   = "early" | "mid" | "late" | ordinal ("half" | "quarter") ["of"] ["the"]
 
-part reader/drafts, reader/ranges, reader/terms, proofs/outlines, proofs/reader
+part reader/drafts, reader/ranges, reader/terms, reader/unclear, proofs/outlines, proofs/reader
 
 import ./bounds { Qualifiers, Side, Term }
 import ./calendar { Year }
@@ -120,19 +120,11 @@ fn read_term_or_range(edit scanner: Scanner) -> Phrase fails Unreadable {
   needs_end = has_between or scanner.accept(:from)
   first = read_draft(edit scanner)
   (dash, dash_offset) = (scanner.dash(), scanner.start)
-
-  // In "185--186-", a dash is too easily taken for a digit.
-  if first.name is :hyphen_year(_, _) and dash is not none { fail :unexpected(dash_offset) }
-
+  refuse_dash_after_hyphen_year(first, dash, dash_offset)
   if scanner.token is :to | :dash or (has_between and scanner.token is :conjunction) {
     scanner.advance()
     last = read_draft(edit scanner, first.month_and_day()?.0)
-
-    // "185-186-" could start in AD 185 or in the 1850s.
-    if last.name is :hyphen_year(_, _) and dash == :hyphen_after_three_digits {
-      fail :unexpected(dash_offset)
-    }
-
+    refuse_three_digits_to_hyphen_year(dash, last, dash_offset)
     proof range_ignores_layout(first, last, dash)
     return range_of(first, last, dash)
   }
@@ -173,9 +165,7 @@ fn read_limits(edit scanner: Scanner) -> Phrase fails Unreadable {
   if other_side == side { fail :unexpected(offset) }
   (start, end) = if side is :start { (first, second) } else { (second, first) }
   phrase = Phrase { start: start.term(), end: end.term() }
-
-  // "After 500 BC and before 400" could end in either era.
-  if end.lacks_era() and phrase.needs_ad() { fail :ambiguous(end.offset) }
+  refuse_limits_without_end_era(phrase, end)
   phrase
 }
 

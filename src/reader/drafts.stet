@@ -146,11 +146,9 @@ inline fn read_name(edit scanner: Scanner, edit era: Era?) -> Name fails Unreada
     (:number(day) | :ordinal(day), :month(month)) => {
       scanner.advance()
       if can_follow_start(scanner.token) { return :lone_day(month, day, scanner.start) }
-      could_be_year = era is not none and first is :number(_)
+      leading_era = era
       year = read_year(edit scanner, edit era)
-
-      // "AD 14 August 19" could be a day in AD 14 or in AD 19.
-      if could_be_year and year <= 31 { fail :unexpected(offset) }
+      refuse_year_before_day(leading_era, first, year, offset)
       :day(year, month, day)
     }
     (:ordinal(number), :scale(scale)) => {
@@ -182,9 +180,7 @@ fn as_digits(token: Token) -> Token {
 fn read_after_month(edit scanner: Scanner, month: Month, edit era: Era?) -> Name fails Unreadable {
   claim if succeeds { passes_no_doubt(old scanner, scanner) }
 
-  // "September 4,476" could be a day in 476 or a month in 4476.
-  if scanner.token is :grouped(_) { fail :unexpected(scanner.start) }
-
+  refuse_thousands_after_month(scanner.token, scanner.start)
   if day_before_year(scanner) is some(day) {
     scanner.advance()
     return :day(read_year(edit scanner, edit era), month, day)
@@ -202,8 +198,10 @@ fn read_after_month(edit scanner: Scanner, month: Month, edit era: Era?) -> Name
 // Returns the 12, if the scanner is at "12, 1850" or "12th 1850".
 fn day_before_year(scanner: Scanner) -> Number? {
   :number(day) | :ordinal(day) = as_digits(scanner.token) else return none
-  if day <= 31 and scanner.peek() is :comma | :number(_) | :grouped(_) { day } else { none }
+  if could_be_day(day) and scanner.peek() is :comma | :number(_) | :grouped(_) { day } else { none }
 }
+
+fn could_be_day(number: Number) -> Bool { number <= 31 }
 
 // Whether this can come after the name that starts a range.
 fn can_follow_start(token: Token) -> Bool { token is :to | :dash | :conjunction | :question_mark }

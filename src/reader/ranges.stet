@@ -36,13 +36,11 @@ fn completed(written_first: Draft, written_last: Draft, dash: Dash?) -> (Draft, 
     noun = if last.part.is_half() { Token.half } else { Token.quarter }
     first.part = counted_part(number, noun) else fail :unexpected(first.offset)
     first.name = :omitted
-
-    // The "1st" of "1st-first half 2nd century" would add nothing as a half, so may be a century.
-    if first.part == last.part { fail :unexpected(first.offset) }
+    refuse_repeated_part(first, last)
   }
 
   first.name = completed_start(first, last)
-  if first.era == :bc and last.lacks_era() { fail :ambiguous(last.offset) }
+  refuse_range_without_end_era(first, last)
 
   // The "AD" of "1066-87 AD" is for the whole range, but "AD 87" is a year in full.
   is_ad_shared = first.era is none and last.era == :ad and not last.has_leading_era
@@ -62,7 +60,7 @@ fn Draft.bare_number(self) -> Number? {
 // Returns them if the draft could be a day with no year, as "June 12" and "12 June" could.
 fn Draft.month_and_day(self) -> (Month, Number)? {
   :month(day, month) | :lone_day(month, day, _) = @name else return none
-  if day <= 31 and @era is none { (month, day) } else { none }
+  if could_be_day(day) and @era is none { (month, day) } else { none }
 }
 
 // A small number with no era, as in "5-12 June 1850" or "4-5th century", isn't a year after all.
@@ -74,24 +72,18 @@ fn completed_start(first: Draft, last: Draft) -> Name fails Unreadable {
     (:lone_ordinal(number), :hyphen_year(_, :century)) => :ordinal(number, :century)
     (:lone_ordinal(number), :plural(_)) if last.part.is_half_or_quarter() =>
       :ordinal(number, :century)
-    (:lone_ordinal(day) | :year(day), :day(year, month, _)) if day <= 31 and first.era is none =>
-      :day(year, month, day)
+    (:lone_ordinal(day) | :year(day), :day(year, month, _))
+      if could_be_day(day) and first.era is none => :day(year, month, day)
     (_, :day(year, _, _)) if first.month_and_day() is some((month, day)) => :day(year, month, day)
-    // The 24 of "August 24 to October AD 79" could be a day or a year.
-    (:month(day, _), _) if day <= 31 and first.era is none => fail :ambiguous(first.offset)
     (:year(number), :ordinal(_, scale)) if number < 100 and first.era is none => {
-      // The 50 of "50-late 1st century BC" could be a year or a century.
-      if number >= 10 and last.is_near_short_years() { fail :ambiguous(first.offset) }
+      refuse_year_or_century(first, number, last)
       :ordinal(number, scale)
     }
-    else => first.name
+    else => {
+      refuse_day_or_year(first)
+      first.name
+    }
   }
-}
-
-// Whether the draft is a century from the 1st BC to the 9th AD, or a part of one.
-fn Draft.is_near_short_years(self) -> Bool {
-  :ordinal(number, :century) = @name else return false
-  if @era == :bc { number == 1 } else { 1 <= number <= 9 }
 }
 
 // Fills in the century of "1850-60" or "1850s-60s", and the decade of "1851–7".
@@ -101,15 +93,15 @@ fn completed_end(first: Name, last: Draft, dash: Dash?) -> Name fails Unreadable
       if start >= 10 and end < 10 and dash == :long and last.has_one_digit =>
         :year(start - start % 10 + end)
     (:year(start), :year(end)) if start >= 100 and end < 100 => {
-      // "1901-05" could be a range or a month, but no month is written after a long dash.
-      if end <= 12 and dash != :long { fail :ambiguous(last.offset) }
+      refuse_year_or_month(dash, last, end)
       :year(start - start % 100 + end)
     }
     (:year(start) | :plural(start), :plural(end)) if 0 < end < 100 =>
       :plural(start - start % 100 + end)
     (:hyphen_year(start, _), :plural(end)) if 0 < end < 100 => :plural(start - start % 100 + end)
-    // The 17 of "August AD 14 to September 17" could be a day or a year.
-    (_, :month(day, _)) if day <= 31 and last.era is none => fail :ambiguous(last.offset)
-    else => last.name
+    else => {
+      refuse_day_or_year(last)
+      last.name
+    }
   }
 }

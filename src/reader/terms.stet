@@ -18,9 +18,7 @@ fn Draft.unit(self) -> Unit fails Unreadable {
     :month(year, month) => :month(@year(year), month)
     :year(digits) => {
       year = @year(digits)
-
-      // Archaeologists write "C2 AD" for the 2nd century.
-      if @has_touching_c and digits <= 21 { fail :unexpected(@offset) }
+      refuse_c_for_century(self, digits)
       @block(:year, year)
     }
     :plural(digits) => {
@@ -44,8 +42,7 @@ fn Draft.block(self, scale: Scale, year: Year) -> Unit fails Unreadable {
 }
 
 fn Draft.year(self, digits: Number) -> Year fails Unreadable {
-  // "The 20s" and "June 12" seldom mean the first century.
-  if digits < 100 and @era is none { fail :ambiguous(@offset) }
+  refuse_short_year_without_era(self, digits)
   @in_era(digits)
 }
 
