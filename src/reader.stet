@@ -2,10 +2,23 @@
 //
 //   text   = phrase ["."] | "[" phrase ["."] "]" ["."]
 //   phrase = "undated" | "no date" | ["probably"] (term | range | limit [("and" | ",") limit])
-//   range  = ["from"] term ("to" | "-") term | "between" term "and" term
+//   range  = ["from" | "between"] term ("to" | "-") term | "between" term "and" term
 //   limit  = ["not"] ("before" | "after") term | "by" term | term "or" ("later" | "earlier")
-//   term   = ["about"] ["the"] [part] name [era] ["?"]
-//   part   = "early" | "mid" | "late" | ordinal ("half" | "quarter") ["of"] ["the"]
+//   term   = ["about"] ["the"] [part] [era] name [era] ["?"]
+//   part   = "early" ["-"] | "mid" ["-"] | "late" ["-"]
+//          | (ordinal ("half" | "quarter") | "last quarter") ["-"] ["of"] ["the"]
+//   name   = day month year | month [day] year | number | plural | hyphen_year | iso_day
+//          | ordinal (["-"] ("century" | "millennium") | "c.")
+//   day    = number | ordinal
+//   year   = [","] [era] number
+//
+// The other words are tokens, which src/tokens has examples of. A term has at most one era. The
+// start of a range can leave words to its end, as in "June to August 1850" or "early to mid 1700s",
+// and the end can take its month from the start, as in "June 12-15, 1850".
+//
+// This file reads phrases, ranges and limits. Each term is read as a draft (reader/drafts), which
+// is completed if it's in a range (reader/ranges), and then found in the calendar (reader/terms).
+// reader/unclear has the wordings that fit the grammar and are still refused.
 
 part reader/drafts, reader/ranges, reader/terms, reader/unclear, proofs/outlines, proofs/reader
 
