@@ -1,7 +1,7 @@
 // One end of a date, in two forms. A Term is what the record said, and a Bound is the day that it
 // comes to, with just enough beside it to recover the term. Searches read only the day.
 import ./calendar { DayNumber, MonthNumber, Year }
-import ./units { Scale, Unit }
+import ./units { Division, Scale, Unit }
 
 must not panic
 
@@ -26,12 +26,12 @@ pub table Precision      | margin: Int | scale: Scale | is_third: Bool | rank: I
   half_of_millennium     | 200 * 12    | :millennium  | false          | 12
 }
 
-// How many units of this precision make up one block of its scale.
-internal fn Precision.parts(self) -> Int {
+// How a block of the precision's scale is divided into its units.
+internal fn Precision.division(self) -> Division {
   match self {
-    :quarter_of_century => 4
-    :half_of_century | :half_of_millennium => 2
-    else => if @is_third { 3 } else { 1 }
+    :quarter_of_century => :quarters
+    :half_of_century | :half_of_millennium => :halves
+    else => if @is_third { :thirds } else { :whole }
   }
 }
 
@@ -48,7 +48,7 @@ pub data Term { unit: Unit, qualifiers: Qualifiers } where unit.is_canonical()
 // The day is the earliest or latest that the term allows, with any margin already added.
 pub data Bound { day: DayNumber, precision: Precision, qualifiers: Qualifiers }
 
-pub fn Term.bound(self, side: Side) -> Bound {
+pub inline fn Term.bound(self, side: Side) -> Bound {
   precision = @precision()
   (first, last) = @unit.days()
   edge = if (side is :start) == @qualifiers.is_exclusive { last } else { first }
@@ -123,15 +123,8 @@ pub fn unit_containing(day: DayNumber, precision: Precision) -> Unit? {
   if precision is :day { return :day(day) }
   if precision is :month { return :month(year, date.month) }
 
-  scale = precision.scale
-  part = match precision.parts() {
-    2 => units.half_containing(scale, year)
-    3 => units.third_containing(scale, year, date.month)
-    4 => units.quarter_containing(year)
-    else => :whole
-  }
-
-  units.block_of(scale, year, part)
+  part = units.part_containing(precision.division(), precision.scale, year, date.month)
+  units.block_of(precision.scale, year, part)
 }
 
 // With no "about", an end is its unit's own edge, or the next day for a "before" or an "after".

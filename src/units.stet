@@ -23,6 +23,14 @@ pub type Part =
   | third_quarter
   | fourth_quarter
 
+// The ways to divide a block of years into parts.
+pub table Division | parts: Int {
+  whole            | 1
+  halves           | 2
+  thirds           | 3
+  quarters         | 4
+}
+
 pub fn Part.is_half(self) -> Bool { self is :first_half | :second_half }
 
 pub fn Part.is_quarter(self) -> Bool {
@@ -112,32 +120,28 @@ fn months_of(scale: Scale, year: Year, part: Part) -> (Int, Int) {
   }
 }
 
-// Says which third of its block a month is in.
-pub fn third_containing(scale: Scale, year: Year, month: Month) -> Part {
-  number = calendar.month_number(year, month)
-  (mid, late) = months_of(scale, year, :mid)
-  if number < mid { :early } else if number < late { :mid } else { :late }
-}
-
-pub fn half_containing(scale: Scale, year: Year) -> Part {
-  is_first = calendar.month_number(year, 1) < months_of(scale, year, :first_half).1
-  if is_first { :first_half } else { :second_half }
-}
-
-pub fn quarter_containing(year: Year) -> Part {
-  number = calendar.month_number(year, 1)
-  (second, third) = months_of(:century, year, :second_quarter)
-  if number < second { return :first_quarter }
-  if number < third { return :second_quarter }
-  if number < months_of(:century, year, :third_quarter).1 {
-    :third_quarter
-  } else {
-    :fourth_quarter
+// Says which part of its block a month is in, when the block is divided in this way.
+pub fn part_containing(division: Division, scale: Scale, year: Year, month: Month) -> Part {
+  match division {
+    :whole => :whole
+    :halves if is_before(:second_half, scale, year, month) => :first_half
+    :halves => :second_half
+    :thirds if is_before(:mid, scale, year, month) => :early
+    :thirds if is_before(:late, scale, year, month) => :mid
+    :thirds => :late
+    :quarters if is_before(:second_quarter, :century, year, month) => :first_quarter
+    :quarters if is_before(:third_quarter, :century, year, month) => :second_quarter
+    :quarters if is_before(:fourth_quarter, :century, year, month) => :third_quarter
+    :quarters => :fourth_quarter
   }
 }
 
+inline fn is_before(part: Part, scale: Scale, year: Year, month: Month) -> Bool {
+  calendar.month_number(year, month) < months_of(scale, year, part).0
+}
+
 // Returns the unit's first and last days.
-pub fn Unit.days(self) -> (NamedDay, NamedDay) {
+pub inline fn Unit.days(self) -> (NamedDay, NamedDay) {
   claim result.0 <= result.1
 
   (start, end) = match self {

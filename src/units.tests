@@ -33,7 +33,7 @@ test "the thirds of a block fill it exactly" (scale: Scale, year: Year) {
 
 test "a month is inside the third that's found for it" (scale: Scale, year: Year, month: Month) {
   (first, last) = Unit.month(year, month).days()
-  third = block_of(scale, year, third_containing(scale, year, month)).days()
+  third = block_of(scale, year, part_containing(:thirds, scale, year, month)).days()
   expect third.0 <= first and last <= third.1
 }
 
@@ -52,12 +52,12 @@ test "halves and quarters run in order of time, and the one beside year 0 is sho
     == [(-99, -75), (-74, -50), (-49, -25), (-24, -1)]
 }
 
-test "a year is inside the half and the quarter that are found for it" (year: Year) {
-  (scale, part) = each(
-    (Scale.century, quarter_containing(year)),
-    (Scale.century, half_containing(:century, year)),
-    (Scale.millennium, half_containing(:millennium, year)),
+test "a year is inside the half and the quarter that are found for it" (year: Year, month: Month) {
+  (division, scale) = each(
+    (Division.quarters, Scale.century),
+    (Division.halves, Scale.century),
+    (Division.halves, Scale.millennium),
   )
-  (first, last) = years_of(scale, year, part)
+  (first, last) = years_of(scale, year, part_containing(division, scale, year, month))
   expect first <= year <= last
 }

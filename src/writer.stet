@@ -316,6 +316,6 @@ fn typical_days(precision: Precision) -> Int {
   match precision {
     :day => 1
     :month => 30
-    else => 365 * precision.scale.years / precision.parts()
+    else => 365 * precision.scale.years / precision.division().parts
   }
 }
