@@ -31,7 +31,8 @@ internal fn Precision.division(self) -> Division {
   match self {
     :quarter_of_century => :quarters
     :half_of_century | :half_of_millennium => :halves
-    else => if @is_third { :thirds } else { :whole }
+    :third_of_year | :third_of_decade | :third_of_century | :third_of_millennium => :thirds
+    else => :whole
   }
 }
 

@@ -8,8 +8,8 @@ part proofs/writer
 import ./bounds { Bound, Precision, Qualifiers, Side, Term }
 import ./calendar { NamedDay, days_in_four_years }
 import ./reader { Name, Phrase }
-import ./tokens { spelled }
-import ./units { Part }
+import ./tokens { CountedScale, spelled }
+import ./units { Division, Part }
 import ./wording
 import ./words { End }
 
@@ -118,17 +118,19 @@ inline fn write_term(edit out: Text, day: Int, meaning: Meaning, follows_bc: Boo
   if meaning.qualifiers.is_approximate { out.add("about ") }
   year = calendar.year_containing(day)
   needs_ad = year > 0 and (year < 1000 or follows_bc)
+
+  // Most dates are plain years, and are quicker to write here than by a call of write_unit.
   if meaning.precision is :year {
     write_year(edit out, year.abs(), needs_ad)
   } else {
-    write_other_unit(edit out, day, meaning.precision, needs_ad)
+    write_unit(edit out, day, meaning.precision, needs_ad)
   }
 
   if year < 0 { out.add(" BC") }
   if meaning.qualifiers.is_doubted { out.add("?") }
 }
 
-fn write_other_unit(edit out: Text, day: Int, precision: Precision, needs_ad: Bool) {
+fn write_unit(edit out: Text, day: Int, precision: Precision, needs_ad: Bool) {
   require -(1 << 32) < day < 1 << 32
   claim if is_named(day) {
     out
@@ -157,7 +159,7 @@ fn write_other_unit(edit out: Text, day: Int, precision: Precision, needs_ad: Bo
     :year | :nearest_hundred_years | :nearest_thousand_years =>
       write_year(edit out, year.abs(), needs_ad)
     :decade | :third_of_decade => {
-      if precision is :third_of_decade { write_third_of_block(edit out, year, 10) }
+      write_part(edit out, year, 10, precision.division())
       if units.needs_hyphen(year / 10 * 10) {
         write_year(edit out, year / 10, needs_ad)
         out.add("-")
@@ -167,35 +169,45 @@ fn write_other_unit(edit out: Text, day: Int, precision: Precision, needs_ad: Bo
       }
     }
     // A century is never printed as "1700s", which a reader could take for a decade.
-    :century | :third_of_century | :half_of_century | :quarter_of_century => {
-      if precision is :third_of_century { write_third_of_block(edit out, year, 100) }
-      if precision is :half_of_century { write_half(edit out, year, 100) }
-      if precision is :quarter_of_century { write_quarter(edit out, year) }
-      write_ordinal(edit out, year.abs() / 100 + 1)
-      out.add(" century")
-      if needs_ad { out.add(" AD") }
-    }
-    :millennium | :third_of_millennium | :half_of_millennium => {
-      if precision is :third_of_millennium { write_third_of_block(edit out, year, 1000) }
-      if precision is :half_of_millennium { write_half(edit out, year, 1000) }
-      write_ordinal(edit out, year.abs() / 1000 + 1)
-      out.add(" millennium")
-      if needs_ad { out.add(" AD") }
-    }
+    :century | :third_of_century | :half_of_century | :quarter_of_century =>
+      write_counted_block(edit out, year, :century, precision.division(), needs_ad)
+    :millennium | :third_of_millennium | :half_of_millennium =>
+      write_counted_block(edit out, year, :millennium, precision.division(), needs_ad)
   }
 }
 
-inline fn write_third_of_block(edit out: Text, year: Int, length: Int) {
-  claim out == old out + part_text(third_of_block(year, length))
+// Writes the century or millennium that the year is in, or the part of it.
+inline fn write_counted_block(
+  edit out: Text,
+  year: Int,
+  scale: CountedScale,
+  division: Division,
+  needs_ad: Bool,
+) {
+  write_part(edit out, year, scale.years, division)
+  write_ordinal(edit out, year.abs() / scale.years + 1)
+  if scale is :century { out.add(" century") } else { out.add(" millennium") }
+  if needs_ad { out.add(" AD") }
+}
 
-  // The first block of each era lacks a year 0.
-  missing = Int(year.abs() < length)
-  digits = year.abs() % length
-  write_third(
-    edit out,
-    if year < 0 { length - 1 - digits } else { digits - missing },
-    length - missing,
-  )
+// Writes which part the year is in, of a block that's so many years long.
+inline fn write_part(edit out: Text, year: Int, length: Int, division: Division) {
+  require length is 10 | 100 | 1000, division is not :quarters or length == 100
+  claim out == old out + part_text(part_of_block(year, length, division))
+
+  place = place_in_block(year, length)
+  match division {
+    :whole => {}
+    :halves => write_half(edit out, place, length)
+    // In a block that's a year short it's the early third that's short, even if year 0 would be
+    // last.
+    :thirds => write_third(edit out, place + Int(-length < year < 0), length)
+    :quarters => write_quarter(edit out, place, length)
+  }
+}
+
+inline fn write_half(edit out: Text, passed: Int, length: Int) {
+  if 2 * passed < length { out.add("first half of the ") } else { out.add("second half of the ") }
 }
 
 inline fn write_third(edit out: Text, passed: Int, length: Int) {
@@ -208,19 +220,8 @@ inline fn write_third(edit out: Text, passed: Int, length: Int) {
   }
 }
 
-fn write_half(edit out: Text, year: Int, length: Int) {
-  require -(1 << 32) < year < 1 << 32, length is 100 | 1000
-  claim out == old out + part_text(half_of_block(year, length))
-
-  is_first = place_in_block(year, length) < length / 2
-  if is_first { out.add("first half of the ") } else { out.add("second half of the ") }
-}
-
-fn write_quarter(edit out: Text, year: Int) {
-  require -(1 << 32) < year < 1 << 32
-  claim out == old out + part_text(quarter_of_century(year))
-
-  match place_in_block(year, 100) / 25 {
+inline fn write_quarter(edit out: Text, passed: Int, length: Int) {
+  match 4 * passed / length {
     0 => out.add("first quarter of the ")
     1 => out.add("second quarter of the ")
     2 => out.add("third quarter of the ")

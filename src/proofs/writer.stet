@@ -140,6 +140,15 @@ spec fn part_at(day: NamedDay, precision: Precision) -> Part {
   }
 }
 
+spec fn part_of_block(year: Int, length: Int, division: Division) -> Part {
+  match division {
+    :whole => :whole
+    :halves => half_of_block(year, length)
+    :thirds => third_of_block(year, length)
+    :quarters => quarter_of_century(year)
+  }
+}
+
 spec fn half_of_block(year: Int, length: Int) -> Part {
   has_low_digits = year.abs() % max(length, 1) < length / 2
   if has_low_digits == (year >= 0) { :first_half } else { :second_half }
