@@ -127,7 +127,7 @@ pub fn Scanner.new(text: [u8]) -> Scanner {
   scanner
 }
 
-pub fn Scanner.advance(edit self) {
+pub inline fn Scanner.advance(edit self) {
   claim @upcoming() == token_list((old @text)[old @end..])
   claim if old @token is not :end | :unknown { @upcoming() == (old self).upcoming()[1..] }
 

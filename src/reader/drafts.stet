@@ -177,7 +177,7 @@ fn as_digits(token: Token) -> Token {
 }
 
 // Reads the rest of "June 1850" or "June 12, 1850".
-fn read_after_month(edit scanner: Scanner, month: Month, edit era: Era?) -> Name fails Unreadable {
+inline fn read_after_month(edit scanner: Scanner, month: Month, edit era: Era?) -> Name fails Unreadable {
   claim if succeeds { passes_no_doubt(old scanner, scanner) }
 
   refuse_thousands_after_month(scanner.token, scanner.start)
@@ -196,7 +196,7 @@ fn read_after_month(edit scanner: Scanner, month: Month, edit era: Era?) -> Name
 }
 
 // Returns the 12, if the scanner is at "12, 1850" or "12th 1850".
-fn day_before_year(scanner: Scanner) -> Number? {
+inline fn day_before_year(scanner: Scanner) -> Number? {
   :number(day) | :ordinal(day) = as_digits(scanner.token) else return none
   if could_be_day(day) and scanner.peek() is :comma | :number(_) | :grouped(_) { day } else { none }
 }
@@ -206,7 +206,7 @@ fn could_be_day(number: Number) -> Bool { number <= 31 }
 // Whether this can come after the name that starts a range.
 fn can_follow_start(token: Token) -> Bool { token is :to | :dash | :conjunction | :question_mark }
 
-fn read_year(edit scanner: Scanner, edit era: Era?) -> Number fails Unreadable {
+inline fn read_year(edit scanner: Scanner, edit era: Era?) -> Number fails Unreadable {
   _ = scanner.accept(:comma)
   read_era(edit scanner, edit era)
   if scanner.token is :huge_number { fail :no_such_date(scanner.start) }
