@@ -84,6 +84,7 @@ pub type Scanner {
   previous_start: Size = 0,  // Where the token before it starts
 } where previous_start <= start <= end <= text.size
   claim @end > 0 or @token is :end | :unknown  // So a text has no more tokens than bytes.
+  claim if are_three_digits(@text[@start..@end]) { @token is :number(0..=999) }
 
 // All of a text's tokens, as far as the first that's unknown.
 pub spec fn token_list(text: [u8]) -> [Token] {
@@ -130,6 +131,7 @@ pub fn Scanner.new(text: [u8]) -> Scanner {
 pub inline fn Scanner.advance(edit self) {
   claim @upcoming() == token_list((old @text)[old @end..])
   claim if old @token is not :end | :unknown { @upcoming() == (old self).upcoming()[1..] }
+  claim @can_follow(old @token)
 
   @previous_start = @start
   @start = @end + leading_space(@text[@end..])
@@ -166,6 +168,13 @@ pub inline fn Scanner.dash(self) -> Dash? {
 
 inline fn are_three_digits(text: [u8]) -> Bool {
   text.size == 3 and text.all(byte => byte.is_digit())
+}
+
+// Whether the scanner's dash, if it's at one, is of a kind that can come after this token.
+pub spec fn Scanner.can_follow(self, previous: Token) -> Bool {
+  opaque
+
+  @dash() != :hyphen_after_three_digits or previous is :number(0..=999)
 }
 
 // Whether the next token is a number below 10 that starts with one digit, as "7" is and "07" isn't.
@@ -206,6 +215,7 @@ spec fn space_size(text: [u8]) -> Int {
 fn first_token(text: [u8]) -> (Token, Size) {
   claim result.1 <= text.size
   claim result.1 > 0 or result.0 is :unknown | :end
+  claim if are_three_digits(text[..result.1]) { result.0 is :number(0..=999) }
 
   first = text.first() else return (:end, 0)
   if first.is_digit() { return numeric_token(text) }

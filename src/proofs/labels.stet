@@ -219,7 +219,7 @@ proof fn numeral_has_its_number(template: Template, text: [u8], pairs: Pairs, la
 }
 
 // Whether the list is the labeled one with these numbers. The grammar only looks at the value of a
-// number that's before a comma, which has to be a day.
+// number that's before a comma, which has to be a day, or before a dash and a year with hyphens.
 spec fn is_filling(list: [Token], labeled: [Token], pairs: Pairs) -> Bool {
   list.size == labeled.size
     and list.size <= Size.max_items()
@@ -231,10 +231,19 @@ spec fn is_filling(list: [Token], labeled: [Token], pairs: Pairs) -> Bool {
     }
 }
 
+// No such range has a shortcut.
+spec fn has_dash_to_hyphen_year(list: [Token]) -> Bool {
+  list.size <= Size.max_items()
+    and reader.outline_of(list) is some(:range(_, last))
+    and last.name is :hyphen_year(_, _)
+    and reader.first_draft(list) is some((_, size))
+    and reader.token_at(list, size) is :dash
+}
+
 proof fn outline_is_filled(list: [Token], labeled: [Token], pairs: Pairs) {
   require is_filling(list, labeled, pairs)
 
-  claim if reader.outline_of(labeled) is some(outline) {
+  claim if reader.outline_of(labeled) is some(outline) and not has_dash_to_hyphen_year(labeled) {
     reader.outline_of(list) == filled_outline(outline, pairs)
   }
 

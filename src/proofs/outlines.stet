@@ -43,8 +43,15 @@ pub fn term_or_range_outline(list: [Token]) -> Outline? {
   if size == list.size { return :single(first) }
   if list[size] is not :to | :dash { return none }
   (last, last_size) = try first_draft(list[size + 1..])
-  has_hyphen_year = first.name is :hyphen_year(_, _) or last.name is :hyphen_year(_, _)
-  if has_hyphen_year and list[size] is :dash { return none }
+  if list[size] is :dash {
+    if first.name is :hyphen_year(_, _) { return none }
+
+    // Tokens don't tell "185-186-", which is refused, from "185 - 186-" or "0185-186-".
+    if last.name is :hyphen_year(_, _) and token_at(list, size - 1) is :number(0..=999) {
+      return none
+    }
+  }
+
   if size + 1 + last_size == list.size { :range(first, last) } else { none }
 }
 

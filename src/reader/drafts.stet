@@ -40,6 +40,7 @@ fn read_draft(edit scanner: Scanner, shared_month: Month? = none) -> Draft fails
     succeeds
       and result.without_layout() == written
       and scanner.upcoming() == (old scanner).upcoming()[size..]
+      and scanner.can_follow(token_at((old scanner).upcoming(), size - 1))
   }
 
   has_touching_c = scanner.token is :touching_c
@@ -131,6 +132,7 @@ inline fn read_name(edit scanner: Scanner, edit era: Era?) -> Name fails Unreada
       and result == name
       and era == its_era
       and scanner.upcoming() == (old scanner).upcoming()[size..]
+      and scanner.can_follow(token_at((old scanner).upcoming(), size - 1))
   }
 
   read_era(edit scanner, edit era)
@@ -177,7 +179,8 @@ fn as_digits(token: Token) -> Token {
 }
 
 // Reads the rest of "June 1850" or "June 12, 1850".
-inline fn read_after_month(edit scanner: Scanner, month: Month, edit era: Era?) -> Name fails Unreadable {
+inline fn read_after_month(edit scanner: Scanner, month: Month, edit era: Era?) -> Name
+    fails Unreadable {
   claim if succeeds { passes_no_doubt(old scanner, scanner) }
 
   refuse_thousands_after_month(scanner.token, scanner.start)
