@@ -62,6 +62,8 @@ fn parse_in_pieces(text: [u8], size: Size) -> (List<Date>, List<Refusal>) {
     // The first `done` pieces have their results, and the rounds to come have all the others.
     invariant 0 <= done <= pieces.size
       and _rest.remaining().flat_map(later => later) == pieces[done..]
+
+    // Those results are right.
     invariant are_read_from(lines_in(pieces[..done]), dates, refusals)
 
     prove round.size <= pieces.size - done and round == pieces[done..done + round.size]

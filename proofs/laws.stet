@@ -14,7 +14,7 @@ pub proof fn combining_ignores_order(a: Date, b: Date, c: Date) {
 
   // No two precisions share a rank, so a tie has one winner, whichever record comes first.
   ties_are_settled(a, b)
-  ties_are_settled(b, c)
+  ties_are_settled(b, c)  // Any two of the three may tie.
   ties_are_settled(a, c)
 }
 

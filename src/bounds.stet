@@ -138,10 +138,7 @@ pub proof fn exact_end_is_at_its_unit(term: Term) {
   claim if term.qualifiers.is_exclusive { days.0 == last + 1 and days.1 == first - 1 }
   claim if not term.qualifiers.is_exclusive { days.0 == first and days.1 == last }
 
-  if term.unit is not :day(_) {
-    units.unit_is_whole_months(term.unit)
-    bound_is_at_a_month(term, :end)
-  }
+  if term.unit is not :day(_) { units.unit_is_whole_months(term.unit) }
 }
 
 // "About" moves each end outward, by just its margin, with or without a "?".
@@ -217,8 +214,6 @@ pub proof fn units_of_one_precision_are_apart(a: Term, b: Term) {
     or a.unit.edge_month(true) <= b.unit.edge_month(false)
     or b.unit.edge_month(true) <= a.unit.edge_month(false)
 
-  units.unit_is_whole_months(a.unit)
-  units.unit_is_whole_months(b.unit)
   day = max(a.unit.days().0, b.unit.days().0)
   if day <= min(a.unit.days().1, b.unit.days().1) {
     unit_is_recovered(a, day)
@@ -244,7 +239,5 @@ proof fn unit_is_recovered(term: Term, day: DayNumber) {
   require term.unit.days().0 <= day <= term.unit.days().1
 
   claim unit_containing(calendar.month_start(calendar.month_containing(day)), term.precision())
-      == term.unit by {
-    cases term.precision()
-  }
+    == term.unit
 }

@@ -131,6 +131,8 @@ inline fn write_by_bits(word: u64, first: Size, edit room: [Size]) {
   var rest = word
   for step in 0..16 {
     invariant has_bits_left(word, rest, 4 * step)
+
+    // Each step so far has written the positions of four bits.
     invariant every n in 0..min(4 * step, bits_before(word, 64)) {
       is_nth_bit(word, room[n] - first, n)
     }

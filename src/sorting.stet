@@ -92,7 +92,6 @@ inline fn merge(runs: [Run], rare: [Date], edit dates: List<Date>) {
       next += 1
     }
 
-    proof tally_takes_dates(dates, runs[..done], rare[..first], rare[first..next])
     dates.extend(rare[first..next])
     spec earlier = dates
     dates.grow_by(run.count, run.date)

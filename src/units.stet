@@ -285,7 +285,7 @@ pub proof fn unit_is_whole_months(unit: Unit) {
   claim calendar.month_containing(unit.days().1) == end - 1
 
   calendar.month_is_recovered(start)
-  calendar.month_is_recovered(end - 1)
+  calendar.month_is_recovered(end - 1)  // That is the unit's last month.
 }
 
 // Compares two months, each with its year first.

@@ -157,8 +157,6 @@ pub proof fn end_is_recovered(end: End, side: Side) {
   require end.is_valid(side)
 
   claim End.of_term(end.term(side), side) == end
-
-  if end.term(side) is some(term) { prove end.bound() == term.bound(side) }
 }
 
 pub proof fn end_has_its_bound(term: Term, side: Side) {

@@ -63,7 +63,6 @@ fn block_at(year: TableYear, precision: Precision, ends_unit: Bool) -> Unit? {
   }
 
   (first, last) = unit.days()
-  proof units.unit_is_whole_months(unit)
   if calendar.month_containing(if ends_unit { last } else { first }) == month { unit } else { none }
 }
 

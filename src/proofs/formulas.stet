@@ -200,7 +200,7 @@ proof fn both_halves_match(text: [u8], model: [u8], masks: [u8], low: Int, high:
   claim every at in high..high + 4 { (text[at] ^ model[at]) & masks[at] == 0 }
 
   four_bytes_match(text, model, masks, low)
-  four_bytes_match(text, model, masks, high)
+  four_bytes_match(text, model, masks, high)  // The same goes for the other half.
 }
 
 proof fn four_bytes_match(text: [u8], model: [u8], masks: [u8], start: Int) {
@@ -386,9 +386,6 @@ proof fn text_has_the_tokens(
     are_within(pairs, limits)
 
   claim is_filling(tokens.token_list(text), labeled, pairs)
-
-  prove tokens.token_list(text)
-    == filled_tokens(labeled, pairs) + tokens.token_list(text[text.size..])
 }
 
 proof fn reader_follows_the_outline(text: [u8], outline: Outline, start: End, end: End) {

@@ -193,7 +193,6 @@ proof fn phrase_has_the_token(
     digit_count = template.numerals[label].size
 
     numeral_has_its_number(template, text, pairs, label)
-    prove text[at..][..digit_count] == text[at..at + digit_count]
     tokens.alike_text_has_its_number(
       text[at..],
       model,

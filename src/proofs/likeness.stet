@@ -81,7 +81,6 @@ pub proof fn alike_text_has_its_number(
   if leading_number(model, digit_count, label) is not none {
     digits_are_a_number(text, digit_count, number)
     alike_text_has_the_suffix(text[digit_count..], model[digit_count..], label, number)
-    first_token_starts_the_list(text)
   }
 }
 
@@ -91,6 +90,7 @@ proof fn alike_text_has_the_suffix(text: [u8], model: [u8], label: Number, numbe
   claim with_suffix(number, text).0 == with_suffix(label, model).0.with_number(number)
   claim with_suffix(number, text).1 == with_suffix(label, model).1
 
+  // The two texts agree on each suffix that with_suffix tries.
   alike_text_starts_alike(text, model, "s")
   alike_text_starts_alike(text, model, "'s")
   alike_text_starts_alike(text, model, "’s")
@@ -116,7 +116,6 @@ pub proof fn iso_day_is_one_token(text: [u8], year: Number, month: Number, day: 
 
   prove digit_of(text[..4][0]) < 10 and digit_of(text[8..][0]) < 10 and digit_of(text[8..][1]) < 10
   prove text.skip(8, digits) == 10
-  prove first_token(text).0 == :iso_day(year, month, day) and first_token(text).1 == 10
 }
 
 pub proof fn hyphen_year_is_one_token(text: [u8], digit_count: Int, number: Number) {

@@ -186,7 +186,7 @@ proof fn range_ignores_layout(first: Draft, last: Draft, dash: Dash?) {
 
   if completion_of(first, last) is some((start, end)) {
     term_ignores_layout(start)
-    term_ignores_layout(end)
+    term_ignores_layout(end)  // Both ends lose their layout.
     long_dash_changes_no_range(first, last, dash)
   }
 }

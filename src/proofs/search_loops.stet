@@ -51,8 +51,6 @@ proof fn count_of_eight(dates: [Date], at: Int, matches: fn(Date) -> Bool) {
   // Each lane has one date.
   prove every k in at..at + 8 {
     count_before(dates, k + 1, matches) == count_before(dates, k, matches) + Int(matches(dates[k]))
-  } by {
-    count_of_one(dates, k, matches)
   }
 }
 

@@ -28,12 +28,6 @@ proof fn tallies_join(
   claim is_tally(dates + more, runs + more_runs, rare + more_rare)
 }
 
-proof fn tally_takes_dates(dates: [Date], runs: [Run], rare: [Date], more: [Date]) {
-  require is_tally(dates, runs, rare)
-
-  claim is_tally(dates + more, runs, rare + more)
-}
-
 proof fn tally_takes_run(dates: [Date], runs: [Run], rare: [Date], run: Run, copies: [Date]) {
   require is_tally(dates, runs, rare)
   require copies.size == run.count, every date in copies { date == run.date }

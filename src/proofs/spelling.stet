@@ -186,9 +186,7 @@ proof fn link_can_follow_hyphen_year(list: [Token]) {
 
   if list.size > 0 and list[0] is not :question_mark {
     rest = gap_before(list[1..]) + spelled(list[1..])
-    prove text[1..] == list[0].spelling() + rest
     spelling_is_read_back(list[0], rest)
-    prove text[1].is_letter() and space_size(text) == 1
   }
 }
 
@@ -268,8 +266,6 @@ proof fn same_word_is_same_token(a: [u8], b: [u8], size: Int) {
   require size == a.size or not is_in_word(a[size]), size == b.size or not is_in_word(b[size])
 
   claim word_token(a) == word_token(b)
-
-  prove every end in 0..size + 1 { letters_before(a, end) == letters_before(b, end) }
 }
 
 // The build checks that each standard word, on its own, is read as its token.

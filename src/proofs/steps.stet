@@ -300,7 +300,6 @@ proof fn wide_span_is_in_order(first: Term, last: Term) {
   words.end_has_its_bound(first, :start)
   words.end_has_its_bound(last, :end)
   (from, to) = (first.unit.edge_month(false), last.unit.edge_month(true))
-  prove margin(start) == -bounds.reach(first.precision(), first.qualifiers, :start)
   prove from < to by {
     bounds.bound_is_at_a_month(first, :start)
     bounds.bound_is_at_a_month(last, :end)

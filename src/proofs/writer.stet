@@ -262,7 +262,7 @@ spec fn is_meaning_right(end: End, side: Side) -> Bool {
 proof fn tag_has_its_meaning(tag: Int, side: Side) {
   require 0 <= tag < 128
 
-  claim is_meaning_right(End { day: 0, tag }, side) by { cases side, tag % 16, tag / 16 }
+  claim is_meaning_right(End { day: 0, tag }, side)
 }
 
 spec fn inner_day(end: End, side: Side) -> Int { end.day + meanings[Int(side)][end.tag].inward }
