@@ -199,8 +199,8 @@ inline fn write_part(edit out: Text, year: Int, length: Int, division: Division)
   match division {
     :whole => {}
     :halves => write_half(edit out, place, length)
-    // In a block that's a year short it's the early third that's short, even if year 0 would be
-    // last.
+    // A block beside year 0 is a year short, and it's always the early third that loses that year.
+    // So the last block BC is counted as if its missing year came first.
     :thirds => write_third(edit out, place + Int(-length < year < 0), length)
     :quarters => write_quarter(edit out, place, length)
   }
